@@ -1,0 +1,86 @@
+// Which timbers of a hull are still joined to its keel, by a chain of nails.
+
+const most_timbers = 12
+
+// A timber is the keel or a plank, and is known by its number.
+pub type Timber = Int where 0 <= it < most_timbers
+
+pub const keel: Timber = 0
+
+// A place in a hull's own drawing, where x runs toward the bow and y toward starboard.
+pub data Point { x: i16, y: i16 }
+
+pub data Nail { from: Timber, to: Timber, at: Point }
+
+pub spec data Chain { timbers: List<Timber> }
+
+pub spec fn are_nailed(nails: [Nail], a: Timber, b: Timber) -> Bool {
+  any nail in nails {
+    (nail.from == a and nail.to == b) or (nail.from == b and nail.to == a)
+  }
+}
+
+// A chain starts at the keel, and each of its timbers is nailed to the one before.
+pub spec fn leads_to(nails: [Nail], chain: Chain, end: Timber) -> Bool {
+  timbers = chain.timbers
+  timbers.size > 0
+    and timbers[0] == keel
+    and timbers[timbers.size - 1] == end
+    and every i in 1..timbers.size { are_nailed(nails, timbers[i - 1], timbers[i]) }
+}
+
+pub spec fn is_chained(nails: [Nail], timber: Timber) -> Bool {
+  any chain: Chain { leads_to(nails, chain, timber) }
+}
+
+// Says of each timber whether some chain of these nails joins it to the keel.
+pub fn held_timbers(nails: [Nail]) -> [Bool; most_timbers] {
+  claim every timber: Timber { result[timber] == is_chained(nails, timber) }
+
+  var held = [false; most_timbers]
+  held[keel] = true
+  prove leads_to(nails, Chain { timbers: [keel] }, keel)
+  loop {
+    invariant held[keel]
+    invariant every timber: Timber {
+      if held[timber] { is_chained(nails, timber) }
+    }
+
+    bridge = nails.first_where(nail => held[nail.from] != held[nail.to]) else break
+    proof chain_grows(nails, bridge.from, bridge.to)
+    proof chain_grows(nails, bridge.to, bridge.from)
+    held[bridge.from] = true
+    held[bridge.to] = true
+  }
+
+  prove every timber: Timber {
+    if is_chained(nails, timber) { held[timber] }
+  } by {
+    chain_stays_inside(nails, held, timber)
+  }
+
+  held
+}
+
+proof fn chain_grows(nails: [Nail], end: Timber, next: Timber) {
+  require are_nailed(nails, end, next)
+  claim if is_chained(nails, end) { is_chained(nails, next) }
+
+  prove every chain: Chain {
+    if leads_to(nails, chain, end) { is_chained(nails, next) }
+  } by {
+    prove leads_to(nails, Chain { timbers: chain.timbers + [next] }, next)
+  }
+}
+
+// If no nail leads out of a set of timbers that has the keel, then no chain does.
+proof fn chain_stays_inside(nails: [Nail], held: [Bool; most_timbers], end: Timber) {
+  require held[keel] and every nail in nails { held[nail.from] == held[nail.to] }
+  claim if is_chained(nails, end) { held[end] }
+
+  prove every chain: Chain {
+    if leads_to(nails, chain, end) { held[end] }
+  } by {
+    prove every i in 0..chain.timbers.size { held[chain.timbers[i]] }
+  }
+}
