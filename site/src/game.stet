@@ -1,0 +1,190 @@
+// The race: whose turn it is, which orders are allowed, and what the mountain does after a round.
+import ./hull { Loss }
+import ./sea { Goal, Heading, Spot, all_goals }
+import ./ship { Ship, Side, launch }
+
+// The harbor closes after this round.
+pub const last_round = 8
+
+pub const ship_count = 6
+
+pub type ShipId = Int where 0 <= it < ship_count
+
+pub data Order { ship: ShipId, goal: Goal, heading: Heading }
+
+pub type Game {
+  pub readonly ships: List<Ship>,
+  pub readonly round: Int = 1,
+  // This side gives the next order, unless all of its ships have sailed.
+  next: Side = :saffron,
+}
+  claim @ships.size == ship_count
+  // No two ships share a spot, so each ray has at most one first ship.
+  claim every i, a in @ships {
+    every j, b in @ships { i == j or a.spot() is none or a.spot() != b.spot() }
+  }
+  // A ship that's afloat always has a nail to lose.
+  claim every ship in @ships {
+    if ship.is_racing() { not ship.hull.nails.is_empty() }
+  }
+
+pub fn Game.new() -> Game {
+  Game {
+    ships: [
+      launch(:saffron, :sambuk), launch(:saffron, :dhow), launch(:saffron, :baghlah),
+      launch(:pearl, :sambuk), launch(:pearl, :dhow), launch(:pearl, :baghlah),
+    ],
+  }
+}
+
+pub fn Game.is_over(self) -> Bool {
+  @round > last_round or not @ships.any(ship => ship.is_racing())
+}
+
+// The side that has to give an order. It's none when the mountain is due, or the race is over.
+pub fn Game.turn(self) -> Side? {
+  if @is_over() { return none }
+  [@next, @next.other()].first_where(
+    side => @ships.any(it => it.side == side and it.awaits_order())
+  )
+}
+
+pub fn Game.is_pull_due(self) -> Bool { not @is_over() and not @ships.any(it => it.awaits_order()) }
+
+pub fn Game.may_sail(self, id: ShipId) -> Bool {
+  @ships[id].awaits_order() and @turn() == @ships[id].side
+}
+
+pub fn Game.allows(self, id: ShipId, goal: Goal) -> Bool {
+  @ships[id].can_reach(goal) and @may_sail(id) and match goal {
+    :spot(spot) => @ships[id].spot() == spot or not @ships.any(ship => ship.spot() == spot)
+    :harbor => true
+  }
+}
+
+pub fn Game.goals(self, id: ShipId) -> List<Goal> { all_goals.filter(goal => @allows(id, goal)) }
+
+// Returns false, and changes nothing, if the order isn't allowed.
+pub fn Game.give(edit self, order: Order) -> Bool {
+  claim result == (old self).allows(order.ship, order.goal)
+  claim if not result { identical(self, old self) }
+  claim @round == old @round
+
+  // Sailing never costs a nail, a plank or a crate, and moves no other ship.
+  claim every id, ship in old @ships {
+    @ships[id].hull == ship.hull and (id == order.ship or @ships[id] == ship)
+  }
+
+  if not @allows(order.ship, order.goal) { return false }
+  @ships[order.ship] = @ships[order.ship].sailed_to(order.goal, order.heading)
+  @next = @ships[order.ship].side.other()
+  true
+}
+
+// This is the brief's "first ship on a ray": no other on that ray is nearer to the mountain.
+pub spec fn is_first(ships: [Ship], spot: Spot) -> Bool {
+  every other in ships {
+    if other.place is :at_sea(near) { near.ray != spot.ray or near.lane.radius >= spot.lane.radius }
+  }
+}
+
+// The ship that will take the pull in place of one at this spot. One that has yet to sail this
+// round doesn't count, since it may leave.
+pub fn Game.shield(self, spot: Spot) -> ShipId? {
+  claim if every ship in @ships { not ship.awaits_order() } {
+    (result is none) == is_first(@ships, spot)
+  }
+
+  if spot.lane == :inner { return none }
+  innermost = @settled_at(Spot { ..spot, lane: :inner })
+  if innermost is not none or spot.lane == :middle { return innermost }
+  @settled_at(Spot { ..spot, lane: :middle })
+}
+
+fn Game.settled_at(self, spot: Spot) -> ShipId? {
+  claim (result is none) == every ship in @ships { not ship.has_sailed or ship.spot() != spot }
+
+  for id, ship in @ships {
+    if ship.has_sailed and ship.spot() == spot { return id }
+  }
+
+  none
+}
+
+// What a ship that has sailed will lose this round, unless another comes to shelter it.
+pub fn Game.forecast(self, id: ShipId) -> Loss? {
+  spot = try @ships[id].spot()
+  if not @ships[id].has_sailed or @shield(spot) is not none { return none }
+  @ships[id].loss_in(spot.lane)
+}
+
+// The mountain pulls, and the next round begins. Returns false if it isn't time for that.
+pub fn Game.pull(edit self) -> Bool {
+  claim result
+    == (not (old self).is_over() and every ship in old @ships { not ship.awaits_order() })
+  claim if result {
+    @round == old @round + 1 and not @is_pull_due()
+  } else {
+    identical(self, old self)
+  }
+
+  // The first ship on each ray loses its nearest nail, once, and every other hull is untouched.
+  claim every id, ship in old @ships {
+    if result and ship.place is :at_sea(spot) and is_first(old @ships, spot) {
+      @ships[id].hull == ship.loss_in(spot.lane).left
+    } else {
+      @ships[id].hull == ship.hull and @ships[id].place == ship.place
+    }
+  }
+
+  // However the ships lie, no ray harms two of them.
+  claim every i, a in old @ships {
+    every j, b in old @ships {
+      if i != j and a.spot()?.ray == b.spot()?.ray {
+        @ships[i].hull == a.hull or @ships[j].hull == b.hull
+      }
+    }
+  }
+
+  // What was forecast is what happens.
+  claim every id, ship in old @ships {
+    if result {
+      @ships[id].hull == ((old self).forecast(id)?.left else ship.hull)
+    }
+  }
+
+  if not @is_pull_due() { return false }
+  var pulled = List<Ship>()
+  for id in 0..ship_count { pulled.push(@after_pull(id)) }
+  @ships = pulled
+  @round += 1
+  @next = if @round % 2 == 1 { :saffron } else { :pearl }
+  true
+}
+
+// A ship that has no nail left is a bare keel, and sinks.
+fn Game.after_pull(self, id: ShipId) -> Ship {
+  var ship = Ship { ..@ships[id], has_sailed: false }
+  if @forecast(id) is some(loss) { ship.hull = loss.left }
+  if ship.hull.nails.is_empty() and ship.spot() is some(spot) { ship.place = :sunk(spot) }
+  ship
+}
+
+pub fn Game.landed(self, side: Side) -> Int {
+  @ships.sum(ship => if ship.side == side and ship.place == :landed {
+    ship.hull.crates()
+  } else {
+    0
+  })
+}
+
+// It's none until the race is over, and for a draw.
+pub fn Game.winner(self) -> Side? {
+  claim every side: Side {
+    (result == side) == (@is_over() and @landed(side) > @landed(side.other()))
+  }
+
+  lead = @landed(:saffron) - @landed(:pearl)
+  if not @is_over() or lead == 0 { return none }
+  if lead > 0 { :saffron } else { :pearl }
+}

@@ -1,0 +1,106 @@
+import ./sea { Lane, Ray }
+import ./ship { Place }
+
+pub fn spot(ray: Ray, lane: Lane) -> Goal { :spot(Spot { ray, lane }) }
+
+pub fn at(ray: Ray, lane: Lane) -> Place { :at_sea(Spot { ray, lane }) }
+
+// A race whose ships are in these places, and have all sailed except for those that are `waiting`.
+pub fn arranged(places: [Place], waiting: [Int] = [], round: Int = 1) -> Game {
+  var ships = copy Game().ships
+  for id, place in places {
+    ships[id].place = place
+    ships[id].has_sailed = not waiting.has(id)
+  }
+
+  Game { ships, round }
+}
+
+fn nail_counts(game: Game) -> List<Int> { game.ships.map(ship => Int(ship.hull.nails.size)) }
+
+test "only the first ship on each ray loses a nail, whoever's it is" {
+  var game = arranged([
+    at(2, :outer), at(2, :inner), at(3, :outer), at(2, :middle), at(3, :middle), at(4, :outer),
+  ])
+  expect nail_counts(game) == [10, 11, 14, 10, 11, 14]
+  expect game.pull()
+  expect nail_counts(game) == [10, 10, 14, 10, 10, 13]
+  expect not game.pull()
+}
+
+test "a ship gives no shelter until it has sailed" {
+  game = arranged([at(2, :inner), at(2, :outer), at(3, :inner), at(3, :middle)], waiting: [0])
+  expect game.shield(Spot { ray: 2, lane: :outer }) is none
+  expect game.shield(Spot { ray: 3, lane: :outer }) == 2
+}
+
+test "the sides take turns, and the other side opens the next round" {
+  var game = Game()
+  expect not game.give(Order { ship: 3, goal: spot(1, :inner), heading: :ahead })
+  for id in [0, 3, 1, 4, 2, 5] {
+    expect not game.pull()
+    expect game.give(Order { ship: id, goal: game.goals(id)[0], heading: :ahead })
+    expect game.goals(0).is_empty()
+  }
+
+  expect game.turn() is none and game.pull()
+  expect game.turn() == :pearl
+}
+
+test "a side goes on giving orders when the other has no ship to sail" {
+  var game =
+    arranged([at(5, :inner), at(6, :inner), :landed, :landed, :landed, :landed], waiting: [0, 1])
+  expect game.give(Order { ship: 0, goal: spot(5, :inner), heading: :hard_in })
+  expect game.turn() == :saffron
+}
+
+test "a ship may hold its spot or pass another, but not share a spot or cross two lanes" {
+  game = arranged([at(5, :outer), at(6, :middle), at(7, :outer)], waiting: [0])
+  expect game.goals(0) == [spot(5, :outer), spot(6, :outer), spot(7, :middle), spot(8, :middle)]
+}
+
+test "the harbor can be reached by any lane that the ship could shift to" {
+  game = arranged([at(15, :middle), at(15, :outer), at(14, :inner)], waiting: [0, 1, 2])
+  expect [0, 1, 2].map(id => game.allows(id, :harbor)) == [true, false, false]
+}
+
+test "cargo that's still at sea when the harbor closes counts for nothing" {
+  var game = arranged(
+    [:landed, :landed, at(18, :inner), at(17, :inner), at(16, :inner), :landed],
+    round: last_round,
+  )
+  expect game.winner() is none
+  expect game.pull() and game.is_over()
+  expect (game.landed(:saffron), game.landed(:pearl)) == (8, 7)
+  expect game.winner() == :saffron
+}
+
+test "equal cargo is a draw" {
+  game = arranged(List.filled(ship_count, Place.landed))
+  expect game.is_over() and game.winner() is none
+}
+
+test "a ship that loses its last nail sinks, but still shelters the one behind it that round" {
+  var ships =
+    copy arranged([at(2, :inner), at(2, :outer), :landed, :landed, :landed, :landed]).ships
+  ships[0].hull.nails.truncate(1)
+  var game = Game { ships }
+  expect game.pull()
+  expect game.ships[0].place is :sunk(_) and game.ships[0].hull.crates() == 0
+  expect game.ships[1].hull.nails.size == 11
+}
+
+test "whatever is ordered, there's always a next step until the race ends" (picks: List<u8>) {
+  var game = Game(), steps = 0
+  while not game.is_over() {
+    pick = Int(picks.get(steps) else 0)
+    steps += 1
+    if game.pull() { continue }
+    ready = [0, 1, 2, 3, 4, 5].filter(id => game.may_sail(id))
+    ship = ready[pick % ready.size]
+    goals = game.goals(ship)
+    expect game.give(Order { ship, goal: goals[pick % goals.size], heading: Heading.all[pick % 5] })
+  }
+
+  expect steps <= last_round * (ship_count + 1)
+}

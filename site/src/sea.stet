@@ -1,0 +1,69 @@
+// The sea round the mountain: its rays and lanes, and how far a ship can sail in one order.
+import ./chain { Point }
+
+pub const ray_count = 18
+
+// Progress is counted in rays, so a ship leaves the harbor at 0 and is back at this number.
+pub const finish = ray_count + 1
+
+pub type Ray = Int where 1 <= it <= ray_count
+
+// A lane's speed is in rays a round. Its radius is in the units of a hull's drawing.
+pub table Lane | speed: Int | radius: Int {
+  inner        | 4          | 660
+  middle       | 3          | 865
+  outer        | 2          | 1070
+}
+
+// A turn is an eighth of a circle, and a negative one is toward the mountain, which ships keep to
+// port. `forward` and `to_port` give the mountain's direction from the ship, in thousandths.
+pub table Heading | turns: Int | forward: Int | to_port: Int | label: Str | exposes: Str {
+  hard_in         | -2         | 1000         | 0            | "Hard in"  | "bow"
+  half_in         | -1         | 707          | 707          | "Half in"  | "port bow"
+  ahead           | 0          | 0            | 1000         | "Ahead"    | "port side"
+  half_out        | 1          | -707         | 707          | "Half out" | "port quarter"
+  hard_out        | 2          | -1000        | 0            | "Hard out" | "stern"
+}
+
+pub data Spot { ray: Ray, lane: Lane }
+
+// Where an order sends a ship.
+pub type Goal = spot(Spot) | harbor
+
+// Where the mountain's middle is, in the drawing of a hull that lies this way.
+pub fn mountain_from(lane: Lane, heading: Heading) -> Point {
+  Point {
+    x: i16(lane.radius * heading.forward / 1000),
+    y: i16(-lane.radius * heading.to_port / 1000),
+  }
+}
+
+// How many rays a ship that lies this way can gain, if it ends in this lane.
+pub fn reach(lane: Lane, heading: Heading) -> Int { max(1, lane.speed - heading.turns.abs()) }
+
+// A ship can shift by one lane, but not against the way that its bow points.
+pub fn can_shift(from: Lane, heading: Heading, to: Lane) -> Bool {
+  shift = Int(to) - Int(from)
+  shift.abs() <= 1 and shift * heading.turns >= 0
+}
+
+// Every spot in the order of the race, and then the harbor.
+pub const all_goals: List<Goal> = list_goals()
+
+fn list_goals() -> List<Goal> {
+  var goals = List<Goal>()
+  for ray in 1..=ray_count {
+    for lane in Lane.all { goals.push(:spot(Spot { ray, lane })) }
+  }
+
+  goals.push(:harbor)
+  goals
+}
+
+expect mountain_from(:inner, :ahead) == Point { x: 0, y: -660 }
+expect mountain_from(:outer, :hard_out) == Point { x: -1070, y: 0 }
+expect Heading.all.map(heading => reach(:inner, heading)) == [2, 3, 4, 3, 2]
+expect Heading.all.map(heading => reach(:outer, heading)) == [1, 1, 2, 1, 1]
+expect Lane.all.map(lane => can_shift(:middle, :half_in, lane)) == [true, true, false]
+expect Lane.all.map(lane => can_shift(:outer, :ahead, lane)) == [false, true, true]
+expect all_goals.size == 55

@@ -1,0 +1,73 @@
+// One ship: whose it is, where it lies and where it could sail.
+import ./hull { Hull, Loss }
+import ./sea { Goal, Heading, Lane, Spot, can_shift, finish, mountain_from, reach }
+import ./shipyard { Design, build }
+
+pub table Side | label: Str {
+  saffron      | "Saffron"
+  pearl        | "Pearl"
+}
+
+pub fn Side.other(self) -> Side {
+  if self == :saffron { :pearl } else { :saffron }
+}
+
+pub type Place = in_port | at_sea(Spot) | landed | sunk(Spot)
+
+pub data Ship {
+  side: Side,
+  design: Design,
+  hull: Hull,
+  place: Place = :in_port,
+  heading: Heading = :ahead,
+  has_sailed: Bool = false,
+}
+
+pub fn launch(side: Side, design: Design) -> Ship { Ship { side, design, hull: build(design) } }
+
+table name_of(side: Side, design: Design) -> Str {
+  :saffron | :sambuk  => "Hoopoe"
+  :saffron | :dhow    => "Falcon"
+  :saffron | :baghlah => "Roc"
+  :pearl   | :sambuk  => "Minnow"
+  :pearl   | :dhow    => "Dolphin"
+  :pearl   | :baghlah => "Whale"
+}
+
+pub fn Ship.name(self) -> Text { name_of(@side, @design) }
+
+pub fn Ship.spot(self) -> Spot? {
+  if @place is :at_sea(spot) { spot } else { none }
+}
+
+pub fn Ship.is_racing(self) -> Bool { @place is :in_port | :at_sea(_) }
+
+pub fn Ship.awaits_order(self) -> Bool { @is_racing() and not @has_sailed }
+
+// Whether the ship could get there in one order, on an empty sea. It can always stay where it is.
+pub fn Ship.can_reach(self, goal: Goal) -> Bool {
+  match (@place, goal) {
+    (:in_port, :spot(to)) => to.ray <= reach(to.lane, @heading)
+    (:at_sea(from), :spot(to)) => to == from or can_sail(from, @heading, to.lane, to.ray)
+    (:at_sea(from), :harbor) => Lane.all.any(lane => can_sail(from, @heading, lane, finish))
+    else => false
+  }
+}
+
+fn can_sail(from: Spot, heading: Heading, lane: Lane, progress: Int) -> Bool {
+  can_shift(from.lane, heading, lane) and from.ray < progress <= from.ray + reach(lane, heading)
+}
+
+pub fn Ship.sailed_to(self, goal: Goal, heading: Heading) -> Ship {
+  match goal {
+    :spot(spot) => Ship { ..self, place: :at_sea(spot), heading, has_sailed: true }
+    :harbor => Ship { ..self, place: :landed, heading: :ahead, has_sailed: true }
+  }
+}
+
+// What the mountain would take, if the ship were first on its ray in this lane.
+pub fn Ship.loss_in(self, lane: Lane) -> Loss {
+  require not @hull.nails.is_empty()
+
+  @hull.pulled_toward(mountain_from(lane, @heading))
+}
