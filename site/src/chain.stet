@@ -1,6 +1,6 @@
 // Which timbers of a hull are still joined to its keel, by a chain of nails.
 
-const most_timbers = 12
+pub const most_timbers = 12
 
 // A timber is the keel or a plank, and is known by its number.
 pub type Timber = Int where 0 <= it < most_timbers

@@ -4,7 +4,7 @@ import ./sea { Goal, Heading, Spot, all_goals }
 import ./ship { Ship, Side, launch }
 
 // The harbor closes after this round.
-pub const last_round = 8
+pub const last_round = 7
 
 pub const ship_count = 6
 

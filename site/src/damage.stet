@@ -1,0 +1,57 @@
+// How the opponent judges damage: by what would detach, now and on the rest of the way home.
+import ./chain { Nail, is_chained }
+import ./game { last_round }
+import ./hull { Hull, Loss, Plank }
+import ./sea { Heading, Lane, finish, mountain_from, reach }
+
+// One crate is worth more than all of a ship's planks together.
+const crate_worth = 1000
+const plank_worth = 30
+
+// A ship expects to be exposed in this many of every hundred later rounds.
+const exposed_percent = 65
+
+fn worth(planks: [Plank]) -> Int {
+  planks.sum(plank => plank_worth + crate_worth * Int(plank.crates))
+}
+
+pub fn damage(loss: Loss) -> Int {
+  claim result == plank_worth * loss.fallen.size + crate_worth * loss.crates()
+
+  worth(loss.fallen)
+}
+
+// The opponent never prefers to lose a crate in order to keep spare planks.
+pub proof fn cargo_outweighs_planks(a: Loss, b: Loss) {
+  require a.crates() < b.crates() and a.fallen.size <= chain.most_timbers
+  claim damage(a) < damage(b)
+}
+
+// A ship's nails say which planks it has too, so they can stand for its hull.
+data Voyage { nails: List<Nail>, progress: Int, round: Int }
+
+// Looks down the rest of a ship's course, and remembers what it has worked out.
+pub type Lookout { known: Map<Voyage, Int> = Map() }
+
+pub fn Lookout.new() -> Lookout { Lookout {} }
+
+// The damage that a hull can expect, if it gets this far in this round, and then keeps to the inner
+// lane and steers as well as it can. Missing the tide loses everything.
+pub fn Lookout.damage_ahead(edit self, hull: Hull, progress: Int, round: Int) -> Int {
+  if round > last_round { return worth(hull.planks) }
+  if progress >= finish or hull.nails.is_empty() { return 0 }
+  voyage = Voyage { nails: copy hull.nails, progress, round }
+  if @known.get(voyage) is some(known) { return known }
+
+  var least = worth(hull.planks)
+  for heading in Heading.all {
+    loss = hull.pulled_toward(mountain_from(:inner, heading))
+    next = progress + reach(:inner, heading)
+    exposed = damage(loss) + @damage_ahead(loss.left, next, round + 1)
+    sheltered = @damage_ahead(hull, next, round + 1)
+    least = min(least, (exposed * exposed_percent + sheltered * (100 - exposed_percent)) / 100)
+  }
+
+  @known[voyage] = least
+  least
+}

@@ -1,0 +1,117 @@
+// The computer's captain, who weighs each order by the damage that it leaves each fleet facing.
+import random
+import ./damage { Lookout, damage }
+import ./game { Game, Order, ShipId, ship_count }
+import ./sea { Goal, Heading, Lane, Spot, all_goals, can_shift, finish, mountain_from, reach }
+import ./ship { Side }
+
+// A deckhand sees only the next pull, a navigator looks all the way home, and an admiral also plays
+// out the rest of the round.
+pub type Rank = deckhand | navigator | admiral
+
+// Any plan may find its spot taken, so each ray that's left to sail counts as a little damage.
+const ray_worth = 25
+
+// An order, with the damage that its ship faces if it's left exposed and if it's sheltered.
+data Choice { order: Order, side: Side, exposed: Int, sheltered: Int }
+
+// Chooses for the side whose turn it is. The seed only decides between orders that are equally
+// good.
+pub fn choose_order(game: Game, rank: Rank, seed: Int) -> Order? {
+  claim if result is some(order) { game.allows(order.ship, order.goal) }
+
+  var lookout = Lookout(), made = List<Choice>(), open = List<Choice>()
+  for id, ship in game.ships {
+    if ship.awaits_order() {
+      open.append(choices_for(game, id, rank, edit lookout))
+    } else if ship.spot() is some(spot) {
+      order = Order { ship: id, goal: :spot(spot), heading: ship.heading }
+      made.push(weigh(game, order, rank, edit lookout))
+    }
+  }
+
+  open.retain(choice => not made.any(it => it.rules_out(choice)))
+  var rng = random.new(seed)
+  rng.shuffle(edit open)
+  allowed = open.filter(choice => game.allows(choice.order.ship, choice.order.goal))
+  best = allowed.max_by(choice => {
+    if rank == :admiral { gain_by_end_of_round(made, open, choice) } else { gain(made, choice) }
+  })
+
+  best?.order
+}
+
+// Every order for one ship, including those to spots that another may yet leave. Damage is counted
+// from the least that the ship faces unsheltered, so that different ships' choices can be compared.
+fn choices_for(game: Game, id: ShipId, rank: Rank, edit lookout: Lookout) -> List<Choice> {
+  var choices = List<Choice>()
+  for goal in all_goals.filter(it => game.ships[id].can_reach(it)) {
+    for heading in Heading.all {
+      choices.push(weigh(game, Order { ship: id, goal, heading }, rank, edit lookout))
+    }
+  }
+
+  least = choices.map(choice => choice.exposed).min() else panic("a ship can always go somewhere")
+  choices.map(it => Choice { ..it, exposed: it.exposed - least, sheltered: it.sheltered - least })
+}
+
+fn weigh(game: Game, order: Order, rank: Rank, edit lookout: Lookout) -> Choice {
+  (hull, side) = (game.ships[order.ship].hull, game.ships[order.ship].side)
+  :spot(spot) = order.goal else return Choice { order, side, exposed: 0, sheltered: 0 }
+  loss = hull.pulled_toward(mountain_from(spot.lane, order.heading))
+  next = furthest_from(spot, order.heading)
+
+  delay = ray_worth * (finish - spot.ray + max(0, finish - next)) * (1 + hull.crates())
+  var exposed = delay + damage(loss), sheltered = delay
+  if rank != :deckhand {
+    exposed += lookout.damage_ahead(loss.left, next, game.round + 1)
+    sheltered += lookout.damage_ahead(hull, next, game.round + 1)
+  }
+
+  Choice { order, side, exposed, sheltered }
+}
+
+// How far a ship that lies this way could get with its next order.
+fn furthest_from(spot: Spot, heading: Heading) -> Int {
+  fastest = Lane.all.first_where(lane => can_shift(spot.lane, heading, lane)) else spot.lane
+  spot.ray + reach(fastest, heading)
+}
+
+fn Choice.shelters(self, other: Choice) -> Bool {
+  @order.goal is :spot(near)
+    and other.order.goal is :spot(far)
+    and near.ray == far.ray
+    and near.lane.radius < far.lane.radius
+}
+
+fn Choice.rules_out(self, other: Choice) -> Bool {
+  @order.ship == other.order.ship or (@order.goal is :spot(_) and @order.goal == other.order.goal)
+}
+
+// What a choice is worth to its side after those that were made. Giving shelter counts for it if
+// that's to a friend, and against it if it's to a rival.
+fn gain(made: [Choice], choice: Choice) -> Int {
+  if made.any(it => it.shelters(choice)) { return -choice.sheltered }
+  behind = made.first_where(
+    other => choice.shelters(other) and not made.any(it => it.shelters(other))
+  ) else return -choice.exposed
+  spared = behind.exposed - behind.sheltered
+  (if behind.side == choice.side { spared } else { -spared }) - choice.exposed
+}
+
+// What a choice is worth, if each side then takes its greatest gain until all have sailed.
+fn gain_by_end_of_round(earlier: [Choice], choices: [Choice], first: Choice) -> Int {
+  var made = earlier + [first], total = gain(earlier, first), side = first.side.other()
+  var open = choices.filter(choice => not first.rules_out(choice))
+  while not open.is_empty() {
+    if open.filter(it => it.side == side).max_by(it => gain(made, it)) is some(best) {
+      total += if side == first.side { gain(made, best) } else { -gain(made, best) }
+      open.retain(choice => not best.rules_out(choice))
+      made.push(best)
+    }
+
+    side = side.other()
+  }
+
+  total
+}
