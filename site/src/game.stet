@@ -188,3 +188,9 @@ pub fn Game.winner(self) -> Side? {
   if not @is_over() or lead == 0 { return none }
   if lead > 0 { :saffron } else { :pearl }
 }
+
+// The crates that a side could still land.
+pub fn Game.at_stake(self, side: Side) -> Int {
+  if @is_over() { return 0 }
+  @ships.sum(ship => if ship.side == side and ship.is_racing() { ship.hull.crates() } else { 0 })
+}

@@ -2,7 +2,12 @@
 import ./chain { Nail, Point, Timber, keel }
 import ./hull { Hull, Plank, Strake }
 
-pub type Design = sambuk | dhow | baghlah
+// `beam` is the width of the planking on one side of the keel, amidships.
+pub table Design | beam: Int {
+  sambuk         | 46
+  dhow           | 50
+  baghlah        | 54
+}
 
 pub fn build(design: Design) -> Hull {
   claim not result.nails.is_empty()
