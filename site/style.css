@@ -18,7 +18,7 @@
 .saffron { --timber: #ffcb52; --timber-dark: #eda72c }
 .pearl { --timber: #f2f7fb; --timber-dark: #c2d5e6 }
 
-body { background: var(--night); color: var(--ink) }
+body, main { background: var(--night); color: var(--ink) }
 
 main {
   display: grid;

@@ -1,0 +1,56 @@
+// The chart of the race, with the ships on it and the rays that reach them.
+import ./diagram { Diagram }
+import ./game { Game }
+import ./hull { Loss }
+import ./mountain { Mountain }
+import ./plotting { plot_ship, plot_spot, rim_radius, wedge }
+import ./scenery { Sea, Town }
+import ./sea { Spot }
+import ./ship { Ship }
+
+// `children` are drawn over the sea, in the chart's own units.
+pub view Chart(game: Game, nails_drawn: Int, children: view()) {
+  <svg class="chart" viewBox="-1270 -1270 2540 2540" role="group" aria-label="Chart of the race">
+    <Sea/>
+    for id, ship in game.ships key id {
+      if ship.spot() is some(spot) and game.forecast(id) is not none {
+        <Beam spot={spot} is_pulling={game.is_pull_due()}/>
+      }
+    }
+    <Mountain nails={nails_drawn}/>
+    <Town/>
+    for id, ship in game.ships key id { <Vessel ship={ship} threat={game.forecast(id)}/> }
+    children()
+  </svg>
+}
+
+// A ray as far as the first ship on it, and the calm water behind that ship.
+view Beam(spot: Spot, is_pulling: Bool) {
+  at = plot_spot(spot)
+
+  <g class="beam" class.pulling={is_pulling} data-ray={spot.ray} transform="rotate({at.angle})">
+    <path class="glare" d={wedge(0.5, 150.0, at.radius)}/>
+    <line class="pull" y1={at.radius} y2="150"/>
+    <path class="lee" d={wedge(0.8, at.radius, rim_radius)}/>
+  </g>
+}
+
+view Vessel(ship: Ship, threat: Loss?) {
+  at = plot_ship(ship)
+  turn = F64(ship.heading.turns) * 45.0
+
+  <g
+    class="vessel {ship.side.name}"
+    class.sunk={ship.place is :sunk(_)}
+    data-ship={ship.name()}
+    aria-hidden="true"
+    style.transform="rotate({at.angle}deg) translateY({at.radius}px) rotate({turn}deg)"
+  >
+    <ellipse class="shadow" rx="112" ry="66"/>
+    <Diagram ship={ship} threat={threat}/>
+    <g class="pennant" style.transform="translate(78px, 66px) rotate({-at.angle - turn}deg)">
+      <circle r="25"/>
+      <text>{ship.name().first_bytes(1)}</text>
+    </g>
+  </g>
+}

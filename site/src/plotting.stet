@@ -1,0 +1,44 @@
+// Where things go on the chart. The mountain is at the origin, the harbor is straight below it, and
+// the race runs counterclockwise.
+import ./sea { Lane, Spot, ray_count }
+import ./ship { Ship }
+
+// The harbor is two rays wide, with a column of berths for each side.
+pub const degrees_per_ray = 360.0 / F64(ray_count + 2)
+
+pub const shore_radius = 500.0
+pub const rim_radius = 1185.0
+
+// This is where SVG's `rotate(angle) translate(0 radius)` leads.
+pub data Position { angle: F64, radius: F64 }
+
+pub fn Position.x(self) -> F64 { (-@radius * @angle.to_radians().sin()).round_to(1) }
+
+pub fn Position.y(self) -> F64 { (@radius * @angle.to_radians().cos()).round_to(1) }
+
+fn Position.pair(self) -> Text { "{@x()} {@y()}" }
+
+pub fn angle_of(progress: Int) -> F64 { -(F64(progress) + 0.5) * degrees_per_ray }
+
+pub fn plot_spot(spot: Spot) -> Position {
+  Position { angle: angle_of(spot.ray), radius: F64(spot.lane.radius) }
+}
+
+// A ship comes home to its own berth, a whole turn later, so that it's never seen to sail backward.
+pub fn plot_ship(ship: Ship) -> Position {
+  angle = angle_of(if ship.side == :saffron { 0 } else { -1 })
+  radius = F64(Lane.all[Int(ship.design)].radius)
+  match ship.place {
+    :at_sea(spot) | :sunk(spot) => plot_spot(spot)
+    :in_port => Position { angle, radius }
+    :landed => Position { angle: angle - 360.0, radius }
+  }
+}
+
+// The path of a slice of the sea that points straight down, and is this many rays wide.
+pub fn wedge(rays: F64, near: F64, far: F64) -> Text {
+  angle = rays * degrees_per_ray / 2.0
+  (a, b) = (Position { angle, radius: near }, Position { angle: -angle, radius: near })
+  (c, d) = (Position { angle: -angle, radius: far }, Position { angle, radius: far })
+  "M{a.pair()}A{near} {near} 0 0 0 {b.pair()}L{c.pair()}A{far} {far} 0 0 1 {d.pair()}Z"
+}
