@@ -32,6 +32,9 @@ main {
 .quarterdeck { display: grid; grid-template-columns: minmax(0, 1fr); gap: 0.55rem }
 h1 { margin: 0; font-size: 1.6rem; line-height: 1.1; color: var(--gold) }
 
+.turn { display: flex; justify-content: space-between; gap: 1rem; margin: 0 }
+.round { color: var(--faint) }
+
 @media (prefers-reduced-motion: reduce) {
   * { animation-duration: 0s !important; animation-delay: 0s !important; transition: none !important }
 }

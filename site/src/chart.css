@@ -9,6 +9,7 @@
 .vessel, .pennant { transition: transform 0.6s ease-in-out, opacity 1.5s }
 .vessel.sunk { opacity: 0 }
 .shadow { fill: #04101f; opacity: 0.3 }
+.selected .shadow { fill: #fff3d1; opacity: 0.45; scale: 1.12 1.3; stroke: #fff; stroke-width: 5 }
 .pennant circle { fill: var(--night); stroke: var(--timber); stroke-width: 4 }
 .pennant text { fill: var(--timber); font: bold 31px var(--font-sans); text-anchor: middle; dominant-baseline: central }
 

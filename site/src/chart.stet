@@ -1,6 +1,6 @@
 // The chart of the race, with the ships on it and the rays that reach them.
 import ./diagram { Diagram }
-import ./game { Game }
+import ./game { Game, ShipId }
 import ./hull { Loss }
 import ./mountain { Mountain }
 import ./plotting { plot_ship, plot_spot, rim_radius, wedge }
@@ -9,7 +9,7 @@ import ./sea { Spot }
 import ./ship { Ship }
 
 // `children` are drawn over the sea, in the chart's own units.
-pub view Chart(game: Game, nails_drawn: Int, children: view()) {
+pub view Chart(game: Game, selected: ShipId?, nails_drawn: Int, children: view()) {
   <svg class="chart" viewBox="-1270 -1270 2540 2540" role="group" aria-label="Chart of the race">
     <Sea/>
     for id, ship in game.ships key id {
@@ -19,7 +19,9 @@ pub view Chart(game: Game, nails_drawn: Int, children: view()) {
     }
     <Mountain nails={nails_drawn}/>
     <Town/>
-    for id, ship in game.ships key id { <Vessel ship={ship} threat={game.forecast(id)}/> }
+    for id, ship in game.ships key id {
+      <Vessel ship={ship} threat={game.forecast(id)} is_selected={selected == id}/>
+    }
     children()
   </svg>
 }
@@ -35,12 +37,13 @@ view Beam(spot: Spot, is_pulling: Bool) {
   </g>
 }
 
-view Vessel(ship: Ship, threat: Loss?) {
+view Vessel(ship: Ship, threat: Loss?, is_selected: Bool) {
   at = plot_ship(ship)
   turn = F64(ship.heading.turns) * 45.0
 
   <g
     class="vessel {ship.side.name}"
+    class.selected={is_selected}
     class.sunk={ship.place is :sunk(_)}
     data-ship={ship.name()}
     aria-hidden="true"

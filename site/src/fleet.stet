@@ -1,8 +1,10 @@
 // One side's score, and a card for each of its ships.
 import ./diagram { Diagram }
+import ./draft
 import ./game { Game, ShipId }
+import ./race
 import ./ship { Side }
-import ./words { ship_status }
+import ./words { crates, ship_status }
 
 pub view Fleet(game: Game, side: Side, captain: Str) {
   <section
@@ -25,16 +27,20 @@ pub view Fleet(game: Game, side: Side, captain: Str) {
 view ShipCard(game: Game, id: ShipId) {
   ship = game.ships[id]
   threat = game.forecast(id)
+  nails = ship.hull.nails.size.with_noun("nail", "nails")
 
   <li data-ship={ship.name()} class.at-risk={threat is not none}>
-    <svg
-      viewBox="-108 -68 228 136"
-      role="img"
-      aria-label="{words.crates(ship.hull.crates())}, {ship.hull.nails.size.with_noun("nail", "nails")}"
+    <button
+      class="plain"
+      aria-pressed={draft.ship_id == id}
+      disabled={not race.awaits_person or not game.may_sail(id)}
+      on.click={draft.pick_ship(id)}
     >
-      <Diagram ship={ship} threat={threat}/>
-    </svg>
-    <b>{ship.name()}</b>
-    <small>{ship_status(game, id)}</small>
+      <svg viewBox="-108 -64 228 128" role="img" aria-label="{crates(ship.hull.crates())}, {nails}">
+        <Diagram ship={ship} threat={threat}/>
+      </svg>
+      <b>{ship.name()}</b>
+      <small>{ship_status(game, id)}</small>
+    </button>
   </li>
 }

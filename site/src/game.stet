@@ -55,6 +55,10 @@ pub fn Game.may_sail(self, id: ShipId) -> Bool {
   @ships[id].awaits_order() and @turn() == @ships[id].side
 }
 
+pub fn Game.ready_ships(self) -> List<ShipId> {
+  List.filled_by(ship_count, id => ShipId(id)).filter(id => @may_sail(id))
+}
+
 pub fn Game.allows(self, id: ShipId, goal: Goal) -> Bool {
   @ships[id].can_reach(goal) and @may_sail(id) and match goal {
     :spot(spot) => @ships[id].spot() == spot or not @ships.any(ship => ship.spot() == spot)

@@ -96,7 +96,7 @@ test "whatever is ordered, there's always a next step until the race ends" (pick
     pick = Int(picks.get(steps) else 0)
     steps += 1
     if game.pull() { continue }
-    ready = [0, 1, 2, 3, 4, 5].filter(id => game.may_sail(id))
+    ready = game.ready_ships()
     ship = ready[pick % ready.size]
     goals = game.goals(ship)
     expect game.give(Order { ship, goal: goals[pick % goals.size], heading: Heading.all[pick % 5] })

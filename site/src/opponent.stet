@@ -2,7 +2,7 @@
 import random
 import ./damage { Lookout, damage }
 import ./game { Game, Order, ShipId, ship_count }
-import ./sea { Goal, Heading, Lane, Spot, all_goals, can_shift, finish, mountain_from, reach }
+import ./sea { Heading, all_goals, best_reach, finish, mountain_from }
 import ./ship { Side }
 
 // A deckhand sees only the next pull, a navigator looks all the way home, and an admiral also plays
@@ -59,7 +59,7 @@ fn weigh(game: Game, order: Order, rank: Rank, edit lookout: Lookout) -> Choice 
   (hull, side) = (game.ships[order.ship].hull, game.ships[order.ship].side)
   :spot(spot) = order.goal else return Choice { order, side, exposed: 0, sheltered: 0 }
   loss = hull.pulled_toward(mountain_from(spot.lane, order.heading))
-  next = furthest_from(spot, order.heading)
+  next = spot.ray + best_reach(spot.lane, order.heading)
 
   delay = ray_worth * (finish - spot.ray + max(0, finish - next)) * (1 + hull.crates())
   var exposed = delay + damage(loss), sheltered = delay
@@ -69,12 +69,6 @@ fn weigh(game: Game, order: Order, rank: Rank, edit lookout: Lookout) -> Choice 
   }
 
   Choice { order, side, exposed, sheltered }
-}
-
-// How far a ship that lies this way could get with its next order.
-fn furthest_from(spot: Spot, heading: Heading) -> Int {
-  fastest = Lane.all.first_where(lane => can_shift(spot.lane, heading, lane)) else spot.lane
-  spot.ray + reach(fastest, heading)
 }
 
 fn Choice.shelters(self, other: Choice) -> Bool {

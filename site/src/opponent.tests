@@ -15,7 +15,7 @@ fn race(saffron: Rank?, pearl: Rank?, seed: Int) -> Game {
 }
 
 fn dash(game: Game) -> Order? {
-  ship = try [0, 1, 2, 3, 4, 5].first_where(id => game.may_sail(id))
+  ship = try game.ready_ships().first()
   Order { ship, goal: try game.goals(ship).last(), heading: :ahead }
 }
 

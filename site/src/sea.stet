@@ -47,6 +47,15 @@ pub fn can_shift(from: Lane, heading: Heading, to: Lane) -> Bool {
   shift.abs() <= 1 and shift * heading.turns >= 0
 }
 
+fn fastest_lane(from: Lane, heading: Heading) -> Lane {
+  Lane.all.first_where(lane => can_shift(from, heading, lane)) else from
+}
+
+// The most rays that a ship which lies this way can gain with its next order.
+pub fn best_reach(from: Lane, heading: Heading) -> Int {
+  reach(fastest_lane(from, heading), heading)
+}
+
 // Every spot in the order of the race, and then the harbor.
 pub const all_goals: List<Goal> = list_goals()
 

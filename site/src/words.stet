@@ -1,6 +1,9 @@
 // What the page says about ships and their losses.
 import ./game { Game, ShipId }
 import ./hull { Loss }
+import ./logbook { Logbook }
+import ./sea { Goal }
+import ./ship { Side }
 
 pub fn crates(count: Int) -> Text { count.with_noun("crate", "crates") }
 
@@ -19,4 +22,54 @@ pub fn ship_status(game: Game, id: ShipId) -> Text {
     _ if not ship.has_sailed => "Yet to sail"
     else => if game.forecast(id) is some(loss) { "Risks {toll(loss)}" } else { "Sheltered" }
   }
+}
+
+pub fn goal_label(game: Game, goal: Goal) -> Text {
+  :spot(spot) = goal else return "Land at the harbor"
+  shelter = if game.shield(spot) is some(id) { ", behind {game.ships[id].name()}" } else { "" }
+  "Ray {spot.ray}, {spot.lane.name} lane{shelter}"
+}
+
+// What the end of this round holds for a ship.
+pub fn outlook(game: Game, id: ShipId) -> Text {
+  ship = game.ships[id]
+  if ship.awaits_order() { return "She waits for your turn." }
+  if ship.place == :landed {
+    return "She makes the harbor, and lands {crates(ship.hull.crates())}."
+  }
+
+  spot = ship.spot() else return "She has lost her last nail, and sunk."
+  if game.shield(spot) is some(shield) {
+    return "She shelters behind {game.ships[shield].name()}, and loses nothing this round."
+  }
+
+  loss = ship.loss_in(spot.lane)
+  fall = if loss.fallen.is_empty() {
+    "but every plank holds"
+  } else {
+    "and with it {wreckage(loss)}"
+  }
+
+  "She's first on ray {spot.ray}, {ship.heading.exposes} to the mountain. "
+    + "The red nail goes, {fall}."
+}
+
+fn wreckage(loss: Loss) -> Text {
+  if loss.crates() == 0 {
+    return loss.fallen.size.with_noun("spare plank", "spare planks")
+  }
+
+  "{loss.fallen.size.with_noun("plank", "planks")} and {crates(loss.crates())}"
+}
+
+pub fn captain(book: Logbook, side: Side) -> Text {
+  rank = book.rival else return if side == :saffron { "First player" } else { "Second player" }
+  if side == :saffron { "You" } else { "The {rank.name}" }
+}
+
+pub fn prompt(book: Logbook, game: Game) -> Text {
+  if game.is_over() { return "The race is over" }
+  side = game.turn() else return "The mountain pulls…"
+  if book.rival is none { return "{side.label}'s order" }
+  if book.is_person(side) { "Your order" } else { "{captain(book, side)} is thinking…" }
 }

@@ -1,0 +1,49 @@
+// The order that a person is putting together, which changes nothing until it's given.
+import ./game { Game, Order, ShipId }
+import ./race
+import ./sea { Goal, Heading }
+
+// A draft only counts in the position that it was begun in, so it can never outlive its turn.
+data Draft { position: Game, ship: ShipId, goal: Goal? = none, heading: Heading = :ahead }
+
+var latest: Draft? = none
+
+live current = if @latest?.position == race.game and race.awaits_person { @latest } else { fresh() }
+
+// This is none unless it's a person's turn.
+pub live ship_id = @current?.ship
+pub live goal: Goal? = @current?.goal
+pub live heading = @current?.heading else Heading.ahead
+pub live goals: List<Goal> = if @ship_id is some(id) { race.game.goals(id) } else { [] }
+
+// The race as it would stand if the order were given.
+pub live preview = with_order(race.game, order())
+
+fn fresh() -> Draft? {
+  if not race.awaits_person { return none }
+  Draft { position: race.game, ship: try race.game.ready_ships().first() }
+}
+
+fn order() -> Order? {
+  Order { ship: try @ship_id, goal: try @goal, heading: @heading }
+}
+
+fn with_order(take position: Game, given: Order?) -> Game {
+  if given is some(it) { _ = position.give(it) }
+  position
+}
+
+pub fn pick_ship(id: ShipId) {
+  if @ship_id != id and race.game.may_sail(id) { @latest = Draft { position: race.game, ship: id } }
+}
+
+pub fn pick_goal(picked: Goal) { @latest = Draft { ..(@current else return), goal: picked } }
+
+pub fn pick_heading(picked: Heading) {
+  @latest = Draft { ..(@current else return), heading: picked }
+}
+
+pub fn give() {
+  race.play(:order(order() else return))
+  @latest = none
+}

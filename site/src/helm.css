@@ -1,0 +1,23 @@
+.helm { display: grid; grid-template-columns: auto minmax(0, 1fr); gap: 0.55rem 0.9rem; padding: 0.7rem; border: 1px solid var(--rule); border-radius: 10px; background: var(--panel) }
+
+.close-up { height: clamp(10.5rem, 30vh - 2.5rem, 14.5rem); border-radius: 8px; background: #124b72 }
+.close-up.exposed { background: linear-gradient(#8c3a4e, #124b72 45%) }
+.field { stroke: var(--gold); stroke-dasharray: 2 7; opacity: 0.35 }
+.peak { fill: #221f38; stroke: #8f8abb; stroke-linejoin: round }
+.turntable { transition: transform 0.35s }
+
+.orders { display: flex; flex-direction: column; gap: 0.3rem }
+.orders button { margin-top: auto }
+h2 { margin: 0; font: bold 1.3rem var(--font-heading) }
+h2 small { font: 0.8rem var(--font-sans); color: var(--faint) }
+p { margin: 0; font-size: 0.88rem; line-height: 1.35 }
+
+.headings { grid-column: 1 / -1; display: grid; grid-template-columns: repeat(5, minmax(0, 1fr)); gap: 0.3rem }
+.headings button { display: flex; flex-direction: column; justify-content: start; align-items: center; gap: 0; min-height: 6.6rem; padding: 0.2rem 0; border: 1px solid var(--rule); border-radius: 8px; font-size: 0.8rem; line-height: 1.25; text-align: center; cursor: pointer }
+.headings button:disabled { opacity: 0.4; cursor: default }
+.headings button:enabled:hover { background: #1b2f4f }
+.headings button[aria-pressed="true"] { border-color: var(--gold); background: #22395e; box-shadow: 0 0 0 1px var(--gold) }
+.headings svg { width: 3.1rem; height: 3.1rem }
+.headings small { font-size: 0.72rem; color: var(--faint) }
+.headings .toll { color: var(--calm) }
+.headings .costly .toll { color: var(--peril) }

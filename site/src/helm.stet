@@ -1,0 +1,83 @@
+// The helm, where a person turns a ship, sees which nail that offers, and gives the order.
+import ./diagram { Diagram }
+import ./draft
+import ./game { ShipId }
+import ./hull { Loss }
+import ./sea { Heading, best_reach }
+import ./ship { Ship }
+import ./words { outlook, toll }
+
+pub view Helm(id: ShipId) {
+  ship = draft.preview.ships[id]
+
+  <section class="helm" aria-label="Helm">
+    <CloseUp ship={ship} threat={draft.preview.forecast(id)}/>
+    <div class="orders">
+      <h2>
+        {ship.name()} " " <small>"{ship.design.name}, {words.crates(ship.hull.crates())}"</small>
+      </h2>
+      <p class="outlook" aria-live="polite">
+        if draft.ship_id == id and draft.goal is none {
+          "Choose a ring on the chart to sail her to. Then turn her, to decide which nail the mountain gets."
+        } else {
+          {outlook(draft.preview, id)}
+        }
+      </p>
+      <button class="primary" disabled={draft.goal is none} on.click={draft.give()}>
+        "Give the order"
+      </button>
+    </div>
+    <div class="headings" role="group" aria-label="Heading">
+      for heading in Heading.all { <HeadingButton ship={Ship { ..ship, heading }}/> }
+    </div>
+  </section>
+}
+
+// The ship as the mountain sees it, with the mountain at the top.
+view CloseUp(ship: Ship, threat: Loss?) {
+  <svg
+    class="close-up"
+    class.exposed={threat is not none}
+    viewBox="-125 -145 250 265"
+    role="img"
+    aria-label="{ship.name()}, with her {ship.heading.exposes} to the mountain"
+  >
+    for x in [-90, -45, 0, 45, 90] {
+      <line class="field" x1={x} y1="115" x2={x * 3 / 4} y2="-145"/>
+    }
+    <path class="peak" d="M-34 -116L-20 -132L-13 -125L0 -142L12 -124L19 -131L34 -116Z"/>
+    <g class="turntable" style.transform="rotate({ship.heading.turns * 45}deg)">
+      <Diagram ship={ship} threat={threat} key={ship.name()}/>
+    </g>
+  </svg>
+}
+
+// `ship` lies the way that this button would turn it.
+view HeadingButton(ship: Ship) {
+  spot = if draft.goal is some(:spot(picked)) { some(picked) } else { none }
+  threat = if spot is some(at) and draft.preview.shield(at) is none {
+    some(ship.loss_in(at.lane))
+  } else {
+    none
+  }
+
+  <button
+    class="plain"
+    class.costly={threat is some(loss) and loss.crates() > 0}
+    data-heading={ship.heading.name}
+    aria-pressed={spot is not none and draft.heading == ship.heading}
+    disabled={spot is none}
+    on.click={draft.pick_heading(ship.heading)}
+  >
+    <svg viewBox="-112 -112 224 224" aria-hidden="true">
+      <g transform="rotate({ship.heading.turns * 45})"><Diagram ship={ship} threat={threat}/></g>
+    </svg>
+    <b>{ship.heading.label}</b>
+    if spot is some(at) {
+      <small class="toll">
+        if threat is some(loss) { "Lose {toll(loss)}" } else { "Safe" }
+      </small>
+      <small class="speed">"Speed {best_reach(at.lane, ship.heading)}"</small>
+    }
+  </button>
+}

@@ -1,0 +1,47 @@
+// A race as the list of its moves, from which everything else is worked out.
+import ./game { Game, Order }
+import ./hull { Loss }
+import ./opponent { Rank }
+import ./ship { Ship, Side }
+
+pub type Move = order(Order) | pull
+
+// `rival` is the computer's rank, and none if two people share the screen.
+pub data Logbook { rival: Rank? = :navigator, moves: List<Move> = [] }
+
+// One nail that the mountain drew, with the ship as it was just before.
+pub data Strike { round: Int, ship: Ship, loss: Loss }
+
+pub data Replay { game: Game, strikes: List<Strike> }
+
+pub fn Logbook.is_person(self, side: Side) -> Bool { side == :saffron or @rival is none }
+
+fn Logbook.is_by_person(self, move: Move) -> Bool {
+  move is :order(order) and @is_person(Game().ships[order.ship].side)
+}
+
+pub fn Logbook.last_persons_order(self) -> Order? {
+  if @moves.last_where(move => @is_by_person(move)) is some(:order(order)) { order } else { none }
+}
+
+pub fn Logbook.replay(self) -> Replay {
+  var replay = Replay { game: Game(), strikes: [] }
+  for move in @moves { _ = replay.play(move) }
+  replay
+}
+
+// A move that the rules don't allow is left out.
+pub fn Logbook.record(edit self, move: Move) {
+  var replay = @replay()
+  if replay.play(move) { @moves.push(move) }
+}
+
+fn Replay.play(edit self, move: Move) -> Bool {
+  if move is :order(order) { return @game.give(order) }
+  if not @game.is_pull_due() { return false }
+  for id, ship in @game.ships {
+    if @game.forecast(id) is some(loss) { @strikes.push(Strike { round: @game.round, ship, loss }) }
+  }
+
+  @game.pull()
+}

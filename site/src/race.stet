@@ -1,0 +1,34 @@
+// The race that's being sailed, and the moves that the computer and the mountain make in it.
+import ./logbook { Logbook, Move }
+import ./opponent { choose_order }
+import ./game { ShipId }
+
+// Each move is given time to be seen before the next one.
+const pause_after_order = 1.1s
+const pause_after_pull = 2.4s
+
+pub var book = Logbook {}
+
+live replay = @book.replay()
+pub live game = @replay.game
+pub live strikes = @replay.strikes
+pub live has_just_pulled = @book.moves.last() == Move.pull
+pub live awaits_person = @game.turn() is some(side) and @book.is_person(side)
+
+// The ship that a person last gave an order to.
+pub live last_helmed: ShipId = @book.last_persons_order()?.ship else 0
+
+pub fn play(move: Move) { @book.record(move) }
+
+task move_unaided {
+  run while not @awaits_person and not @game.is_over()
+  restart on @book
+
+  await sleep(if @has_just_pulled { pause_after_pull } else { pause_after_order })
+  if @game.is_pull_due() {
+    play(:pull)
+  } else if @book.rival is some(rank) {
+    order = choose_order(@game, rank, Random.below(1_000_000)) else panic("no ship can sail")
+    play(:order(order))
+  }
+}
