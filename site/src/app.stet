@@ -1,30 +1,35 @@
 import ./chart { Chart }
 import ./draft
 import ./fleet { Fleet }
-import ./game { last_round }
 import ./helm { Helm }
 import ./race
+import ./reports { Outcome, Tide, Toll }
 import ./ship { Side }
 import ./targets { Targets }
 import ./words
+import ./wreckage { Wreckage }
 
 view Page() {
   <main class="dark">
     <Chart game={draft.preview} selected={draft.ship_id} nails_drawn={race.strikes.size}>
-      <Targets/>
+      <g><Targets/></g>
+      for strike in race.fresh_strikes key strike.ship.name() { <Wreckage strike={strike}/> }
     </Chart>
     <div class="quarterdeck">
       <h1>"Fleets at the Lodestone"</h1>
       <p class="turn" role="status">
         <b class="prompt">{words.prompt(race.book, race.game)}</b>
-        if not race.game.is_over() {
-          <span class="round">"Round {race.game.round} of {last_round}"</span>
-        }
+        if not race.game.is_over() { <Tide game={race.game}/> }
       </p>
-      <Helm id={draft.ship_id else race.last_helmed}/>
+      if race.game.is_over() {
+        <Outcome book={race.book} game={race.game} on.again={race.start(race.book.rival)}/>
+      } else {
+        <Helm id={draft.ship_id else race.last_helmed}/>
+      }
       for side in Side.all {
         <Fleet game={race.game} side={side} captain={words.captain(race.book, side)}/>
       }
+      <Toll strikes={race.strikes}/>
     </div>
   </main>
 }

@@ -1,4 +1,5 @@
 import test_tabs { css, open_tab }
+import ./steps { dash_to_the_end, text_of }
 
 with test_tabs
 
@@ -9,4 +10,17 @@ test "each ship's card shows its planks, nails and crates" {
   expect tab.count(css("li[data-ship=Roc] .nail")) == 14
   expect tab.count(css("li[data-ship=Roc] .crate")) == 7
   expect tab.count(css("li[data-ship=Minnow] .crate")) == 3
+}
+
+test "a headlong dash loses to the navigator, and the next race starts afresh" {
+  set_time_limit(120s)
+  tab = open_tab("/")
+  dash_to_the_end(tab)
+  expect text_of(tab, ".outcome h2") == "The navigator wins"
+  expect tab.count(css(".quay.saffron i")) == tab.count(css(".vessel.saffron .crate"))
+  expect tab.count(css(".caught")) > 0
+
+  tab.click("Race again")
+  expect text_of(tab, ".round") == "Round 1 of 7"
+  expect tab.count(css(".vessel .crate")) == 30 and tab.count(css(".caught")) == 0
 }

@@ -11,6 +11,9 @@ const plank_worth = 30
 // A ship expects to be exposed in this many of every hundred later rounds.
 const exposed_percent = 65
 
+// It expects to find the spot that it wanted taken this often, and to fall a ray short.
+const crowded_percent = 25
+
 fn worth(planks: [Plank]) -> Int {
   planks.sum(plank => plank_worth + crate_worth * Int(plank.crates))
 }
@@ -38,7 +41,8 @@ pub fn Lookout.new() -> Lookout { Lookout {} }
 // The damage that a hull can expect, if it gets this far in this round, and then keeps to the inner
 // lane and steers as well as it can. Missing the tide loses everything.
 pub fn Lookout.damage_ahead(edit self, hull: Hull, progress: Int, round: Int) -> Int {
-  if round > last_round { return worth(hull.planks) }
+  furthest = progress + Lane.inner.speed * (last_round - round)
+  if round > last_round or furthest < finish { return worth(hull.planks) }
   if progress >= finish or hull.nails.is_empty() { return 0 }
   voyage = Voyage { nails: copy hull.nails, progress, round }
   if @known.get(voyage) is some(known) { return known }
@@ -49,9 +53,14 @@ pub fn Lookout.damage_ahead(edit self, hull: Hull, progress: Int, round: Int) ->
     next = progress + reach(:inner, heading)
     exposed = damage(loss) + @damage_ahead(loss.left, next, round + 1)
     sheltered = @damage_ahead(hull, next, round + 1)
-    least = min(least, (exposed * exposed_percent + sheltered * (100 - exposed_percent)) / 100)
+    least = min(least, blend(exposed, exposed_percent, sheltered))
   }
 
-  @known[voyage] = least
-  least
+  expected = blend(@damage_ahead(hull, progress - 1, round), crowded_percent, least)
+  @known[voyage] = expected
+  expected
+}
+
+fn blend(risk: Int, percent: Int, otherwise: Int) -> Int {
+  (risk * percent + otherwise * (100 - percent)) / 100
 }

@@ -5,8 +5,8 @@ import ./game { Game, Order, ShipId, ship_count }
 import ./sea { Heading, all_goals, best_reach, finish, mountain_from }
 import ./ship { Side }
 
-// A deckhand sees only the next pull, a navigator looks all the way home, and an admiral also plays
-// out the rest of the round.
+// A deckhand sees only the next pull on one ship. A navigator looks all the way home, and minds
+// whom it shelters. An admiral also plays out the rest of the round.
 pub type Rank = deckhand | navigator | admiral
 
 // Any plan may find its spot taken, so each ray that's left to sail counts as a little damage.
@@ -34,8 +34,10 @@ pub fn choose_order(game: Game, rank: Rank, seed: Int) -> Order? {
   var rng = random.new(seed)
   rng.shuffle(edit open)
   allowed = open.filter(choice => game.allows(choice.order.ship, choice.order.goal))
-  best = allowed.max_by(choice => {
-    if rank == :admiral { gain_by_end_of_round(made, open, choice) } else { gain(made, choice) }
+  best = allowed.max_by(choice => match rank {
+    :deckhand => own_gain(made, choice)
+    :navigator => gain(made, choice)
+    :admiral => gain_by_end_of_round(made, open, choice)
   })
 
   best?.order
@@ -82,15 +84,19 @@ fn Choice.rules_out(self, other: Choice) -> Bool {
   @order.ship == other.order.ship or (@order.goal is :spot(_) and @order.goal == other.order.goal)
 }
 
-// What a choice is worth to its side after those that were made. Giving shelter counts for it if
-// that's to a friend, and against it if it's to a rival.
+fn is_sheltered(made: [Choice], choice: Choice) -> Bool { made.any(it => it.shelters(choice)) }
+
+// What a choice is worth to its own ship, after those that were made.
+fn own_gain(made: [Choice], choice: Choice) -> Int {
+  if is_sheltered(made, choice) { -choice.sheltered } else { -choice.exposed }
+}
+
+// What it's worth to its side, which gains by sheltering a friend and loses by sheltering a rival.
 fn gain(made: [Choice], choice: Choice) -> Int {
-  if made.any(it => it.shelters(choice)) { return -choice.sheltered }
-  behind = made.first_where(
-    other => choice.shelters(other) and not made.any(it => it.shelters(other))
-  ) else return -choice.exposed
+  behind = made.first_where(other => choice.shelters(other) and not is_sheltered(made, other))
+    else return own_gain(made, choice)
   spared = behind.exposed - behind.sheltered
-  (if behind.side == choice.side { spared } else { -spared }) - choice.exposed
+  own_gain(made, choice) + if behind.side == choice.side { spared } else { -spared }
 }
 
 // What a choice is worth, if each side then takes its greatest gain until all have sailed.

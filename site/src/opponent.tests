@@ -24,7 +24,7 @@ fn wins_out_of_six(captain: Rank, other: Rank?) -> Int {
     + [1, 2, 3].count(seed => race(other, captain, seed).winner() == :pearl)
 }
 
-test "each rank usually beats the one below, and a navigator always beats a headlong dash" {
+test "over six races, each rank beats the one below it, and a headlong dash beats nobody" {
   set_time_limit(120s)
   expect wins_out_of_six(:deckhand, none) >= 4
   expect wins_out_of_six(:navigator, none) == 6
@@ -35,7 +35,7 @@ test "each rank usually beats the one below, and a navigator always beats a head
 test "a ship that's alone turns so that no cargo detaches" {
   var game = arranged([:landed, at(12, :inner), :landed, :landed, :landed, :landed])
   expect game.pull()
-  expect game.ships[1].loss_in(:inner).crates() == 1
+  expect game.ships[1].loss_in(:inner).crates() == 2
   expect game.give(choose_order(game, each(Rank.all), each(0..4)) else panic("no order"))
   expect game.forecast(1)?.crates() == 0
 }

@@ -1,6 +1,6 @@
 // The race that's being sailed, and the moves that the computer and the mountain make in it.
 import ./logbook { Logbook, Move }
-import ./opponent { choose_order }
+import ./opponent { Rank, choose_order }
 import ./game { ShipId }
 
 // Each move is given time to be seen before the next one.
@@ -13,12 +13,15 @@ live replay = @book.replay()
 pub live game = @replay.game
 pub live strikes = @replay.strikes
 pub live has_just_pulled = @book.moves.last() == Move.pull
+pub live fresh_strikes = @strikes.filter(it => @has_just_pulled and it.round == @game.round - 1)
 pub live awaits_person = @game.turn() is some(side) and @book.is_person(side)
 
 // The ship that a person last gave an order to.
 pub live last_helmed: ShipId = @book.last_persons_order()?.ship else 0
 
 pub fn play(move: Move) { @book.record(move) }
+
+pub fn start(rival: Rank?) { @book = Logbook { rival } }
 
 task move_unaided {
   run while not @awaits_person and not @game.is_over()

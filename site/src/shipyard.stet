@@ -24,9 +24,9 @@ fn sambuk() -> Hull {
   Hull {
     planks: [
       plank(1, :port_outer, -90, -28),
-      plank(2, :port_outer, -28, 32, crates: 1),
+      plank(2, :port_outer, -28, 32, crates: 2),
       plank(3, :port_outer, 32, 100),
-      plank(4, :port_inner, -90, 100, crates: 1),
+      plank(4, :port_inner, -90, 100),
       plank(5, :starboard_inner, -90, 100),
       plank(6, :starboard_outer, -90, -5),
       plank(7, :starboard_outer, -5, 100, crates: 1),
@@ -42,18 +42,18 @@ fn sambuk() -> Hull {
 fn dhow() -> Hull {
   Hull {
     planks: [
-      plank(1, :port_outer, -90, -34),
-      plank(2, :port_outer, -34, 28, crates: 1),
+      plank(1, :port_outer, -90, -34, crates: 1),
+      plank(2, :port_outer, -34, 28, crates: 2),
       plank(3, :port_outer, 28, 100),
-      plank(4, :port_inner, -90, 2, crates: 1),
-      plank(5, :port_inner, 2, 100, crates: 1),
+      plank(4, :port_inner, -90, 2),
+      plank(5, :port_inner, 2, 100),
       plank(6, :starboard_inner, -90, 100),
       plank(7, :starboard_outer, -90, 8, crates: 1),
       plank(8, :starboard_outer, 8, 100, crates: 1),
     ],
     nails: [
-      nail(keel, 4, -68, -6), nail(keel, 5, 74, -6), nail(keel, 6, -30, 6), nail(keel, 6, 2, 6),
-      nail(keel, 6, 40, 6), nail(1, 2, -34, -42), nail(4, 1, -56, -28), nail(5, 2, 14, -30),
+      nail(keel, 4, -78, -6), nail(keel, 5, 74, -6), nail(keel, 6, -30, 6), nail(keel, 6, 2, 6),
+      nail(keel, 6, 40, 6), nail(1, 2, -34, -42), nail(4, 1, -70, -25), nail(5, 2, 14, -30),
       nail(5, 3, 60, -25), nail(6, 7, -62, 27), nail(6, 8, 56, 26),
     ],
   }
@@ -64,11 +64,11 @@ fn baghlah() -> Hull {
   Hull {
     planks: [
       plank(1, :port_outer, -90, -38),
-      plank(2, :port_outer, -38, 38, crates: 2),
+      plank(2, :port_outer, -38, 38, crates: 3),
       plank(3, :port_outer, 38, 100),
       plank(4, :port_inner, -90, -4, crates: 1),
       plank(5, :port_inner, -4, 100, crates: 1),
-      plank(6, :starboard_inner, -90, 10, crates: 1),
+      plank(6, :starboard_inner, -90, 10),
       plank(7, :starboard_inner, 10, 100),
       plank(8, :starboard_outer, -90, -30),
       plank(9, :starboard_outer, -30, 42, crates: 2),

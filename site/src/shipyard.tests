@@ -32,3 +32,13 @@ test "no two nails are ever equally near the mountain" {
     }
   }
 }
+
+test "a ship that never turns or shelters loses most of her cargo on the shortest way round" {
+  built = build(each(Design.all))
+  var worn = copy built
+  for _ in 0..4 {
+    worn = worn.pulled_toward(mountain_from(:inner, :ahead)).left
+  }
+
+  expect worn.crates() * 2 < built.crates()
+}

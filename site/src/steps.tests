@@ -1,5 +1,5 @@
 // Steps and questions that the page tests share.
-import test_tabs { BrowserTab, css }
+import test_tabs { BrowserTab, css, wait }
 import ./sea { Heading }
 
 pub fn card(name: Str) -> Text { css("li[data-ship={name}] button") }
@@ -14,3 +14,15 @@ pub fn sail(tab: BrowserTab, name: Str, goal: Str, heading: Heading = :ahead) {
 }
 
 pub fn text_of(tab: BrowserTab, selector: Str) -> Text { tab.texts(css(selector)).join(" | ") }
+
+// Sails each ship as far as it can go, until the race is over.
+pub fn dash_to_the_end(tab: BrowserTab) {
+  while tab.count(css(".outcome")) == 0 {
+    if tab.count(css(".target")) == 0 {
+      wait(3s)
+    } else {
+      tab.click(css(".target:last-of-type"))
+      tab.click("Give the order")
+    }
+  }
+}

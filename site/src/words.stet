@@ -1,7 +1,7 @@
 // What the page says about ships and their losses.
 import ./game { Game, ShipId }
 import ./hull { Loss }
-import ./logbook { Logbook }
+import ./logbook { Logbook, Strike }
 import ./sea { Goal }
 import ./ship { Side }
 
@@ -72,4 +72,21 @@ pub fn prompt(book: Logbook, game: Game) -> Text {
   side = game.turn() else return "The mountain pulls…"
   if book.rival is none { return "{side.label}'s order" }
   if book.is_person(side) { "Your order" } else { "{captain(book, side)} is thinking…" }
+}
+
+pub fn report(strike: Strike) -> Text {
+  loss = strike.loss
+  start = "Round {strike.round}: {strike.ship.name()} lost"
+  if loss.left.nails.is_empty() { return "{start} her last nail, and sank." }
+  if loss.fallen.is_empty() {
+    "{start} a nail."
+  } else {
+    "{start} a nail, and with it {wreckage(loss)}."
+  }
+}
+
+pub fn verdict(book: Logbook, game: Game) -> Text {
+  winner = game.winner() else return "A draw"
+  if book.rival is none { return "{winner.label} wins" }
+  if book.is_person(winner) { "You win" } else { "{captain(book, winner)} wins" }
 }
