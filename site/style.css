@@ -32,6 +32,10 @@ main {
 .quarterdeck { display: grid; grid-template-columns: minmax(0, 1fr); gap: 0.55rem }
 h1 { margin: 0; font-size: 1.6rem; line-height: 1.1; color: var(--gold) }
 
+.tools { display: flex; flex-wrap: wrap; margin: 0.2rem -0.5rem 0 }
+dialog { border: 1px solid var(--rule); background: var(--panel); color: var(--ink) }
+dialog h2 { font: bold 1.6rem var(--font-heading); color: var(--gold) }
+
 .turn { display: flex; justify-content: space-between; gap: 1rem; margin: 0 }
 .round { color: var(--faint) }
 

@@ -1,13 +1,17 @@
+import icons { Icon }
 import ./chart { Chart }
 import ./draft
 import ./fleet { Fleet }
 import ./helm { Helm }
+import ./new_race { NewRace }
 import ./race
 import ./reports { Outcome, Tide, Toll }
 import ./ship { Side }
 import ./targets { Targets }
 import ./words
 import ./wreckage { Wreckage }
+
+var is_choosing_rival = false
 
 view Page() {
   <main class="dark">
@@ -16,7 +20,7 @@ view Page() {
       for strike in race.fresh_strikes key strike.ship.name() { <Wreckage strike={strike}/> }
     </Chart>
     <div class="quarterdeck">
-      <h1>"Fleets at the Lodestone"</h1>
+      <Masthead/>
       <p class="turn" role="status">
         <b class="prompt">{words.prompt(race.book, race.game)}</b>
         if not race.game.is_over() { <Tide game={race.game}/> }
@@ -31,5 +35,20 @@ view Page() {
       }
       <Toll strikes={race.strikes}/>
     </div>
+    if @is_choosing_rival { <NewRace on.close={@is_choosing_rival = false}/> }
   </main>
+}
+
+view Masthead() {
+  <header class="masthead">
+    <h1>"Fleets at the Lodestone"</h1>
+    <div class="tools">
+      <button class="ghost small" on.click={@is_choosing_rival = true}>
+        <Icon name={icons.flag}/>"New race"
+      </button>
+      <button class="ghost small" disabled={not race.can_undo} on.click={race.undo()}>
+        <Icon name={icons.undo_2}/>"Undo"
+      </button>
+    </div>
+  </header>
 }

@@ -19,6 +19,13 @@ pub live goals: List<Goal> = if @ship_id is some(id) { race.game.goals(id) } els
 // The race as it would stand if the order were given.
 pub live preview = with_order(race.game, order())
 
+// Otherwise an old draft would come back with its position, after Undo or in a new race.
+task forget {
+  restart on race.book
+
+  if @latest?.position != race.game { @latest = none }
+}
+
 fn fresh() -> Draft? {
   if not race.awaits_person { return none }
   Draft { position: race.game, ship: try race.game.ready_ships().first() }
@@ -43,7 +50,6 @@ pub fn pick_heading(picked: Heading) {
   @latest = Draft { ..(@current else return), heading: picked }
 }
 
-pub fn give() {
-  race.play(:order(order() else return))
-  @latest = none
-}
+pub fn drop() { @latest = none }
+
+pub fn give() { race.play(:order(order() else return)) }

@@ -1,4 +1,5 @@
 // The race: whose turn it is, which orders are allowed, and what the mountain does after a round.
+import json { Json }
 import ./hull { Loss }
 import ./sea { Goal, Heading, Spot, all_goals }
 import ./ship { Ship, Side, launch }
@@ -11,6 +12,7 @@ pub const ship_count = 6
 pub type ShipId = Int where 0 <= it < ship_count
 
 pub data Order { ship: ShipId, goal: Goal, heading: Heading }
+pub Order is Json
 
 pub type Game {
   pub readonly ships: List<Ship>,

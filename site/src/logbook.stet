@@ -1,13 +1,16 @@
 // A race as the list of its moves, from which everything else is worked out.
+import json { Json }
 import ./game { Game, Order }
 import ./hull { Loss }
 import ./opponent { Rank }
 import ./ship { Ship, Side }
 
 pub type Move = order(Order) | pull
+pub Move is Json
 
 // `rival` is the computer's rank, and none if two people share the screen.
 pub data Logbook { rival: Rank? = :navigator, moves: List<Move> = [] }
+pub Logbook is Json
 
 // One nail that the mountain drew, with the ship as it was just before.
 pub data Strike { round: Int, ship: Ship, loss: Loss }
@@ -22,6 +25,11 @@ fn Logbook.is_by_person(self, move: Move) -> Bool {
 
 pub fn Logbook.last_persons_order(self) -> Order? {
   if @moves.last_where(move => @is_by_person(move)) is some(:order(order)) { order } else { none }
+}
+
+// Takes back the last order that a person gave, and all that came of it.
+pub fn Logbook.undo(edit self) {
+  @moves.truncate(@moves.find_last_where(move => @is_by_person(move)) else return)
 }
 
 pub fn Logbook.replay(self) -> Replay {

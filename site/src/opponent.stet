@@ -1,4 +1,5 @@
 // The computer's captain, who weighs each order by the damage that it leaves each fleet facing.
+import json { Json }
 import random
 import ./damage { Lookout, damage }
 import ./game { Game, Order, ShipId, ship_count }
@@ -8,6 +9,7 @@ import ./ship { Side }
 // A deckhand sees only the next pull on one ship. A navigator looks all the way home, and minds
 // whom it shelters. An admiral also plays out the rest of the round.
 pub type Rank = deckhand | navigator | admiral
+pub Rank is Json
 
 // Any plan may find its spot taken, so each ray that's left to sail counts as a little damage.
 const ray_worth = 25

@@ -1,4 +1,5 @@
 // The race that's being sailed, and the moves that the computer and the mountain make in it.
+import storage
 import ./logbook { Logbook, Move }
 import ./opponent { Rank, choose_order }
 import ./game { ShipId }
@@ -7,7 +8,8 @@ import ./game { ShipId }
 const pause_after_order = 1.1s
 const pause_after_pull = 2.4s
 
-pub var book = Logbook {}
+live saved = storage.slot("logbook", Logbook {})
+pub live book = @saved.value
 
 live replay = @book.replay()
 pub live game = @replay.game
@@ -15,13 +17,20 @@ pub live strikes = @replay.strikes
 pub live has_just_pulled = @book.moves.last() == Move.pull
 pub live fresh_strikes = @strikes.filter(it => @has_just_pulled and it.round == @game.round - 1)
 pub live awaits_person = @game.turn() is some(side) and @book.is_person(side)
+pub live can_undo = @book.last_persons_order() is not none
 
 // The ship that a person last gave an order to.
 pub live last_helmed: ShipId = @book.last_persons_order()?.ship else 0
 
-pub fn play(move: Move) { @book.record(move) }
+// If another tab has moved the race on, the move was meant for a position that's gone.
+pub fn play(move: Move) {
+  seen = @book
+  @saved.change(it => if it == seen { it.record(move) })
+}
 
-pub fn start(rival: Rank?) { @book = Logbook { rival } }
+pub fn undo() { @saved.change(it => it.undo()) }
+
+pub fn start(rival: Rank?) { @saved.set(Logbook { rival }) }
 
 task move_unaided {
   run while not @awaits_person and not @game.is_over()

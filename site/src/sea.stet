@@ -1,4 +1,5 @@
 // The sea round the mountain: its rays and lanes, and how far a ship can sail in one order.
+import json { Json }
 import ./chain { Point }
 
 pub const ray_count = 18
@@ -29,6 +30,11 @@ pub data Spot { ray: Ray, lane: Lane }
 
 // Where an order sends a ship.
 pub type Goal = spot(Spot) | harbor
+
+pub Lane is Json
+pub Heading is Json
+pub Spot is Json
+pub Goal is Json
 
 // Where the mountain's middle is, in the drawing of a hull that lies this way.
 pub fn mountain_from(lane: Lane, heading: Heading) -> Point {

@@ -1,5 +1,5 @@
 // Steps and questions that the page tests share.
-import test_tabs { BrowserTab, css, wait }
+import test_tabs { BrowserTab, css, open_tab, wait }
 import ./sea { Heading }
 
 pub fn card(name: Str) -> Text { css("li[data-ship={name}] button") }
@@ -25,4 +25,21 @@ pub fn dash_to_the_end(tab: BrowserTab) {
       tab.click("Give the order")
     }
   }
+}
+
+pub fn race_a_friend() -> BrowserTab {
+  tab = open_tab("/")
+  tab.click("New race")
+  tab.click("A friend")
+  tab
+}
+
+// Hoopoe, Falcon and Dolphin are left first on their rays, with the other three behind them.
+pub fn sail_first_round(tab: BrowserTab) {
+  sail(tab, "Hoopoe", "Ray 2, inner lane")
+  sail(tab, "Whale", "Ray 2, middle lane, behind Hoopoe")
+  sail(tab, "Roc", "Ray 2, outer lane, behind Hoopoe")
+  sail(tab, "Minnow", "Ray 3, middle lane")
+  sail(tab, "Falcon", "Ray 4, inner lane")
+  sail(tab, "Dolphin", "Ray 3, inner lane", :half_in)
 }

@@ -1,0 +1,121 @@
+import test_tabs { BrowserTab, css, open_tab, wait }
+import ./steps { card, race_a_friend, sail, sail_first_round, text_of }
+
+with test_tabs
+
+const names: List<Text> = ["Hoopoe", "Falcon", "Roc", "Minnow", "Dolphin", "Whale"]
+
+fn on_chart(tab: BrowserTab, part: Str) -> List<Int> {
+  names.map(name => Int(tab.count(css(".vessel[data-ship={name}] {part}"))))
+}
+
+fn yet_to_sail(tab: BrowserTab) -> Int { tab.count(css(".fleet small", text: "Yet to sail")) }
+
+test "the mountain takes just what the page forecast, and only once" {
+  tab = race_a_friend()
+  sail_first_round(tab)
+  expect text_of(tab, ".prompt") == "The mountain pulls…"
+  expect text_of(tab, ".fleet li small")
+    == "Risks 1 plank | Risks a nail | Sheltered | Sheltered | Risks 1 plank | Sheltered"
+  expect [1, 2, 3, 4, 5].map(ray => tab.count(css(".beam[data-ray='{ray}']"))) == [0, 1, 1, 1, 0]
+  expect on_chart(tab, ".nail.doomed") == [1, 1, 0, 0, 1, 0]
+
+  wait(1m)
+  expect on_chart(tab, ".nail") == [9, 10, 14, 10, 10, 14]
+  expect on_chart(tab, ".plank") == [6, 8, 10, 7, 7, 10]
+  expect tab.count(css(".caught")) == 3 and tab.count(css(".flotsam")) == 2
+  expect text_of(tab, ".prompt, .round") == "Pearl's order | Round 2 of 7"
+  tab.click("The mountain has drawn 3 nails")
+  expect tab.texts(css(".strikes li")) == [
+    "Round 1: Dolphin lost a nail, and with it 1 spare plank.",
+    "Round 1: Falcon lost a nail.",
+    "Round 1: Hoopoe lost a nail, and with it 1 spare plank.",
+  ]
+}
+
+test "crates that fall with their plank leave the score" {
+  tab = race_a_friend()
+  sail_first_round(tab)
+  wait(5s)
+  sail(tab, "Dolphin", "Ray 6, inner lane")
+  sail(tab, "Falcon", "Ray 8, inner lane")
+  expect text_of(tab, "li[data-ship=Falcon] small") == "Risks 2 crates"
+  sail(tab, "Minnow", "Ray 6, middle lane, behind Dolphin")
+  sail(tab, "Hoopoe", "Ray 4, inner lane", :hard_out)
+  sail(tab, "Whale", "Ray 5, middle lane")
+  sail(tab, "Roc", "Ray 2, outer lane")
+  wait(5s)
+  expect on_chart(tab, ".crate") == [3, 3, 7, 3, 5, 7]
+  expect text_of(tab, ".score") == "0 landed · 13 to come | 0 landed · 15 to come"
+  expect text_of(tab, ".wreckage text") == "−2 crates"
+}
+
+test "Undo takes back an order and the computer's answer, even one that's still to come" {
+  tab = open_tab("/")
+  expect tab.is_disabled("Undo")
+  sail(tab, "Roc", "Ray 2, outer lane")
+  wait(each(0s, 1s, 5s))
+  tab.click("Undo")
+  wait(10s)
+  expect yet_to_sail(tab) == 6
+  expect tab.is_disabled("Undo") and tab.is_disabled("Give the order")
+}
+
+test "Undo after a pull puts the nails back" {
+  tab = race_a_friend()
+  sail_first_round(tab)
+  wait(5s)
+  tab.click("Undo")
+  wait(5s)
+  expect on_chart(tab, ".nail") == [10, 11, 14, 10, 11, 14] and yet_to_sail(tab) == 1
+}
+
+test "a new race stops the computer's move, and Cancel leaves the race alone" {
+  tab = open_tab("/")
+  sail(tab, "Roc", "Ray 2, outer lane")
+  tab.click("New race")
+  tab.click("Cancel")
+  expect yet_to_sail(tab) == 5
+  tab.click("New race")
+  tab.click("The admiral")
+  wait(10s)
+  expect yet_to_sail(tab) == 6 and text_of(tab, ".fleet h2") == "Saffron You | Pearl The admiral"
+}
+
+test "a new race drops a half-made order" {
+  tab = open_tab("/")
+  tab.click("Ray 2, outer lane")
+  tab.click("New race")
+  tab.click("The navigator")
+  expect tab.is_disabled("Give the order")
+}
+
+test "a race goes on after a reload in the computer's turn" {
+  tab = open_tab("/")
+  sail(tab, "Roc", "Ray 2, outer lane")
+  tab.reload()
+  wait(10s)
+  expect yet_to_sail(tab) == 4 and tab.is_disabled(card("Roc"))
+}
+
+test "with two tabs open, the computer and the mountain still move only once" {
+  (first, second) = (open_tab("/"), open_tab("/"))
+  for given, tab in [first, second, first] {
+    expect yet_to_sail(tab) == 6 - 2 * given
+    tab.click(css(".target:last-of-type"))
+    tab.click("Give the order")
+    wait(20s)
+  }
+
+  expect yet_to_sail(second) == 5 and text_of(second, ".round") == "Round 2 of 7"
+  expect first.screen() == second.screen()
+}
+
+test "a damaged or forged logbook can't break the rules" {
+  tab = open_tab("/")
+  tab.store(:local, "logbook", each("nonsense", `{"rival":"admiral","moves":["pull","pull"]}`))
+  tab.reload()
+  expect text_of(tab, ".round") == "Round 1 of 7"
+  sail(tab, "Roc", "Ray 2, outer lane")
+  expect yet_to_sail(tab) == 5
+}
