@@ -1,5 +1,6 @@
 import icons { Icon }
 import ./chart { Chart }
+import ./commands
 import ./draft
 import ./fleet { Fleet }
 import ./helm { Helm }
@@ -14,7 +15,7 @@ import ./wreckage { Wreckage }
 var is_choosing_rival = false
 
 view Page() {
-  <main class="dark">
+  <main class="dark" on.keydown={commands.hear(event)}>
     <Chart game={draft.preview} selected={draft.ship_id} nails_drawn={race.strikes.size}>
       <g><Targets/></g>
       for strike in race.fresh_strikes key strike.ship.name() { <Wreckage strike={strike}/> }
@@ -48,6 +49,9 @@ view Masthead() {
       </button>
       <button class="ghost small" disabled={not race.can_undo} on.click={race.undo()}>
         <Icon name={icons.undo_2}/>"Undo"
+      </button>
+      <button class="ghost small" disabled={not race.awaits_person} on.click={draft.suggest()}>
+        <Icon name={icons.compass}/>"Hint"
       </button>
     </div>
   </header>

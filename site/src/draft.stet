@@ -1,5 +1,6 @@
 // The order that a person is putting together, which changes nothing until it's given.
 import ./game { Game, Order, ShipId }
+import ./opponent { choose_order }
 import ./race
 import ./sea { Goal, Heading }
 
@@ -48,6 +49,33 @@ pub fn pick_goal(picked: Goal) { @latest = Draft { ..(@current else return), goa
 
 pub fn pick_heading(picked: Heading) {
   @latest = Draft { ..(@current else return), heading: picked }
+}
+
+pub fn step_ship() {
+  pick_ship(neighbor(race.game.ready_ships(), @ship_id else return, 1))
+}
+
+pub fn step_goal(step: Int) {
+  if not @goals.is_empty() { pick_goal(neighbor(@goals, @goal, step)) }
+}
+
+pub fn step_heading(step: Int) {
+  if @goal is some(:spot(_)) {
+    pick_heading(Heading.all.get(Int(@heading) + step) else return)
+  }
+}
+
+// Goes round from either end of the list to the other.
+fn neighbor<T: Equal + Copy>(items: [T], item: T?, step: Int) -> T {
+  from = items.find_where(it => item == it) else if step > 0 { -1 } else { 0 }
+  items[(from + step).floor_mod(items.size)]
+}
+
+// Sets the helm as the admiral would.
+pub fn suggest() {
+  if not race.awaits_person { return }
+  best = choose_order(race.game, :admiral, 0) else return
+  @latest = Draft { position: race.game, ship: best.ship, goal: best.goal, heading: best.heading }
 }
 
 pub fn drop() { @latest = none }

@@ -1,7 +1,7 @@
 // The race: whose turn it is, which orders are allowed, and what the mountain does after a round.
 import json { Json }
 import ./hull { Loss }
-import ./sea { Goal, Heading, Spot, all_goals }
+import ./sea { Goal, Heading, Spot, all_goals, orders_to_harbor }
 import ./ship { Ship, Side, launch }
 
 // The harbor closes after this round.
@@ -195,7 +195,12 @@ pub fn Game.winner(self) -> Side? {
   if lead > 0 { :saffron } else { :pearl }
 }
 
-// The crates that a side could still land.
+// Whether a ship that ends this round like this can no longer get home before the harbor closes.
+pub fn Game.is_too_late(self, spot: Spot, heading: Heading) -> Bool {
+  @round + orders_to_harbor(spot, heading) > last_round
+}
+
+// The crates on a side's ships that are still in the race.
 pub fn Game.at_stake(self, side: Side) -> Int {
   if @is_over() { return 0 }
   @ships.sum(ship => if ship.side == side and ship.is_racing() { ship.hull.crates() } else { 0 })

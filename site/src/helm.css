@@ -20,4 +20,4 @@ p { margin: 0; font-size: 0.88rem; line-height: 1.35 }
 .headings svg { width: 3.1rem; height: 3.1rem }
 .headings small { font-size: 0.72rem; color: var(--faint) }
 .headings .toll { color: var(--calm) }
-.headings .costly .toll { color: var(--peril) }
+.late, .headings .late, .headings .costly .toll { color: var(--peril) }

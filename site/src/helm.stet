@@ -23,6 +23,11 @@ pub view Helm(id: ShipId) {
           {outlook(draft.preview, id)}
         }
       </p>
+      if ship.has_sailed
+          and ship.spot() is some(spot)
+          and draft.preview.is_too_late(spot, ship.heading) {
+        <p class="late">"She can't get home before the harbor closes."</p>
+      }
       <button class="primary" disabled={draft.goal is none} on.click={draft.give()}>
         "Give the order"
       </button>
@@ -77,7 +82,11 @@ view HeadingButton(ship: Ship) {
       <small class="toll">
         if threat is some(loss) { "Lose {toll(loss)}" } else { "Safe" }
       </small>
-      <small class="speed">"Speed {best_reach(at.lane, ship.heading)}"</small>
+      if draft.preview.is_too_late(at, ship.heading) {
+        <small class="speed late">"Too slow"</small>
+      } else {
+        <small class="speed">"Speed {best_reach(at.lane, ship.heading)}"</small>
+      }
     }
   </button>
 }

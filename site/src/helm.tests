@@ -1,5 +1,5 @@
 import test_tabs { css, open_tab, wait }
-import ./steps { card, sail, text_of, turn }
+import ./steps { card, race_a_friend, sail, sail_first_round, text_of, turn }
 
 with test_tabs
 
@@ -11,7 +11,7 @@ test "each heading says what it would cost, and turning moves the red nail" {
     == "Lose a nail | Lose 1 plank | Lose 1 plank | Lose a nail | Lose a nail"
   expect text_of(tab, ".speed") == "Speed 2 | Speed 3 | Speed 4 | Speed 2 | Speed 1"
   expect text_of(tab, ".outlook")
-    == "She's first on ray 3, port side to the mountain. The red nail goes, and with it 1 spare plank."
+    == "Unless a ship ends the round in front of her, she loses the red nail, and with it 1 spare plank."
   expect tab.attribute(css(".close-up .nail.doomed"), "transform") == "translate(-28 -39)"
   expect tab.count(css(".close-up .plank.doomed")) == 1
 
@@ -40,4 +40,59 @@ test "an order is given once, and the computer answers it" {
   expect text_of(tab, ".prompt") == "Your order"
   expect tab.count(css(".fleet small", text: "Yet to sail")) == 4
   expect tab.is_disabled(card("Hoopoe")) and not tab.is_disabled(card("Roc"))
+}
+
+test "only the spots behind a ship that has sailed are marked as shelter" {
+  tab = race_a_friend()
+  sail(tab, "Hoopoe", "Ray 2, middle lane")
+  expect tab.count(css(".buoy")) == 8 and tab.count(css(".buoy.sheltered")) == 1
+  tab.click("Ray 2, outer lane, behind Hoopoe")
+  expect text_of(tab, ".outlook") == "She shelters behind Hoopoe, and loses nothing this round."
+  expect tab.count(css(".toll", text: "Safe")) == 5 and tab.count(css(".helm .doomed")) == 0
+}
+
+test "the helm warns of a heading that would miss the tide" {
+  tab = race_a_friend()
+  sail_first_round(tab)
+  wait(5s)
+
+  // Every ship holds her spot for the second round.
+  for _ in 0..6 {
+    tab.press("up")
+    tab.press("g")
+  }
+
+  wait(5s)
+  tab.click("Ray 2, inner lane")
+  expect tab.count(css(".speed", text: "Too slow")) == 5
+
+  // There are 15 rays to go in four rounds, which is 3 + 4 + 4 + 4.
+  tab.click(card("Falcon"))
+  tab.click("Ray 4, inner lane")
+  expect text_of(tab, ".speed") == "Too slow | Speed 3 | Speed 4 | Speed 3 | Too slow"
+  warning = "She can't get home before the harbor closes."
+  expect not tab.is_visible(warning)
+  turn(tab, :hard_in)
+  expect tab.is_visible(warning)
+}
+
+test "an order can be given by the keys alone, but not in the computer's turn" {
+  tab = open_tab("/")
+  keys = ["g", "n", "n", "down", "left", "left", "left", "right"]
+  for key in keys { tab.press(key) }
+  expect text_of(tab, ".headings [aria-pressed=true] b") == "Half in"
+  tab.press("g")
+  style = tab.attribute(css(".vessel[data-ship=Roc]"), "style") else ""
+  expect style.contains("rotate(-81deg) translateY(660px) rotate(-45deg)")
+
+  for key in keys[..] + ["h", "g"] { tab.press(key) }
+  expect tab.count(css(".fleet small", text: "Yet to sail")) == 5
+}
+
+test "a hint sets the helm, and leaves the order to be given" {
+  tab = open_tab("/")
+  tab.click("Hint")
+  expect text_of(tab, ".prompt") == "Your order" and tab.is_disabled("Undo")
+  tab.click("Give the order")
+  expect tab.is_disabled("Hint")
 }

@@ -62,6 +62,12 @@ pub fn best_reach(from: Lane, heading: Heading) -> Int {
   reach(fastest_lane(from, heading), heading)
 }
 
+// The fewest orders that would bring a ship home, if nothing were in its way.
+pub fn orders_to_harbor(from: Spot, heading: Heading) -> Int {
+  ray = Ray.of(from.ray + best_reach(from.lane, heading)) else return 1
+  1 + orders_to_harbor(Spot { ray, lane: fastest_lane(from.lane, heading) }, :ahead)
+}
+
 // Every spot in the order of the race, and then the harbor.
 pub const all_goals: List<Goal> = list_goals()
 

@@ -44,14 +44,8 @@ pub fn outlook(game: Game, id: ShipId) -> Text {
   }
 
   loss = ship.loss_in(spot.lane)
-  fall = if loss.fallen.is_empty() {
-    "but every plank holds"
-  } else {
-    "and with it {wreckage(loss)}"
-  }
-
-  "She's first on ray {spot.ray}, {ship.heading.exposes} to the mountain. "
-    + "The red nail goes, {fall}."
+  fall = if loss.fallen.is_empty() { "but no plank" } else { "and with it {wreckage(loss)}" }
+  "Unless a ship ends the round in front of her, she loses the red nail, {fall}."
 }
 
 fn wreckage(loss: Loss) -> Text {
