@@ -22,22 +22,35 @@ body, main { background: var(--night); color: var(--ink) }
 
 main {
   display: grid;
-  grid-template-columns: minmax(0, calc(100dvh - 1.5rem)) minmax(24rem, 30rem);
+  grid-template: "chart masthead" auto "chart quarterdeck" 1fr / minmax(0, calc(100dvh - 1.5rem)) minmax(26rem, 30rem);
   justify-content: center;
   align-items: start;
-  gap: 1.5rem;
+  gap: 0.5rem 1.5rem;
+  min-height: 100dvh;
   padding: 0.75rem 1rem;
 }
 
-.quarterdeck { display: grid; grid-template-columns: minmax(0, 1fr); gap: 0.55rem }
+.masthead { grid-area: masthead }
+.chart { grid-area: chart; position: sticky; top: 0.75rem }
+.quarterdeck { grid-area: quarterdeck; display: grid; grid-template-columns: minmax(0, 1fr); gap: 0.55rem }
+
 h1 { margin: 0; font-size: 1.6rem; line-height: 1.1; color: var(--gold) }
 
-.tools { display: flex; flex-wrap: wrap; margin: 0.2rem -0.5rem 0 }
+.tools { display: flex; flex-wrap: wrap; margin: 0.2rem -0.5rem }
 dialog { border: 1px solid var(--rule); background: var(--panel); color: var(--ink) }
 dialog h2 { font: bold 1.6rem var(--font-heading); color: var(--gold) }
 
 .turn { display: flex; justify-content: space-between; gap: 1rem; margin: 0 }
-.round { color: var(--faint) }
+
+@media (min-width: 100rem) and (min-height: 60rem) {
+  html { font-size: 112.5% }
+}
+
+@media (max-width: 56rem) {
+  main { grid-template: "masthead" "chart" "quarterdeck" 1fr / minmax(0, 36rem); padding: 0.5rem }
+  .chart { position: static }
+  .tools button { padding-inline: 0.45rem }
+}
 
 @media (prefers-reduced-motion: reduce) {
   * { animation-duration: 0s !important; animation-delay: 0s !important; transition: none !important }

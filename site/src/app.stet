@@ -4,6 +4,7 @@ import ./commands
 import ./draft
 import ./fleet { Fleet }
 import ./helm { Helm }
+import ./help { Help }
 import ./new_race { NewRace }
 import ./race
 import ./reports { Outcome, Tide, Toll }
@@ -12,31 +13,20 @@ import ./targets { Targets }
 import ./words
 import ./wreckage { Wreckage }
 
-var is_choosing_rival = false
+type Overlay = help | new_race
+
+var overlay: Overlay? = none
 
 view Page() {
   <main class="dark" on.keydown={commands.hear(event)}>
+    <Masthead/>
     <Chart game={draft.preview} selected={draft.ship_id} nails_drawn={race.strikes.size}>
       <g><Targets/></g>
       for strike in race.fresh_strikes key strike.ship.name() { <Wreckage strike={strike}/> }
     </Chart>
-    <div class="quarterdeck">
-      <Masthead/>
-      <p class="turn" role="status">
-        <b class="prompt">{words.prompt(race.book, race.game)}</b>
-        if not race.game.is_over() { <Tide game={race.game}/> }
-      </p>
-      if race.game.is_over() {
-        <Outcome book={race.book} game={race.game} on.again={race.start(race.book.rival)}/>
-      } else {
-        <Helm id={draft.ship_id else race.last_helmed}/>
-      }
-      for side in Side.all {
-        <Fleet game={race.game} side={side} captain={words.captain(race.book, side)}/>
-      }
-      <Toll strikes={race.strikes}/>
-    </div>
-    if @is_choosing_rival { <NewRace on.close={@is_choosing_rival = false}/> }
+    <Quarterdeck/>
+    if @overlay == Overlay.help { <Help on.close={@overlay = none}/> }
+    if @overlay == Overlay.new_race { <NewRace on.close={@overlay = none}/> }
   </main>
 }
 
@@ -44,15 +34,36 @@ view Masthead() {
   <header class="masthead">
     <h1>"Fleets at the Lodestone"</h1>
     <div class="tools">
-      <button class="ghost small" on.click={@is_choosing_rival = true}>
-        <Icon name={icons.flag}/>"New race"
-      </button>
-      <button class="ghost small" disabled={not race.can_undo} on.click={race.undo()}>
+      <Tool on.click={@overlay = :help}><Icon name={icons.book_open}/>"Rules"</Tool>
+      <Tool on.click={@overlay = :new_race}><Icon name={icons.flag}/>"New race"</Tool>
+      <Tool disabled={not race.can_undo} on.click={race.undo()}>
         <Icon name={icons.undo_2}/>"Undo"
-      </button>
-      <button class="ghost small" disabled={not race.awaits_person} on.click={draft.suggest()}>
+      </Tool>
+      <Tool disabled={not race.awaits_person} on.click={draft.suggest()}>
         <Icon name={icons.compass}/>"Hint"
-      </button>
+      </Tool>
     </div>
+    <p class="turn" role="status">
+      <b class="prompt">{words.prompt(race.book, race.game)}</b>
+      if not race.game.is_over() { <Tide game={race.game}/> }
+    </p>
   </header>
+}
+
+view Tool(children: view(), ...button) {
+  <button type="button" class="ghost small" ...>children()</button>
+}
+
+view Quarterdeck() {
+  <div class="quarterdeck">
+    if race.game.is_over() {
+      <Outcome book={race.book} game={race.game} on.again={@overlay = :new_race}/>
+    } else {
+      <Helm id={draft.ship_id else race.last_helmed}/>
+    }
+    for side in Side.all {
+      <Fleet game={race.game} side={side} captain={words.captain(race.book, side)}/>
+    }
+    <Toll strikes={race.strikes}/>
+  </div>
 }

@@ -21,6 +21,33 @@ test "a headlong dash loses to the navigator, and the next race starts afresh" {
   expect tab.count(css(".caught")) > 0
 
   tab.click("Race again")
+  tab.click("The deckhand")
   expect text_of(tab, ".round") == "Round 1 of 7"
   expect tab.count(css(".vessel .crate")) == 30 and tab.count(css(".caught")) == 0
+}
+
+test "the rules' pictures show what their captions say, and keys don't steer behind them" {
+  tab = open_tab("/")
+  tab.click("Rules")
+  expect tab.count(css("figure:nth-child(1) .nail.doomed")) == 1
+  expect tab.count(css("figure:nth-child(2) .plank.doomed")) == 1
+  expect tab.count(css("figure:nth-child(2) .doomed .crate")) == 0
+  expect tab.count(css("figure:nth-child(3) .doomed .crate")) == 2
+  tab.press("up")
+  tab.click("Close")
+  expect tab.is_disabled("Give the order")
+}
+
+test "the page fits a phone, and a spot on the chart can be pressed" {
+  set_time_limit(120s)
+  tab = open_tab("/")
+  tab.resize(360, 740)
+  tab.click("Ray 2, middle lane")
+  expect not tab.is_disabled("Give the order")
+  expect not tab.overflows_horizontally(css("html"))
+}
+
+test "clicking at random breaks nothing" {
+  set_time_limit(120s)
+  open_tab("/").run_random_steps(120)
 }

@@ -39,7 +39,7 @@ view Beam(spot: Spot, is_pulling: Bool) {
 
 view Vessel(ship: Ship, threat: Loss?, is_selected: Bool) {
   at = plot_ship(ship)
-  turn = F64(ship.heading.turns) * 45.0
+  turn = ship.heading.degrees()
 
   <g
     class="vessel {ship.side.name}"

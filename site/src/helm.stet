@@ -3,6 +3,7 @@ import ./diagram { Diagram }
 import ./draft
 import ./game { ShipId }
 import ./hull { Loss }
+import ./race
 import ./sea { Heading, best_reach }
 import ./ship { Ship }
 import ./words { outlook, toll }
@@ -16,9 +17,15 @@ pub view Helm(id: ShipId) {
       <h2>
         {ship.name()} " " <small>"{ship.design.name}, {words.crates(ship.hull.crates())}"</small>
       </h2>
+      if race.book.moves.is_empty() and draft.goal is none {
+        <p class="premise">
+          "Get more crates round the mountain than your rival. "
+          "Each round, it pulls a nail from the first ship on every ray."
+        </p>
+      }
       <p class="outlook" aria-live="polite">
         if draft.ship_id == id and draft.goal is none {
-          "Choose a ring on the chart to sail her to. Then turn her, to decide which nail the mountain gets."
+          "Choose a ring on the chart to sail her to, and then turn her."
         } else {
           {outlook(draft.preview, id)}
         }
@@ -51,7 +58,7 @@ view CloseUp(ship: Ship, threat: Loss?) {
       <line class="field" x1={x} y1="115" x2={x * 3 / 4} y2="-145"/>
     }
     <path class="peak" d="M-34 -116L-20 -132L-13 -125L0 -142L12 -124L19 -131L34 -116Z"/>
-    <g class="turntable" style.transform="rotate({ship.heading.turns * 45}deg)">
+    <g class="turntable" style.transform="rotate({ship.heading.degrees()}deg)">
       <Diagram ship={ship} threat={threat} key={ship.name()}/>
     </g>
   </svg>
@@ -75,7 +82,7 @@ view HeadingButton(ship: Ship) {
     on.click={draft.pick_heading(ship.heading)}
   >
     <svg viewBox="-112 -112 224 224" aria-hidden="true">
-      <g transform="rotate({ship.heading.turns * 45})"><Diagram ship={ship} threat={threat}/></g>
+      <g transform="rotate({ship.heading.degrees()})"><Diagram ship={ship} threat={threat}/></g>
     </svg>
     <b>{ship.heading.label}</b>
     if spot is some(at) {

@@ -4,7 +4,7 @@ import ./ship { launch }
 import ./shipyard { Design }
 
 fn distance_as_drawn(ship: Ship, point: Point) -> F64 {
-  turn = (F64(ship.heading.turns) * 45.0).to_radians()
+  turn = ship.heading.degrees().to_radians()
   (x, y) = (F64(point.x), F64(point.y))
   (x * turn.cos() - y * turn.sin()).hypot(plot_ship(ship).radius + x * turn.sin() + y * turn.cos())
 }

@@ -26,6 +26,8 @@ pub table Heading | turns: Int | forward: Int | to_port: Int | label: Str | expo
   hard_out        | 2          | -1000        | 0            | "Hard out" | "stern"
 }
 
+pub fn Heading.degrees(self) -> F64 { F64(@turns) * 45.0 }
+
 pub data Spot { ray: Ray, lane: Lane }
 
 // Where an order sends a ship.

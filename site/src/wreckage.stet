@@ -7,7 +7,7 @@ import ./words { toll }
 pub view Wreckage(strike: Strike) {
   (ship, loss) = (strike.ship, strike.loss)
   at = plot_ship(ship)
-  turn = ship.heading.turns * 45
+  turn = ship.heading.degrees()
   caption = Position { ..at, radius: at.radius - 150.0 }
 
   <g class="wreckage {ship.side.name}" aria-hidden="true">

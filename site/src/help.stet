@@ -1,0 +1,86 @@
+// The rules, with pictures that are worked out by the same code as the race.
+import widgets/dialog
+import widgets/shortcuts
+import ./commands
+import ./diagram { Diagram }
+import ./game { last_round }
+import ./sea { Lane }
+import ./ship { Ship, launch }
+
+pub view Help(on.close) {
+  <dialog.Dialog class="help" aria-label="How to play" on.close={on.close()}>
+    <header>
+      <h2>"How to play"</h2>
+      <button on.click={on.close()}>"Close"</button>
+    </header>
+    <p class="tale">
+      "Sailors tell of a black mountain that draws the iron out of passing ships. "
+      "Race three ships once round it, and land more crates than your rival."
+    </p>
+    <Lessons/>
+    <div class="fine-print">
+      <SailingRules/>
+      <shortcuts.Sheet commands={commands.all}/>
+    </div>
+  </dialog.Dialog>
+}
+
+view Lessons() {
+  falcon = launch(:saffron, :dhow)
+
+  <div class="lessons">
+    <Lesson
+      title="Shelter"
+      moral="After each round, the first ship on each ray loses one nail. Ships behind her lose nothing."
+    >
+      <g transform="translate(0 -48) scale(0.8)"><Exposed ship={launch(:pearl, :dhow)}/></g>
+      <g transform="translate(0 58) scale(0.8)"><Diagram ship={falcon}/></g>
+    </Lesson>
+    <Lesson
+      title="Turn"
+      moral="The nail nearest the mountain goes. Turn to offer one that holds only a spare plank."
+    >
+      <Exposed ship={Ship { ..falcon, heading: :half_in }}/>
+    </Lesson>
+    <Lesson
+      title="Hold together"
+      moral="A nail joins the two timbers that it sits between. A plank falls, crates and all, once no chain of them reaches the keel."
+    >
+      <Exposed ship={Ship { ..falcon, hull: falcon.loss_in(:inner).left }}/>
+    </Lesson>
+  </div>
+}
+
+view Lesson(title: Str, moral: Str, children: view()) {
+  <figure>
+    <svg viewBox="-160 -115 320 230" aria-hidden="true">children()</svg>
+    <figcaption><b>"{title}. "</b>{moral}</figcaption>
+  </figure>
+}
+
+view Exposed(ship: Ship) {
+  <line class="pull" y1="-115" y2="0"/>
+  <g transform="rotate({ship.heading.degrees()})">
+    <Diagram ship={ship} threat={ship.loss_in(:inner)}/>
+  </g>
+}
+
+view SailingRules() {
+  <ul>
+    <li>
+      "The sides take turns, one ship at a time, until all have sailed. A ship gives no sure shelter until she has."
+    </li>
+    <li>
+      "A ship gains up to {Lane.inner.speed} rays if she ends in the inner lane, {Lane.middle.speed} in the middle and "
+      "{Lane.outer.speed} in the outer. She may shift one lane, pass other ships, or hold her spot."
+    </li>
+    <li>
+      "Turning slows her next move: a half turn by one ray, and a hard turn by two, though she can always gain one. "
+      "She can't shift lanes against her bow."
+    </li>
+    <li>
+      "The harbor closes after round {last_round}, and cargo that's still at sea is lost. "
+      "A ship with no nails left sinks."
+    </li>
+  </ul>
+}
