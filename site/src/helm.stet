@@ -26,6 +26,7 @@ pub view Helm(id: ShipId) {
       <p class="outlook" aria-live="polite">
         if draft.ship_id == id and draft.goal is none {
           "Choose a ring on the chart to sail her to, and then turn her."
+          if ship.spot() is not none { " To hold her spot, choose the ship herself." }
         } else {
           {outlook(draft.preview, id)}
         }

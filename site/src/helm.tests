@@ -11,7 +11,7 @@ test "each heading says what it would cost, and turning moves the red nail" {
     == "Lose a nail | Lose 1 plank | Lose 1 plank | Lose a nail | Lose a nail"
   expect text_of(tab, ".speed") == "Speed 2 | Speed 3 | Speed 4 | Speed 2 | Speed 1"
   expect text_of(tab, ".outlook")
-    == "Unless a ship ends the round in front of her, she loses the red nail, and with it 1 spare plank."
+    == "Unless a ship ends the round between her and the mountain, she loses the red nail, and with it 1 spare plank."
   expect tab.attribute(css(".close-up .nail.doomed"), "transform") == "translate(-28 -39)"
   expect tab.count(css(".close-up .plank.doomed")) == 1
 
@@ -25,6 +25,7 @@ test "picking another ship drops a half-made order" {
   tab = open_tab("/")
   tab.click("Ray 4, inner lane")
   expect tab.count(css(".beam")) == 1
+  expect text_of(tab, ".outlook").starts_with("She's first on her ray, and loses the red nail")
   tab.click("Take the helm of Roc")
   expect text_of(tab, ".helm h2") == "Roc baghlah, 7 crates"
   expect tab.is_disabled("Give the order") and tab.count(css(".beam")) == 0

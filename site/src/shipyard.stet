@@ -33,7 +33,7 @@ fn sambuk() -> Hull {
     ],
     nails: [
       nail(keel, 4, -70, -6), nail(keel, 4, 64, -6), nail(keel, 5, -42, 6), nail(keel, 5, -20, 6),
-      nail(1, 2, -28, -39), nail(4, 2, 20, -28), nail(4, 3, 50, -26),
+      nail(1, 2, -28, -39), nail(4, 2, 25, -28), nail(4, 3, 50, -26),
       nail(5, 6, -76, 22), nail(5, 7, 53, 25), nail(6, 7, -5, 39),
     ],
   }
@@ -53,7 +53,7 @@ fn dhow() -> Hull {
     ],
     nails: [
       nail(keel, 4, -78, -6), nail(keel, 5, 74, -6), nail(keel, 6, -30, 6), nail(keel, 6, 2, 6),
-      nail(keel, 6, 40, 6), nail(1, 2, -34, -42), nail(4, 1, -70, -25), nail(5, 2, 14, -30),
+      nail(keel, 6, 40, 6), nail(1, 2, -34, -42), nail(4, 1, -70, -25), nail(5, 2, 21, -30),
       nail(5, 3, 60, -25), nail(6, 7, -62, 27), nail(6, 8, 56, 26),
     ],
   }

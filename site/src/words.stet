@@ -45,7 +45,11 @@ pub fn outlook(game: Game, id: ShipId) -> Text {
 
   loss = ship.loss_in(spot.lane)
   fall = if loss.fallen.is_empty() { "but no plank" } else { "and with it {wreckage(loss)}" }
-  "Unless a ship ends the round in front of her, she loses the red nail, {fall}."
+  if spot.lane == :inner or game.is_pull_due() {
+    return "She's first on her ray, and loses the red nail, {fall}."
+  }
+
+  "Unless a ship ends the round between her and the mountain, she loses the red nail, {fall}."
 }
 
 fn wreckage(loss: Loss) -> Text {
