@@ -84,3 +84,25 @@ proof fn chain_stays_inside(nails: [Nail], held: [Bool; most_timbers], end: Timb
     prove every i in 0..chain.timbers.size { held[chain.timbers[i]] }
   }
 }
+
+// A chain never uses a nail that's only in fallen planks.
+pub proof fn wreckage_holds_nothing(nails: [Nail], kept: [Nail], end: Timber) {
+  require every nail in nails {
+    if is_chained(nails, nail.from) or is_chained(nails, nail.to) { kept.has(nail) }
+  }
+
+  claim if is_chained(nails, end) { is_chained(kept, end) }
+
+  prove every chain: Chain {
+    if leads_to(nails, chain, end) { is_chained(kept, end) }
+  } by {
+    prove every i in 1..chain.timbers.size {
+      are_nailed(kept, chain.timbers[i - 1], chain.timbers[i])
+    } by {
+      prove leads_to(nails, Chain { timbers: chain.timbers[..i] }, chain.timbers[i - 1])
+      prove is_chained(nails, chain.timbers[i - 1])
+    }
+
+    prove leads_to(kept, chain, end)
+  }
+}

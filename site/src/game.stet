@@ -76,6 +76,11 @@ pub fn Game.give(edit self, order: Order) -> Bool {
   claim if not result { identical(self, old self) }
   claim @round == old @round
 
+  // No ship sails twice in a round, so shelter behind one that has sailed can't be taken away.
+  claim if result {
+    not (old @ships)[order.ship].has_sailed and @ships[order.ship].has_sailed
+  }
+
   // Sailing never costs a nail, a plank or a crate, and moves no other ship.
   claim every id, ship in old @ships {
     @ships[id].hull == ship.hull and (id == order.ship or @ships[id] == ship)

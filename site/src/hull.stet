@@ -61,6 +61,11 @@ pub fn Hull.pulled_toward(self, mountain: Point) -> Loss {
   claim result.left.nails
     == others.filter(nail => is_chained(others, nail.from) or is_chained(others, nail.to))
 
+  // No plank is left floating beside the ship: the nails that stay aboard are enough to hold it.
+  claim every plank in result.left.planks { is_chained(result.left.nails, plank.id) } by {
+    chain.wreckage_holds_nothing(others, result.left.nails, plank.id)
+  }
+
   // No crate appears, and none goes missing except on a plank that fell.
   claim result.left.crates() + result.crates() == @crates()
 

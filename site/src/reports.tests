@@ -1,0 +1,46 @@
+import test_tabs { BrowserTab, css, wait }
+import ./steps { card, race_a_friend, sail, sail_first_round, text_of }
+
+with test_tabs
+
+// Every ship that has yet to sail holds her spot, and then the mountain pulls.
+fn hold_to_end_of_round(tab: BrowserTab) {
+  while tab.count(css(".target")) > 0 { hold(tab) }
+  wait(5s)
+}
+
+fn hold(tab: BrowserTab) {
+  tab.press("up")
+  tab.press("g")
+}
+
+test "one battered ship that lands beats a whole fleet that misses the tide" {
+  set_time_limit(120s)
+  tab = race_a_friend()
+  sail_first_round(tab)
+  wait(5s)
+  for goal in ["Ray 8, inner lane", "Ray 12, inner lane", "Ray 16, inner lane"] {
+    if tab.is_disabled(card("Falcon")) { hold(tab) }
+    sail(tab, "Falcon", goal)
+    hold_to_end_of_round(tab)
+  }
+
+  // Four pulls on her port side have taken the three crates that were stowed there.
+  tab.click(card("Falcon"))
+  tab.click("Land at the harbor")
+  expect text_of(tab, ".outlook") == "She makes the harbor, and lands 2 crates."
+  tab.click("Give the order")
+  for _ in 0..2 { hold_to_end_of_round(tab) }
+  expect text_of(tab, ".round") == "Last round" and tab.count(css(".tide .ebbed")) == 6
+  hold_to_end_of_round(tab)
+
+  expect text_of(tab, ".outcome h2") == "Saffron wins"
+  expect text_of(tab, ".quay") == "Saffron landed 2 crates | Pearl landed 0 crates"
+  expect text_of(tab, ".score") == "2 landed · 0 to come | 0 landed · 0 to come"
+
+  // Hoopoe has three nails to port and four in her keel, so the seventh pull sinks her.
+  expect text_of(tab, ".fleet.saffron li small") == "Sunk | Landed 2 | Missed the tide"
+
+  // Hoopoe and Dolphin were each first on a ray for all seven rounds.
+  expect tab.is_visible("The mountain has drawn 18 nails")
+}
