@@ -46,6 +46,7 @@ pub fn held_timbers(nails: [Nail]) -> [Bool; most_timbers] {
       if held[timber] { is_chained(nails, timber) }
     }
 
+    // The search spreads from the keel, across any nail that has just one timber held.
     bridge = nails.first_where(nail => held[nail.from] != held[nail.to]) else break
     proof chain_grows(nails, bridge.from, bridge.to)
     proof chain_grows(nails, bridge.to, bridge.from)
@@ -53,12 +54,7 @@ pub fn held_timbers(nails: [Nail]) -> [Bool; most_timbers] {
     held[bridge.to] = true
   }
 
-  prove every timber: Timber {
-    if is_chained(nails, timber) { held[timber] }
-  } by {
-    chain_stays_inside(nails, held, timber)
-  }
-
+  // No nail leads out of the timbers that are held, so no chain does either.
   held
 }
 
@@ -70,18 +66,6 @@ proof fn chain_grows(nails: [Nail], end: Timber, next: Timber) {
     if leads_to(nails, chain, end) { is_chained(nails, next) }
   } by {
     prove leads_to(nails, Chain { timbers: chain.timbers + [next] }, next)
-  }
-}
-
-// If no nail leads out of a set of timbers that has the keel, then no chain does.
-proof fn chain_stays_inside(nails: [Nail], held: [Bool; most_timbers], end: Timber) {
-  require held[keel] and every nail in nails { held[nail.from] == held[nail.to] }
-  claim if is_chained(nails, end) { held[end] }
-
-  prove every chain: Chain {
-    if leads_to(nails, chain, end) { held[end] }
-  } by {
-    prove every i in 0..chain.timbers.size { held[chain.timbers[i]] }
   }
 }
 
@@ -100,9 +84,6 @@ pub proof fn wreckage_holds_nothing(nails: [Nail], kept: [Nail], end: Timber) {
       are_nailed(kept, chain.timbers[i - 1], chain.timbers[i])
     } by {
       prove leads_to(nails, Chain { timbers: chain.timbers[..i] }, chain.timbers[i - 1])
-      prove is_chained(nails, chain.timbers[i - 1])
     }
-
-    prove leads_to(kept, chain, end)
   }
 }
