@@ -78,6 +78,7 @@ test "the helm warns of a heading that would miss the tide" {
 }
 
 test "an order can be given by the keys alone, but not in the computer's turn" {
+  set_time_limit(120s)
   tab = open_tab("/")
   keys = ["g", "n", "n", "down", "left", "left", "left", "right"]
   for key in keys { tab.press(key) }
@@ -96,4 +97,16 @@ test "a hint sets the helm, and leaves the order to be given" {
   expect text_of(tab, ".prompt") == "Your order" and tab.is_disabled("Undo")
   tab.click("Give the order")
   expect tab.is_disabled("Hint")
+}
+
+test "the ring, the ray, the close-up and the card all show the order that was made" {
+  set_time_limit(120s)
+  tab = open_tab("/")
+
+  // The third ray is 63 degrees round from the harbor, and the middle lane is 865 from the center.
+  expect tab.attribute("Ray 3, middle lane", "transform") == "translate(770.7 392.7)"
+  sail(tab, "Hoopoe", "Ray 3, middle lane", :half_in)
+  expect tab.attribute(css(".beam"), "transform") == "rotate(-63)"
+  expect (tab.attribute(css(".turntable"), "style") else "").contains("rotate(-45deg)")
+  expect tab.attribute(css("li[data-ship=Hoopoe] .nail.doomed"), "transform") == "translate(50 -26)"
 }

@@ -24,7 +24,7 @@ fn wins_out_of_six(captain: Rank, other: Rank?) -> Int {
     + [1, 2, 3].count(seed => race(other, captain, seed).winner() == :pearl)
 }
 
-test "over six races, each rank beats the one below it, and a headlong dash beats nobody" {
+test "over six races, each rank beats the one below it, and a headlong dash mostly loses" {
   set_time_limit(120s)
   expect wins_out_of_six(:deckhand, none) >= 4
   expect wins_out_of_six(:navigator, none) == 6
