@@ -1,5 +1,5 @@
 // How the opponent judges damage: by what would detach, now and on the rest of the way home.
-import ./chain { Nail, is_chained }
+import ./chain { Nail }
 import ./game { last_round }
 import ./hull { Hull, Loss, Plank }
 import ./sea { Heading, Lane, finish, mountain_from, reach }
@@ -24,7 +24,7 @@ pub fn damage(loss: Loss) -> Int {
   worth(loss.fallen)
 }
 
-// The opponent never prefers to lose a crate in order to keep spare planks.
+// Of two pulls, the one that costs more crates is always judged the worse.
 pub proof fn cargo_outweighs_planks(a: Loss, b: Loss) {
   require a.crates() < b.crates() and a.fallen.size <= chain.most_timbers
   claim damage(a) < damage(b)

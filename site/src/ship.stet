@@ -69,5 +69,8 @@ pub fn Ship.sailed_to(self, goal: Goal, heading: Heading) -> Ship {
 pub fn Ship.loss_in(self, lane: Lane) -> Loss {
   require not @hull.nails.is_empty()
 
+  // The race's claims are worded with this function, so this ties them to the hull's.
+  claim result == @hull.pulled_toward(mountain_from(lane, @heading))
+
   @hull.pulled_toward(mountain_from(lane, @heading))
 }
