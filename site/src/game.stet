@@ -29,6 +29,8 @@ pub type Game {
   claim every ship in @ships {
     if ship.is_racing() { not ship.hull.nails.is_empty() }
   }
+  // A ship has sunk if she has no nails, and only then.
+  claim every ship in @ships { (ship.place is :sunk(_)) == ship.hull.nails.is_empty() }
 
 pub fn Game.new() -> Game {
   Game {
@@ -155,6 +157,26 @@ pub fn Game.pull(edit self) -> Bool {
         @ships[i].hull == a.hull or @ships[j].hull == b.hull
       }
     }
+  }
+
+  // A pull moves no ship, except to sink one where she lies when her last nail has gone.
+  claim every id, ship in old @ships {
+    if ship.place is :at_sea(spot) and @ships[id].hull.nails.is_empty() {
+      @ships[id].place == :sunk(spot)
+    } else {
+      @ships[id].place == ship.place
+    }
+  }
+
+  // Each ship keeps her heading, so a turn still slows her when she gets her next order.
+  claim every id, ship in old @ships {
+    @ships[id].heading == ship.heading
+      and @ships[id].side == ship.side
+      and @ships[id].design == ship.design
+  }
+
+  claim if result {
+    every ship in @ships { not ship.has_sailed }
   }
 
   // What was forecast is what happens.

@@ -90,6 +90,28 @@ test "a ship that loses its last nail sinks, but still shelters the one behind i
   expect game.ships[1].hull.nails.size == 11
 }
 
+test "a first ship that has lost every crate stays afloat until her last nail goes" {
+  var ships = copy arranged([at(2, :inner), :landed, :landed, :landed, :landed, :landed]).ships
+
+  // These two nails hold just one spare plank to her keel.
+  ships[0].hull.nails.truncate(2)
+  var game = Game { ships }
+  expect game.pull()
+  expect game.ships[0].hull.crates() == 0 and game.ships[0].place == at(2, :inner)
+  expect game.give(Order { ship: 0, goal: spot(3, :inner), heading: :ahead }) and game.pull()
+  expect game.ships[0].place == :sunk(Spot { ray: 3, lane: :inner })
+}
+
+test "a turn slows the move after the pull, and only that one" {
+  (heading, furthest) =
+    each((Heading.hard_in, 7), (:half_in, 8), (:ahead, 9), (:half_out, 8), (:hard_out, 7))
+  var game = arranged([at(1, :inner), :landed, :landed, :landed, :landed, :landed], waiting: [0])
+  expect game.give(Order { ship: 0, goal: spot(5, :inner), heading }) and game.pull()
+  expect game.allows(0, spot(furthest, :inner)) and not game.allows(0, spot(furthest + 1, :inner))
+  expect game.give(Order { ship: 0, goal: spot(6, :inner), heading: :ahead }) and game.pull()
+  expect game.goals(0).last() == spot(10, :inner)
+}
+
 test "whatever is ordered, there's always a next step until the race ends" (picks: List<u8>) {
   var game = Game(), steps = 0
   while not game.is_over() {
