@@ -1,3 +1,4 @@
+import ./hull { Hull }
 import ./sea { Lane, Ray }
 import ./ship { Place }
 
@@ -14,6 +15,12 @@ pub fn arranged(places: [Place], waiting: [Int] = [], round: Int = 1) -> Game {
   }
 
   Game { ships, round }
+}
+
+pub fn with_hull(game: Game, id: ShipId, fitted: Hull) -> Game {
+  var ships = copy game.ships
+  ships[id].hull = fitted
+  Game { ..game, ships }
 }
 
 fn nail_counts(game: Game) -> List<Int> { game.ships.map(ship => Int(ship.hull.nails.size)) }

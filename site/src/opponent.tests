@@ -1,4 +1,6 @@
-import ./game { arranged, at, last_round, spot }
+import ./damage { aboard, plain_damage_ahead, worn }
+import ./game { arranged, at, last_round, spot, with_hull }
+import ./sea { Lane }
 import ./ship { Place }
 
 // A side that has no captain sails each ship straight ahead, as far as it can.
@@ -38,6 +40,35 @@ test "a ship that's alone turns so that no cargo detaches" {
   expect game.ships[1].loss_in(:inner).crates() == 2
   expect game.give(choose_order(game, each(Rank.all), each(0..4)) else panic("no order"))
   expect game.forecast(1)?.crates() == 0
+}
+
+// Roc is alone at sea in the fourth round, and has lain ahead in the inner lane for three pulls.
+fn roc_alone() -> Game {
+  places = [:landed, :landed, at(9, :middle), :landed, :landed, :landed]
+  with_hull(arranged(places, waiting: [2], round: 4), 2, worn(:baghlah, [:ahead, :ahead, :ahead]))
+}
+
+fn cost_of_exposure(game: Game, order: Order, rank: Rank) -> Int {
+  var lookout = Lookout()
+  choice = weigh(game, order, rank, edit lookout)
+  choice.exposed - choice.sheltered
+}
+
+test "an order is weighed by the nail that's nearest from its own lane" {
+  orders = Lane.all.map(lane => Order { ship: 2, goal: spot(11, lane), heading: :ahead })
+  expect orders.map(order => cost_of_exposure(roc_alone(), order, :deckhand)) == [1030, 1030, 30]
+}
+
+test "exposure costs what the race then takes, and above a deckhand, what that leaves at risk" {
+  order = Order { ship: 2, goal: each(roc_alone().goals(2)), heading: each(Heading.all) }
+  var after = roc_alone()
+  expect after.give(order) and after.pull()
+  (whole, left) = (roc_alone().ships[2].hull, after.ships[2].hull)
+  some(:spot(next)) = after.goals(2).last() else panic("she's still far from the harbor")
+  now = aboard(whole) - aboard(left)
+  later = plain_damage_ahead(left, next.ray, 5) - plain_damage_ahead(whole, next.ray, 5)
+  expect Rank.all.map(rank => cost_of_exposure(roc_alone(), order, rank))
+    == [now, now + later, now + later]
 }
 
 test "a ship that can reach the harbor in the last round lands" {
