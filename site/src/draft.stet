@@ -73,6 +73,8 @@ fn neighbor<T: Equal + Copy>(items: [T], item: T?, step: Int) -> T {
 
 // Sets the helm as the admiral would.
 pub fn suggest() {
+  claim before choose_order(_, rank, _) { rank == :admiral }
+
   if not race.awaits_person { return }
   best = choose_order(race.game, :admiral, 0) else return
   @latest = Draft { position: race.game, ship: best.ship, goal: best.goal, heading: best.heading }

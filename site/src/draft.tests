@@ -1,0 +1,69 @@
+import json
+import test_tabs { BrowserTab, open_tab, wait }
+import ./logbook { Logbook, Move }
+import ./opponent { Rank }
+import ./ship { Side }
+
+with test_tabs
+
+// The orders that a rank finds equally good.
+fn favorites(position: Game, rank: Rank) -> List<Order?> {
+  List.filled_by(12, seed => choose_order(position, rank, seed))
+}
+
+fn do_ranks_differ(position: Game) -> Bool {
+  if Set.of(Rank.all.map(rank => choose_order(position, rank, 0))).size < 3 { return false }
+  lists = Rank.all.map(rank => favorites(position, rank))
+  lists.all(list => list.all(it => lists.count(other => other.has(it)) == 1))
+}
+
+// A race as far as a turn of this side's at which no two ranks would give the same order.
+fn moves_until_ranks_differ(side: Side) -> List<Move> {
+  var book = Logbook {}
+  loop {
+    position = book.replay().game
+    if position.is_over() { panic("two ranks agreed at every turn") }
+    if position.turn() == side and do_ranks_differ(position) { return book.moves }
+    book.record(if choose_order(position, :deckhand, 0) is some(it) { :order(it) } else { :pull })
+  }
+}
+
+fn resume(book: Logbook) -> BrowserTab {
+  tab = open_tab("/")
+  tab.store(:local, "logbook", json.encode(book))
+  tab.reload()
+  tab
+}
+
+fn saved_order(tab: BrowserTab, index: Int) -> Order? {
+  book = try json.try_decode<Logbook>(try tab.stored(:local, "logbook"))
+  if book.moves.get(index) is some(:order(given)) { given } else { none }
+}
+
+test "the rival gives an order of its own rank's, which no other rank would" {
+  set_time_limit(120s)
+  moves = moves_until_ranks_differ(:pearl)
+  book = Logbook { rival: each(Rank.all), moves }
+  tab = resume(book)
+  wait(3s)
+  given = saved_order(tab, moves.size)
+  expect Rank.all.first_where(rank => favorites(book.replay().game, rank).has(given)) == book.rival
+}
+
+test "each rival's button starts a race at that rank" {
+  rank = each(Rank.all)
+  tab = resume(Logbook { rival: none })
+  tab.click("New race")
+  tab.click("The {rank.name}")
+  expect tab.stored(:local, "logbook") == json.encode(Logbook { rival: rank })
+}
+
+test "a hint is the admiral's order, whoever the rival is, by the button or the key" {
+  set_time_limit(120s)
+  (side, rival) = each((Side.saffron, some(Rank.deckhand)), (:saffron, :navigator), (:pearl, none))
+  book = Logbook { rival, moves: moves_until_ranks_differ(side) }
+  tab = resume(book)
+  if side == :saffron { tab.click("Hint") } else { tab.press("h") }
+  tab.click("Give the order")
+  expect favorites(book.replay().game, :admiral).has(saved_order(tab, book.moves.size))
+}
