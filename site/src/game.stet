@@ -64,6 +64,14 @@ pub fn Game.ready_ships(self) -> List<ShipId> {
 }
 
 pub fn Game.allows(self, id: ShipId, goal: Goal) -> Bool {
+  spec is_taken = goal is :spot(spot)
+    and any other, ship in @ships { other != id and ship.place == :at_sea(spot) }
+  claim result
+    == (@turn() == @ships[id].side
+      and not @ships[id].has_sailed
+      and @ships[id].can_reach(goal)
+      and not is_taken)
+
   @ships[id].can_reach(goal) and @may_sail(id) and match goal {
     :spot(spot) => @ships[id].spot() == spot or not @ships.any(ship => ship.spot() == spot)
     :harbor => true
@@ -81,6 +89,16 @@ pub fn Game.give(edit self, order: Order) -> Bool {
   // No ship sails twice in a round, so shelter behind one that has sailed can't be taken away.
   claim if result {
     not (old @ships)[order.ship].has_sailed and @ships[order.ship].has_sailed
+  }
+
+  // She goes where she was sent, and lies as she was told to.
+  spec sent = (old @ships)[order.ship]
+  claim if result {
+    match order.goal {
+      :spot(spot) => @ships[order.ship]
+        == Ship { ..sent, place: :at_sea(spot), heading: order.heading, has_sailed: true }
+      :harbor => @ships[order.ship].place == :landed
+    }
   }
 
   // Sailing never costs a nail, a plank or a crate, and moves no other ship.

@@ -66,6 +66,16 @@ test "a ship may hold its spot or pass another, but not share a spot or cross tw
   expect game.goals(0) == [spot(5, :outer), spot(6, :outer), spot(7, :middle), spot(8, :middle)]
 }
 
+test "a turned ship can shift lanes with her bow, but not against it" {
+  (heading, goals) = each(
+    (Heading.half_in, [spot(6, :inner), spot(6, :middle)]),
+    (Heading.half_out, [spot(6, :middle), spot(6, :outer)]),
+  )
+  var game = arranged([at(5, :middle), :landed, :landed, :landed, :landed, :landed], waiting: [0])
+  expect game.give(Order { ship: 0, goal: spot(5, :middle), heading }) and game.pull()
+  expect game.goals(0).filter(goal => goal is :spot(to) and to.ray == 6) == goals
+}
+
 test "the harbor can be reached by any lane that the ship could shift to" {
   game = arranged([at(15, :middle), at(15, :outer), at(14, :inner)], waiting: [0, 1, 2])
   expect [0, 1, 2].map(id => game.allows(id, :harbor)) == [true, false, false]

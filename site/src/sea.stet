@@ -47,10 +47,29 @@ pub fn mountain_from(lane: Lane, heading: Heading) -> Point {
 }
 
 // How many rays a ship that lies this way can gain, if it ends in this lane.
-pub fn reach(lane: Lane, heading: Heading) -> Int { max(1, lane.speed - heading.turns.abs()) }
+pub fn reach(lane: Lane, heading: Heading) -> Int {
+  // These are the numbers that the page's rules give.
+  spec full = match lane { :inner => 4; :middle => 3; :outer => 2 }
+  claim match heading {
+    :ahead => result == full
+    :half_in | :half_out => result == full - 1
+    :hard_in | :hard_out => result == max(1, full - 2)
+  }
+
+  // No turn is free, and none stops a ship dead.
+  claim result >= 1 and (heading == :ahead or result < lane.speed)
+
+  max(1, lane.speed - heading.turns.abs())
+}
 
 // A ship can shift by one lane, but not against the way that its bow points.
 pub fn can_shift(from: Lane, heading: Heading, to: Lane) -> Bool {
+  claim result == match (from, to) {
+    (:outer, :middle) | (:middle, :inner) => heading is :ahead | :half_in | :hard_in
+    (:inner, :middle) | (:middle, :outer) => heading is :ahead | :half_out | :hard_out
+    else => from == to
+  }
+
   shift = Int(to) - Int(from)
   shift.abs() <= 1 and shift * heading.turns >= 0
 }
@@ -61,6 +80,9 @@ fn fastest_lane(from: Lane, heading: Heading) -> Lane {
 
 // The most rays that a ship which lies this way can gain with its next order.
 pub fn best_reach(from: Lane, heading: Heading) -> Int {
+  claim any lane: Lane { can_shift(from, heading, lane) and result == reach(lane, heading) }
+  claim every lane: Lane { if can_shift(from, heading, lane) { result >= reach(lane, heading) } }
+
   reach(fastest_lane(from, heading), heading)
 }
 

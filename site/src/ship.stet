@@ -44,8 +44,28 @@ pub fn Ship.is_racing(self) -> Bool { @place is :in_port | :at_sea(_) }
 
 pub fn Ship.awaits_order(self) -> Bool { @is_racing() and not @has_sailed }
 
-// Whether the ship could get there in one order, on an empty sea. It can always stay where it is.
+// Whether the ship could get there in one order, on an empty sea.
 pub fn Ship.can_reach(self, goal: Goal) -> Bool {
+  claim if not @is_racing() { not result }
+
+  // She leaves port by any lane, and can't land without going round the mountain.
+  claim if @place == :in_port {
+    result == (goal is :spot(to) and to.ray <= reach(to.lane, @heading))
+  }
+
+  // At sea she holds her spot or gains a ray, so she never slips sideways or back into shelter.
+  claim if @place is :at_sea(from) and goal is :spot(to) {
+    result == if to.ray <= from.ray {
+      to == from
+    } else {
+      can_shift(from.lane, @heading, to.lane) and to.ray - from.ray <= reach(to.lane, @heading)
+    }
+  }
+
+  claim if @place is :at_sea(from) and goal == :harbor {
+    result == (from.ray + sea.best_reach(from.lane, @heading) > sea.ray_count)
+  }
+
   match (@place, goal) {
     (:in_port, :spot(to)) => to.ray <= reach(to.lane, @heading)
     (:at_sea(from), :spot(to)) => to == from or can_sail(from, @heading, to.lane, to.ray)
