@@ -21,6 +21,9 @@ pub type Game {
   next: Side = :saffron,
 }
   claim @ships.size == ship_count
+  // The logbook and the page take it that a ship's number gives her side.
+  claim every id, ship in @ships { (ship.side == :saffron) == (id < 3) }
+  claim 1 <= @round <= last_round + 1
   // No two ships share a spot, so each ray has at most one first ship.
   claim every i, a in @ships {
     every j, b in @ships { i == j or a.spot() is none or a.spot() != b.spot() }
@@ -33,6 +36,9 @@ pub type Game {
   claim every ship in @ships { (ship.place is :sunk(_)) == ship.hull.nails.is_empty() }
 
 pub fn Game.new() -> Game {
+  claim result.round == 1 and result.turn() == :saffron
+  claim every side: Side { result.landed(side) == 0 }
+
   Game {
     ships: [
       launch(:saffron, :sambuk), launch(:saffron, :dhow), launch(:saffron, :baghlah),
@@ -42,11 +48,20 @@ pub fn Game.new() -> Game {
 }
 
 pub fn Game.is_over(self) -> Bool {
+  claim result == (@round == 8 or every ship in @ships { ship.place is :landed | :sunk(_) })
+
   @round > last_round or not @ships.any(ship => ship.is_racing())
+}
+
+pub spec fn has_ship_to_sail(ships: [Ship], side: Side) -> Bool {
+  any ship in ships { ship.side == side and ship.awaits_order() }
 }
 
 // The side that has to give an order. It's none when the mountain is due, or the race is over.
 pub fn Game.turn(self) -> Side? {
+  claim (result is none) == (@is_over() or @is_pull_due())
+  claim if result is some(side) { has_ship_to_sail(@ships, side) }
+
   if @is_over() { return none }
   [@next, @next.other()].first_where(
     side => @ships.any(it => it.side == side and it.awaits_order())
@@ -101,6 +116,20 @@ pub fn Game.give(edit self, order: Order) -> Bool {
     }
   }
 
+  // The other side is next, if it has a ship to sail.
+  claim if result {
+    every side: Side {
+      if side != sent.side and has_ship_to_sail(@ships, side) { @turn() == side }
+    }
+  }
+
+  // Only a landing before the harbor closes scores, and it scores the crates that are aboard.
+  claim if result { @round <= last_round }
+  claim every side: Side {
+    has_scored = result and order.goal == :harbor and side == sent.side
+    @landed(side) == (old self).landed(side) + if has_scored { sent.hull.crates() } else { 0 }
+  }
+
   // Sailing never costs a nail, a plank or a crate, and moves no other ship.
   claim every id, ship in old @ships {
     @ships[id].hull == ship.hull and (id == order.ship or @ships[id] == ship)
@@ -124,6 +153,15 @@ pub spec fn is_first(ships: [Ship], spot: Spot) -> Bool {
 pub fn Game.shield(self, spot: Spot) -> ShipId? {
   claim if every ship in @ships { not ship.awaits_order() } {
     (result is none) == is_first(@ships, spot)
+  }
+
+  // Even in the middle of a round, it's the first on the ray of those that have sailed.
+  claim if result is some(id) {
+    @ships[id].has_sailed
+      and @ships[id].place is :at_sea(near)
+      and near.ray == spot.ray
+      and near.lane.radius < spot.lane.radius
+      and is_first(@ships.filter(ship => ship.has_sailed), near)
   }
 
   if spot.lane == :inner { return none }
@@ -193,9 +231,16 @@ pub fn Game.pull(edit self) -> Bool {
       and @ships[id].design == ship.design
   }
 
+  // Every ship gets a new order, and the sides take turns to open a round.
   claim if result {
     every ship in @ships { not ship.has_sailed }
   }
+
+  spec opener = if (old @round) % 2 == 1 { Side.pearl } else { Side.saffron }
+  claim if result and not @is_over() and has_ship_to_sail(@ships, opener) { @turn() == opener }
+
+  // Crates that have landed are safe.
+  claim every side: Side { @landed(side) == (old self).landed(side) }
 
   // What was forecast is what happens.
   claim every id, ship in old @ships {

@@ -42,7 +42,11 @@ pub fn Ship.spot(self) -> Spot? {
 
 pub fn Ship.is_racing(self) -> Bool { @place is :in_port | :at_sea(_) }
 
-pub fn Ship.awaits_order(self) -> Bool { @is_racing() and not @has_sailed }
+pub fn Ship.awaits_order(self) -> Bool {
+  claim result == not (@has_sailed or @place is :landed | :sunk(_))
+
+  @is_racing() and not @has_sailed
+}
 
 // Whether the ship could get there in one order, on an empty sea.
 pub fn Ship.can_reach(self, goal: Goal) -> Bool {
