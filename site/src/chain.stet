@@ -69,6 +69,17 @@ proof fn chain_grows(nails: [Nail], end: Timber, next: Timber) {
   }
 }
 
+// The keel is held, and a nail holds both of its timbers or neither.
+pub proof fn chains_cross_nails(nails: [Nail]) {
+  claim is_chained(nails, keel)
+  claim every nail in nails { is_chained(nails, nail.from) == is_chained(nails, nail.to) } by {
+    chain_grows(nails, nail.from, nail.to)
+    chain_grows(nails, nail.to, nail.from)
+  }
+
+  prove leads_to(nails, Chain { timbers: [keel] }, keel)
+}
+
 // A chain never uses a nail that's only in fallen planks.
 pub proof fn wreckage_holds_nothing(nails: [Nail], kept: [Nail], end: Timber) {
   require every nail in nails {

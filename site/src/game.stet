@@ -3,6 +3,7 @@ import json { Json }
 import ./hull { Loss }
 import ./sea { Goal, Heading, Spot, all_goals, orders_to_harbor }
 import ./ship { Ship, Side, launch }
+import ./wear { is_remnant }
 
 // The harbor closes after this round.
 pub const last_round = 7
@@ -32,6 +33,8 @@ pub type Game {
   claim every ship in @ships {
     if ship.is_racing() { not ship.hull.nails.is_empty() }
   }
+  // Of the planks that a ship was built with, she has just those that are chained to her keel.
+  claim every ship in @ships { is_remnant(ship.hull, ship.design) }
   // A ship has sunk if she has no nails, and only then.
   claim every ship in @ships { (ship.place is :sunk(_)) == ship.hull.nails.is_empty() }
 

@@ -1,3 +1,4 @@
+import ./chain { held_timbers }
 import ./hull { Hull }
 import ./sea { Lane, Ray }
 import ./ship { Place }
@@ -12,6 +13,7 @@ pub fn arranged(places: [Place], waiting: [Int] = [], round: Int = 1) -> Game {
   for id, place in places {
     ships[id].place = place
     ships[id].has_sailed = not waiting.has(id)
+    if place is :sunk(_) { ships[id].hull = Hull { planks: [], nails: [] } }
   }
 
   Game { ships, round }
@@ -21,6 +23,13 @@ pub fn with_hull(game: Game, id: ShipId, fitted: Hull) -> Game {
   var ships = copy game.ships
   ships[id].hull = fitted
   Game { ..game, ships }
+}
+
+// Hoopoe is left with only her first few nails, and the planks that they hold.
+fn with_nails(game: Game, count: Int) -> Game {
+  whole = game.ships[0].hull
+  nails = whole.nails[..count]
+  with_hull(game, 0, Hull { planks: whole.planks.filter(it => held_timbers(nails)[it.id]), nails })
 }
 
 fn nail_counts(game: Game) -> List<Int> { game.ships.map(ship => Int(ship.hull.nails.size)) }
@@ -98,21 +107,16 @@ test "equal cargo is a draw" {
 }
 
 test "a ship that loses its last nail sinks, but still shelters the one behind it that round" {
-  var ships =
-    copy arranged([at(2, :inner), at(2, :outer), :landed, :landed, :landed, :landed]).ships
-  ships[0].hull.nails.truncate(1)
-  var game = Game { ships }
+  var game =
+    with_nails(arranged([at(2, :inner), at(2, :outer), :landed, :landed, :landed, :landed]), 1)
   expect game.pull()
   expect game.ships[0].place is :sunk(_) and game.ships[0].hull.crates() == 0
   expect game.ships[1].hull.nails.size == 11
 }
 
 test "a first ship that has lost every crate stays afloat until her last nail goes" {
-  var ships = copy arranged([at(2, :inner), :landed, :landed, :landed, :landed, :landed]).ships
-
-  // These two nails hold just one spare plank to her keel.
-  ships[0].hull.nails.truncate(2)
-  var game = Game { ships }
+  // Her two nails hold just one spare plank to her keel.
+  var game = with_nails(arranged([at(2, :inner), :landed, :landed, :landed, :landed, :landed]), 2)
   expect game.pull()
   expect game.ships[0].hull.crates() == 0 and game.ships[0].place == at(2, :inner)
   expect game.give(Order { ship: 0, goal: spot(3, :inner), heading: :ahead }) and game.pull()

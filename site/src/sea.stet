@@ -49,7 +49,12 @@ pub fn mountain_from(lane: Lane, heading: Heading) -> Point {
 // How many rays a ship that lies this way can gain, if it ends in this lane.
 pub fn reach(lane: Lane, heading: Heading) -> Int {
   // These are the numbers that the page's rules give.
-  spec full = match lane { :inner => 4; :middle => 3; :outer => 2 }
+  spec full = match lane {
+    :inner => 4
+    :middle => 3
+    :outer => 2
+  }
+
   claim match heading {
     :ahead => result == full
     :half_in | :half_out => result == full - 1
@@ -80,8 +85,13 @@ fn fastest_lane(from: Lane, heading: Heading) -> Lane {
 
 // The most rays that a ship which lies this way can gain with its next order.
 pub fn best_reach(from: Lane, heading: Heading) -> Int {
-  claim any lane: Lane { can_shift(from, heading, lane) and result == reach(lane, heading) }
-  claim every lane: Lane { if can_shift(from, heading, lane) { result >= reach(lane, heading) } }
+  claim any lane: Lane {
+    can_shift(from, heading, lane) and result == reach(lane, heading)
+  }
+
+  claim every lane: Lane {
+    if can_shift(from, heading, lane) { result >= reach(lane, heading) }
+  }
 
   reach(fastest_lane(from, heading), heading)
 }

@@ -2,6 +2,7 @@
 import ./hull { Hull, Loss }
 import ./sea { Goal, Heading, Lane, Spot, can_shift, finish, mountain_from, reach }
 import ./shipyard { Design, build }
+import ./wear { is_remnant }
 
 pub table Side | label: Str {
   saffron      | "Saffron"
@@ -23,7 +24,11 @@ pub data Ship {
   has_sailed: Bool = false,
 }
 
-pub fn launch(side: Side, design: Design) -> Ship { Ship { side, design, hull: build(design) } }
+pub fn launch(side: Side, design: Design) -> Ship {
+  claim is_remnant(result.hull, design) by { wear.new_hull_is_remnant(design) }
+
+  Ship { side, design, hull: build(design) }
+}
 
 table name_of(side: Side, design: Design) -> Str {
   :saffron | :sambuk  => "Hoopoe"
@@ -59,11 +64,12 @@ pub fn Ship.can_reach(self, goal: Goal) -> Bool {
 
   // At sea she holds her spot or gains a ray, so she never slips sideways or back into shelter.
   claim if @place is :at_sea(from) and goal is :spot(to) {
-    result == if to.ray <= from.ray {
-      to == from
-    } else {
-      can_shift(from.lane, @heading, to.lane) and to.ray - from.ray <= reach(to.lane, @heading)
-    }
+    result
+      == if to.ray <= from.ray {
+        to == from
+      } else {
+        can_shift(from.lane, @heading, to.lane) and to.ray - from.ray <= reach(to.lane, @heading)
+      }
   }
 
   claim if @place is :at_sea(from) and goal == :harbor {
@@ -95,6 +101,9 @@ pub fn Ship.loss_in(self, lane: Lane) -> Loss {
 
   // The race's claims are worded with this function, so this ties them to the hull's.
   claim result == @hull.pulled_toward(mountain_from(lane, @heading))
+  claim if is_remnant(@hull, @design) { is_remnant(result.left, @design) } by {
+    wear.pull_leaves_remnant(@hull, @design, mountain_from(lane, @heading))
+  }
 
   @hull.pulled_toward(mountain_from(lane, @heading))
 }

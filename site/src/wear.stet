@@ -1,0 +1,50 @@
+// What stays true of a hull, however many pulls it has been through.
+import ./chain { Point, Timber, is_chained, wreckage_holds_nothing }
+import ./hull { Hull, Plank }
+import ./shipyard { Design, build }
+
+// The hull has some of the nails that she was built with, and just the planks that those hold.
+pub spec fn is_remnant(boat: Hull, design: Design) -> Bool {
+  opaque
+
+  boat.planks == build(design).planks.filter(plank => is_chained(boat.nails, plank.id))
+    and every nail in boat.nails { build(design).nails.has(nail) }
+}
+
+pub proof fn new_hull_is_remnant(design: Design) {
+  claim is_remnant(build(design), design)
+
+  built = build(design)
+  chain.chains_cross_nails(built.nails)
+  prove every plank in built.planks { is_chained(built.nails, plank.id) }
+}
+
+pub proof fn pull_leaves_remnant(boat: Hull, design: Design, mountain: Point) {
+  require is_remnant(boat, design) and not boat.nails.is_empty()
+  claim is_remnant(boat.pulled_toward(mountain).left, design)
+
+  drawn = boat.nearest_nail(mountain)
+  others = boat.nails[..drawn] + boat.nails[drawn + 1..]
+  kept = boat.pulled_toward(mountain).left.nails
+  prove every timber: Timber {
+    is_chained(kept, timber) == (is_chained(boat.nails, timber) and is_chained(others, timber))
+  } by {
+    wreckage_holds_nothing(others, kept, timber)
+    wreckage_holds_nothing(kept, others, timber)
+    wreckage_holds_nothing(others, boat.nails, timber)
+  }
+
+  filter_twice(
+    build(design).planks,
+    plank => is_chained(boat.nails, plank.id),
+    plank => is_chained(others, plank.id),
+    plank => is_chained(kept, plank.id),
+  )
+}
+
+proof fn filter_twice(planks: [Plank], first: fn(Plank) -> Bool, second: fn(Plank) -> Bool, both: fn(Plank) -> Bool) {
+  require every plank in planks { both(plank) == (first(plank) and second(plank)) }
+  claim planks.filter(first).filter(second) == planks.filter(both)
+
+  if not planks.is_empty() { filter_twice(planks[..planks.size - 1], first, second, both) }
+}
