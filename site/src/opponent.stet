@@ -1,10 +1,11 @@
 // The computer's captain, who weighs each order by the damage that it leaves each fleet facing.
 import json { Json }
 import random
-import ./damage { Lookout, damage }
+import ./damage { Lookout, damage, expected_damage }
 import ./game { Game, Order, ShipId, ship_count }
 import ./sea { Heading, all_goals, best_reach, finish, mountain_from }
 import ./ship { Side }
+import ./wear
 
 // A deckhand sees only the next pull on one ship. A navigator looks all the way home, and minds
 // whom it shelters. An admiral also plays out the rest of the round.
@@ -60,6 +61,21 @@ fn choices_for(game: Game, id: ShipId, rank: Rank, edit lookout: Lookout) -> Lis
 }
 
 fn weigh(game: Game, order: Order, rank: Rank, edit lookout: Lookout) -> Choice {
+  spec ship = game.ships[order.ship]
+  claim result.order == order and result.side == ship.side
+
+  // Exposure costs what the race itself would take from her there. Above a deckhand, it also costs
+  // whatever more the hull that's left can expect to lose on the way home.
+  claim if order.goal is :spot(at) {
+    taken = ship.sailed_to(order.goal, order.heading).loss_in(at.lane)
+    onward = at.ray + best_reach(at.lane, order.heading)
+    later = expected_damage(taken.left, onward, game.round + 1)
+      - expected_damage(ship.hull, onward, game.round + 1)
+    result.exposed - result.sheltered == damage(taken) + if rank == :deckhand { 0 } else { later }
+  } else {
+    result.exposed == 0 and result.sheltered == 0
+  }
+
   (hull, side) = (game.ships[order.ship].hull, game.ships[order.ship].side)
   :spot(spot) = order.goal else return Choice { order, side, exposed: 0, sheltered: 0 }
   loss = hull.pulled_toward(mountain_from(spot.lane, order.heading))
@@ -68,6 +84,8 @@ fn weigh(game: Game, order: Order, rank: Rank, edit lookout: Lookout) -> Choice 
   delay = ray_worth * (finish - spot.ray + max(0, finish - next)) * (1 + hull.crates())
   var exposed = delay + damage(loss), sheltered = delay
   if rank != :deckhand {
+    prove wear.is_remnant(hull, ship.design)
+    proof wear.stays_worn(hull, mountain_from(spot.lane, order.heading))
     exposed += lookout.damage_ahead(loss.left, next, game.round + 1)
     sheltered += lookout.damage_ahead(hull, next, game.round + 1)
   }
