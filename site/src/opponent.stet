@@ -3,7 +3,7 @@ import json { Json }
 import random
 import ./damage { Lookout, damage, expected_damage }
 import ./game { Game, Order, ShipId, ship_count }
-import ./sea { Heading, all_goals, best_reach, finish, mountain_from }
+import ./sea { Goal, Heading, all_goals, best_reach, finish, mountain_from }
 import ./ship { Side }
 import ./wear
 
@@ -16,7 +16,14 @@ pub Rank is Json
 const ray_worth = 25
 
 // An order, with the damage that its ship faces if it's left exposed and if it's sheltered.
-data Choice { order: Order, side: Side, exposed: Int, sheltered: Int }
+data Choice {
+  order: Order,
+  side: Side,
+  exposed: Int,
+  sheltered: Int,
+  // Another ship that lies at the goal, and so has to sail first.
+  occupant: ShipId? = none,
+}
 
 // Chooses for the side whose turn it is. The seed only decides between orders that are equally
 // good.
@@ -51,13 +58,21 @@ pub fn choose_order(game: Game, rank: Rank, seed: Int) -> Order? {
 fn choices_for(game: Game, id: ShipId, rank: Rank, edit lookout: Lookout) -> List<Choice> {
   var choices = List<Choice>()
   for goal in all_goals.filter(it => game.ships[id].can_reach(it)) {
+    occupant = other_ship_at(game, goal, id)
     for heading in Heading.all {
-      choices.push(weigh(game, Order { ship: id, goal, heading }, rank, edit lookout))
+      choice = weigh(game, Order { ship: id, goal, heading }, rank, edit lookout)
+      choices.push(Choice { ..choice, occupant })
     }
   }
 
   least = choices.map(choice => choice.exposed).min() else panic("a ship can always go somewhere")
   choices.map(it => Choice { ..it, exposed: it.exposed - least, sheltered: it.sheltered - least })
+}
+
+fn other_ship_at(game: Game, goal: Goal, id: ShipId) -> ShipId? {
+  :spot(spot) = goal else return none
+  found = try game.ships.find_where(ship => ship.spot() == spot)
+  if found == id { none } else { ShipId(found) }
 }
 
 fn weigh(game: Game, order: Order, rank: Rank, edit lookout: Lookout) -> Choice {
@@ -104,6 +119,10 @@ fn Choice.rules_out(self, other: Choice) -> Bool {
   @order.ship == other.order.ship or (@order.goal is :spot(_) and @order.goal == other.order.goal)
 }
 
+fn is_blocked(made: [Choice], choice: Choice) -> Bool {
+  choice.occupant is some(id) and not made.any(it => it.order.ship == id)
+}
+
 fn is_sheltered(made: [Choice], choice: Choice) -> Bool { made.any(it => it.shelters(choice)) }
 
 // What a choice is worth to its own ship, after those that were made.
@@ -124,7 +143,8 @@ fn gain_by_end_of_round(earlier: [Choice], choices: [Choice], first: Choice) -> 
   var made = earlier + [first], total = gain(earlier, first), side = first.side.other()
   var open = choices.filter(choice => not first.rules_out(choice))
   while not open.is_empty() {
-    if open.filter(it => it.side == side).max_by(it => gain(made, it)) is some(best) {
+    allowed = open.filter(it => it.side == side and not is_blocked(made, it))
+    if allowed.max_by(it => gain(made, it)) is some(best) {
       total += if side == first.side { gain(made, best) } else { -gain(made, best) }
       open.retain(choice => not best.rules_out(choice))
       made.push(best)

@@ -96,6 +96,111 @@ test "sheltering a friend is a gain, and sheltering a rival is a loss" {
   expect gain([front], behind) == -100
 }
 
+test "an admiral doesn't count on a reply to a spot that another ship has yet to leave" {
+  first = Choice {
+    order: Order { ship: 0, goal: :harbor, heading: :ahead },
+    side: :saffron,
+    exposed: 0,
+    sheltered: 0,
+  }
+
+  hold = Choice { ..first, order: Order { ship: 1, goal: spot(7, :inner), heading: :ahead } }
+  barge = Choice { ..hold, order: Order { ..hold.order, ship: 3 }, side: :pearl, occupant: 1 }
+  detour = Choice {
+    ..first,
+    order: Order { ..barge.order, goal: spot(6, :inner) },
+    side: :pearl,
+    exposed: 500,
+  }
+
+  expect gain_by_end_of_round([], [first, hold, barge, detour], first) == 500
+}
+
 test "there's no order to choose once the race is over" {
   expect choose_order(arranged(List.filled(ship_count, Place.landed)), :admiral, 1) is none
+}
+
+// A turn that's this many orders into a race, or the last one. Each ship has pressed on, to one of
+// her furthest goals, so the fleets are bunched together and most can still make the tide.
+fn turn_in_race(seed: Int, orders: Int) -> Game {
+  var rng = random.new(seed), game = Game()
+  for _ in 0..orders {
+    ready = game.ready_ships()
+    ship = ready[rng.below(ready.size)]
+    goals = game.goals(ship).reversed()
+    goal = goals[rng.below(min(4, goals.size))]
+    var next = game
+    _ = next.give(Order { ship, goal, heading: Heading.all[1 + rng.below(3)] })
+    _ = next.pull()
+    if next.is_over() { break }
+    game = next
+  }
+
+  game
+}
+
+// The race itself says here who's sheltered, and the opponent's own bookkeeping has no part in it.
+fn facing(game: Game, id: ShipId, rank: Rank, edit lookout: Lookout) -> Int {
+  ship = game.ships[id]
+  if not ship.has_sailed { return 0 }
+  order = Order { ship: id, goal: :spot(ship.spot() else return 0), heading: ship.heading }
+  choice = weigh(game, order, rank, edit lookout)
+  if game.forecast(id) is none { choice.sheltered } else { choice.exposed }
+}
+
+// Each order that the race allows, with what it gains for its side.
+fn plain_gains(game: Game, rank: Rank, edit lookout: Lookout) -> List<(Order, Int)> {
+  var gains = List<(Order, Int)>()
+  for ship in game.ready_ships() {
+    orders = all_goals
+      .filter(goal => game.ships[ship].can_reach(goal))
+      .flat_map(goal => Heading.all.map(heading => Order { ship, goal, heading }))
+    var least = Int.max_value()
+    for order in orders {
+      least = min(least, weigh(game, order, rank, edit lookout).exposed)
+    }
+
+    for order in orders {
+      var after = copy game, total = least
+      if not after.give(order) { continue }
+      for id, other in game.ships {
+        if rank == :deckhand and id != ship { continue }
+        spared = facing(game, id, rank, edit lookout) - facing(after, id, rank, edit lookout)
+        total += if other.side == game.ships[ship].side { spared } else { -spared }
+      }
+
+      gains.push((order, total))
+    }
+  }
+
+  gains
+}
+
+test "a deckhand does the best for one ship, and a navigator for its fleet against the other" {
+  set_time_limit(120s)
+  (game, rank) = (turn_in_race(each(0..6), each(0..40)), each(Rank.deckhand, Rank.navigator))
+  var lookout = Lookout()
+  gains = plain_gains(game, rank, edit lookout)
+  chosen = choose_order(game, rank, 0)
+  expect gains.first_where(it => it.0 == chosen)?.1 == gains.map(it => it.1).max()
+}
+
+test "the round that an admiral plays out is one that the race would allow, and scores the same" {
+  set_time_limit(120s)
+  var game = turn_in_race(each(0..4), each(0..6) * ship_count)
+  var lookout = Lookout(), open = List<Choice>(), total = 0
+  for id, ship in game.ships {
+    if ship.awaits_order() { open.append(choices_for(game, id, :admiral, edit lookout)) }
+  }
+
+  side = game.turn()
+  var orders = List<Order>()
+  while plain_gains(game, :admiral, edit lookout).max_by(it => it.1) is some((order, gained)) {
+    total += if game.turn() == side { gained } else { -gained }
+    orders.push(order)
+    expect game.give(order)
+  }
+
+  first = open.first_where(it => it.order == orders[0]) else panic("that order wasn't weighed")
+  expect gain_by_end_of_round([], open, first) == total
 }
