@@ -35,6 +35,10 @@ pub type Game {
   }
   // Of the planks that a ship was built with, she has just those that are chained to her keel.
   claim every ship in @ships { is_remnant(ship.hull, ship.design) }
+  // A ship in port hasn't turned, so there are more spots within her reach than ships to take them.
+  claim every ship in @ships {
+    if ship.place == :in_port { ship.heading == :ahead }
+  }
   // A ship has sunk if she has no nails, and only then.
   claim every ship in @ships { (ship.place is :sunk(_)) == ship.hull.nails.is_empty() }
 
@@ -78,6 +82,9 @@ pub fn Game.may_sail(self, id: ShipId) -> Bool {
 }
 
 pub fn Game.ready_ships(self) -> List<ShipId> {
+  claim every id: ShipId { result.has(id) == @may_sail(id) }
+  claim result.is_empty() == (@turn() is none)
+
   List.filled_by(ship_count, id => ShipId(id)).filter(id => @may_sail(id))
 }
 
@@ -96,7 +103,41 @@ pub fn Game.allows(self, id: ShipId, goal: Goal) -> Bool {
   }
 }
 
-pub fn Game.goals(self, id: ShipId) -> List<Goal> { all_goals.filter(goal => @allows(id, goal)) }
+pub fn Game.goals(self, id: ShipId) -> List<Goal> {
+  claim every goal: Goal { result.has(goal) == @allows(id, goal) }
+
+  // The race can't get stuck on a ship that has nowhere to go.
+  claim result.is_empty() == not @may_sail(id)
+
+  proof has_somewhere_to_go(self, id)
+  all_goals.filter(goal => @allows(id, goal))
+}
+
+// These are all within reach of the port, and there's one more of them than there are ships.
+const first_spots: List<Spot?> = [
+  Spot { ray: 1, lane: :inner }, Spot { ray: 2, lane: :inner }, Spot { ray: 3, lane: :inner },
+  Spot { ray: 4, lane: :inner }, Spot { ray: 1, lane: :middle }, Spot { ray: 2, lane: :middle },
+  Spot { ray: 3, lane: :middle },
+]
+
+pub proof fn has_somewhere_to_go(game: Game, id: ShipId) {
+  claim if game.may_sail(id) {
+    any goal in all_goals { game.allows(id, goal) }
+  }
+
+  if game.may_sail(id) {
+    if game.ships[id].spot() is some(here) {
+      prove game.allows(id, :spot(here)) and all_goals.has(:spot(here))
+    } else {
+      taken = game.ships.map(ship => ship.spot())
+      if first_spots.first_where(it => not taken.has(it)) is some(some(free)) {
+        prove game.allows(id, :spot(free)) and all_goals.has(:spot(free))
+      } else {
+        pigeonhole(first_spots, it => it, taken)
+      }
+    }
+  }
+}
 
 // Returns false, and changes nothing, if the order isn't allowed.
 pub fn Game.give(edit self, order: Order) -> Bool {

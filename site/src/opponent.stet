@@ -2,7 +2,7 @@
 import json { Json }
 import random
 import ./damage { Lookout, damage, expected_damage }
-import ./game { Game, Order, ShipId, ship_count }
+import ./game { Game, Order, ShipId, has_somewhere_to_go, ship_count }
 import ./sea { Goal, Heading, all_goals, best_reach, finish, mountain_from }
 import ./ship { Side }
 import ./wear
@@ -29,9 +29,22 @@ data Choice {
 // good.
 pub fn choose_order(game: Game, rank: Rank, seed: Int) -> Order? {
   claim if result is some(order) { game.allows(order.ship, order.goal) }
+  claim (result is none) == (game.turn() is none)
 
   var lookout = Lookout(), made = List<Choice>(), open = List<Choice>()
   for id, ship in game.ships {
+    invariant every earlier in 0..id {
+      every goal in all_goals {
+        if game.allows(earlier, goal) { sends(open, earlier, goal) }
+      }
+    }
+
+    invariant every it in made {
+      game.ships[it.order.ship].has_sailed
+        and it.order.goal is :spot(at)
+        and game.ships[it.order.ship].spot() == at
+    }
+
     if ship.awaits_order() {
       open.append(choices_for(game, id, rank, edit lookout))
     } else if ship.spot() is some(spot) {
@@ -44,6 +57,12 @@ pub fn choose_order(game: Game, rank: Rank, seed: Int) -> Order? {
   var rng = random.new(seed)
   rng.shuffle(edit open)
   allowed = open.filter(choice => game.allows(choice.order.ship, choice.order.goal))
+  prove every id: ShipId {
+    if game.may_sail(id) { not allowed.is_empty() }
+  } by {
+    has_somewhere_to_go(game, id)
+  }
+
   best = allowed.max_by(choice => match rank {
     :deckhand => own_gain(made, choice)
     :navigator => gain(made, choice)
@@ -53,13 +72,27 @@ pub fn choose_order(game: Game, rank: Rank, seed: Int) -> Order? {
   best?.order
 }
 
+spec fn sends(choices: [Choice], id: Int, goal: Goal) -> Bool {
+  any choice in choices { choice.order.ship == id and choice.order.goal == goal }
+}
+
 // Every order for one ship, including those to spots that another may yet leave. Damage is counted
 // from the least that the ship faces unsheltered, so that different ships' choices can be compared.
 fn choices_for(game: Game, id: ShipId, rank: Rank, edit lookout: Lookout) -> List<Choice> {
+  claim every goal in all_goals {
+    if game.ships[id].can_reach(goal) { sends(result, id, goal) }
+  }
+
   var choices = List<Choice>()
-  for goal in all_goals.filter(it => game.ships[id].can_reach(it)) {
+  goals = all_goals.filter(it => game.ships[id].can_reach(it))
+  for done, goal in goals {
+    invariant every i in 0..done { sends(choices, id, goals[i]) }
+
     occupant = other_ship_at(game, goal, id)
-    for heading in Heading.all {
+    for tried, heading in Heading.all {
+      invariant every i in 0..done { sends(choices, id, goals[i]) }
+      invariant tried == 0 or sends(choices, id, goal)
+
       choice = weigh(game, Order { ship: id, goal, heading }, rank, edit lookout)
       choices.push(Choice { ..choice, occupant })
     }
