@@ -101,6 +101,11 @@ test "cargo that's still at sea when the harbor closes counts for nothing" {
   expect game.winner() == :saffron
 }
 
+test "crates that have landed are no longer to come" {
+  game = arranged([:landed, at(18, :inner)])
+  expect (game.landed(:saffron), game.at_stake(:saffron), game.at_stake(:pearl)) == (3, 12, 15)
+}
+
 test "equal cargo is a draw" {
   game = arranged(List.filled(ship_count, Place.landed))
   expect game.is_over() and game.winner() is none

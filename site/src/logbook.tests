@@ -1,0 +1,82 @@
+import json
+import ./sea { Heading }
+
+// A step is an order that's allowed, a pull whether it's due or not, or any order at all.
+type Step = sail(u8) | pull | forge(Order)
+
+fn move_for(race: Game, step: Step) -> Move {
+  match step {
+    :sail(pick) if race.turn() is not none => {
+      ready = race.ready_ships()
+      id = ready[pick % ready.size]
+      goals = race.goals(id)
+      :order(Order { ship: id, goal: goals[pick % goals.size], heading: Heading.all[pick % 5] })
+    }
+    :forge(order) => :order(order)
+    else => :pull
+  }
+}
+
+test "a move that's refused isn't recorded, and counts for nothing if it's forged" (
+  steps: List<Step>,
+) {
+  set_time_limit(120s)
+  var kept = Logbook {}, forged = Logbook {}, race = Game(), accepted = List<Move>()
+  for step in steps {
+    move = move_for(race, step)
+    is_accepted = if move is :order(order) { race.give(order) } else { race.pull() }
+    if is_accepted { accepted.push(move) }
+    kept.record(move)
+    forged.moves.push(move)
+  }
+
+  expect kept.moves == accepted and kept.replay().game == race
+  expect forged.replay() == kept.replay()
+  expect json.try_decode<Logbook>(json.encode(kept)) == kept
+}
+
+fn whole_race(picks: [u8], rival: Rank?) -> Logbook {
+  var book = Logbook { rival }, replay = book.replay()
+  while not replay.game.is_over() {
+    move = move_for(replay.game, :sail(picks.get(book.moves.size) else 0))
+    if not replay.play(move) { panic("the move was refused") }
+    book.moves.push(move)
+  }
+
+  book
+}
+
+test "the log accounts for all that each ship has lost, at one nail a ray a round" (
+  picks: List<u8>,
+) {
+  replay = whole_race(picks, none).replay()
+  expect Set.of(replay.strikes.map(it => (it.round, it.ship.spot()?.ray))).size
+    == replay.strikes.size
+  for id, launched in Game().ships {
+    var left = copy launched.hull
+    for strike in replay.strikes.filter(it => it.ship.name() == launched.name()) {
+      expect strike.ship.hull == left and left.nails.has(strike.loss.nail)
+      left = strike.loss.left
+      expect not left.nails.has(strike.loss.nail)
+    }
+
+    expect replay.game.ships[id].hull == left
+  }
+}
+
+test "each Undo goes back by just one of a person's turns" (picks: List<u8>, rival: Rank?) {
+  var book = whole_race(picks, rival), replay = Logbook {}.replay(), turns = List<Int>()
+  for count, move in book.moves {
+    if replay.game.turn() == :saffron or (replay.game.turn() == :pearl and rival is none) {
+      turns.push(count)
+    }
+
+    _ = replay.play(move)
+  }
+
+  moves = copy book.moves
+  for count in turns.reversed() {
+    book.undo()
+    expect book == Logbook { rival, moves: moves[..count] }
+  }
+}
