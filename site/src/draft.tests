@@ -1,8 +1,9 @@
 import json
-import test_tabs { BrowserTab, open_tab, wait }
+import test_tabs { BrowserTab, wait }
 import ./logbook { Logbook, Move }
 import ./opponent { Rank }
 import ./ship { Side }
+import ./steps { resume }
 
 with test_tabs
 
@@ -26,13 +27,6 @@ fn moves_until_ranks_differ(side: Side) -> List<Move> {
     if position.turn() == side and do_ranks_differ(position) { return book.moves }
     book.record(if choose_order(position, :deckhand, 0) is some(it) { :order(it) } else { :pull })
   }
-}
-
-fn resume(book: Logbook) -> BrowserTab {
-  tab = open_tab("/")
-  tab.store(:local, "logbook", json.encode(book))
-  tab.reload()
-  tab
 }
 
 fn saved_order(tab: BrowserTab, index: Int) -> Order? {

@@ -1,5 +1,7 @@
 import test_tabs { css, open_tab, wait }
-import ./steps { card, race_a_friend, sail, sail_first_round, text_of, turn }
+import ./game { Order, spot }
+import ./logbook { Logbook }
+import ./steps { card, race_a_friend, resume, sail, sail_first_round, text_of, turn }
 
 with test_tabs
 
@@ -19,6 +21,33 @@ test "each heading says what it would cost, and turning moves the red nail" {
   expect tab.attribute(css(".close-up .nail.doomed"), "transform") == "translate(-76 22)"
   expect tab.attribute(css(".vessel .nail.doomed"), "transform") == "translate(-76 22)"
   expect tab.count(css(".close-up .plank.doomed")) == 0
+}
+
+// Roc leads for three rounds, lying ahead, while the others wait by the port. Then it's her turn.
+fn roc_after_three_pulls() -> Logbook {
+  course = [spot(4, :inner), spot(8, :inner), spot(11, :middle)]
+  var book = Logbook { rival: none }
+  loop {
+    book.record(:pull)
+    now = book.replay().game
+    if now.round == 4 and now.may_sail(2) { return book }
+    id = now.ready_ships()[0]
+    goal = if id == 2 { course[now.round - 1] } else { now.goals(id)[0] }
+    book.record(:order(Order { ship: id, goal, heading: :ahead }))
+  }
+}
+
+test "the helm gives the cost in the lane that's picked" {
+  (lane, cost, fall) = each(
+    ("inner", "Lose 1 crate", "1 plank and 1 crate."),
+    ("middle", "Lose 1 crate", "1 plank and 1 crate."),
+    ("outer", "Lose 1 plank", "1 spare plank."),
+  )
+  tab = resume(roc_after_three_pulls())
+  tab.click(card("Roc"))
+  tab.click("Ray 12, {lane} lane")
+  expect text_of(tab, "[data-heading=ahead] .toll") == cost
+  expect text_of(tab, ".outlook").ends_with("and with it {fall}")
 }
 
 test "picking another ship drops a half-made order" {

@@ -48,6 +48,10 @@ test "crates that fall with their plank leave the score" {
   expect on_chart(tab, ".crate") == [3, 3, 7, 3, 5, 7]
   expect text_of(tab, ".score") == "0 landed · 13 to come | 0 landed · 15 to come"
   expect text_of(tab, ".wreckage text") == "−2 crates"
+
+  // The wreckage is cleared away by the next order.
+  sail(tab, "Falcon", "Ray 12, inner lane")
+  expect tab.count(css(".wreckage")) == 0
 }
 
 test "Undo takes back an order and the computer's answer, even one that's still to come" {
@@ -109,6 +113,14 @@ test "with two tabs open, the computer and the mountain still move only once" {
 
   expect yet_to_sail(second) == 5 and text_of(second, ".round") == "Round 2 of 7"
   expect first.screen() == second.screen()
+}
+
+test "a tab that hasn't heard of a new race doesn't give an order in it" {
+  tab = open_tab("/")
+  tab.store(:local, "logbook", `{"rival":"admiral","moves":[]}`, is_heard: false)
+  sail(tab, "Roc", "Ray 2, outer lane")
+  wait(10s)
+  expect yet_to_sail(tab) == 6 and text_of(tab, ".fleet h2") == "Saffron You | Pearl The admiral"
 }
 
 test "a damaged or forged logbook can't break the rules" {

@@ -1,5 +1,7 @@
 // Steps and questions that the page tests share.
+import json
 import test_tabs { BrowserTab, css, open_tab, wait }
+import ./logbook { Logbook }
 import ./sea { Heading }
 
 pub fn card(name: Str) -> Text { css("li[data-ship={name}] button") }
@@ -25,6 +27,13 @@ pub fn dash_to_the_end(tab: BrowserTab) {
       tab.click("Give the order")
     }
   }
+}
+
+pub fn resume(book: Logbook) -> BrowserTab {
+  tab = open_tab("/")
+  tab.store(:local, "logbook", json.encode(book))
+  tab.reload()
+  tab
 }
 
 pub fn race_a_friend() -> BrowserTab {
