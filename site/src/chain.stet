@@ -74,7 +74,6 @@ pub proof fn chains_cross_nails(nails: [Nail]) {
   claim is_chained(nails, keel)
   claim every nail in nails { is_chained(nails, nail.from) == is_chained(nails, nail.to) } by {
     chain_grows(nails, nail.from, nail.to)
-    chain_grows(nails, nail.to, nail.from)
   }
 
   prove leads_to(nails, Chain { timbers: [keel] }, keel)

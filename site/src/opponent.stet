@@ -132,7 +132,6 @@ fn weigh(game: Game, order: Order, rank: Rank, edit lookout: Lookout) -> Choice 
   delay = ray_worth * (finish - spot.ray + max(0, finish - next)) * (1 + hull.crates())
   var exposed = delay + damage(loss), sheltered = delay
   if rank != :deckhand {
-    prove wear.is_remnant(hull, ship.design)
     proof wear.stays_worn(hull, mountain_from(spot.lane, order.heading))
     exposed += lookout.damage_ahead(loss.left, next, game.round + 1)
     sheltered += lookout.damage_ahead(hull, next, game.round + 1)

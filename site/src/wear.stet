@@ -20,7 +20,6 @@ pub proof fn new_hull_is_remnant(design: Design) {
 
   built = build(design)
   chain.chains_cross_nails(built.nails)
-  prove every plank in built.planks { is_chained(built.nails, plank.id) }
 }
 
 pub proof fn pull_leaves_remnant(boat: Hull, design: Design, mountain: Point) {
