@@ -12,21 +12,25 @@ fn favorites(position: Game, rank: Rank) -> List<Order?> {
   List.filled_by(12, seed => choose_order(position, rank, seed))
 }
 
+// Whether no two ranks would give the same order.
 fn do_ranks_differ(position: Game) -> Bool {
   if Set.of(Rank.all.map(rank => choose_order(position, rank, 0))).size < 3 { return false }
   lists = Rank.all.map(rank => favorites(position, rank))
   lists.all(list => list.all(it => lists.count(other => other.has(it)) == 1))
 }
 
-// A race as far as a turn of this side's at which no two ranks would give the same order.
-fn moves_until_ranks_differ(side: Side) -> List<Move> {
-  var book = Logbook {}
-  loop {
-    position = book.replay().game
-    if position.is_over() { panic("two ranks agreed at every turn") }
-    if position.turn() == side and do_ranks_differ(position) { return book.moves }
-    book.record(if choose_order(position, :deckhand, 0) is some(it) { :order(it) } else { :pull })
+// A race that the computer sails against itself, as far as a turn of this side's that suits.
+fn moves_until(side: Side, suits: fn(Game) -> Bool) -> List<Move> {
+  for rank in Rank.all {
+    var book = Logbook {}, position = Game()
+    while not position.is_over() {
+      if position.turn() == side and suits(position) { return book.moves }
+      book.record(if choose_order(position, rank, 0) is some(it) { :order(it) } else { :pull })
+      position = book.replay().game
+    }
   }
+
+  panic("no turn suited")
 }
 
 fn saved_order(tab: BrowserTab, index: Int) -> Order? {
@@ -36,7 +40,7 @@ fn saved_order(tab: BrowserTab, index: Int) -> Order? {
 
 test "the rival gives an order of its own rank's, which no other rank would" {
   set_time_limit(120s)
-  moves = moves_until_ranks_differ(:pearl)
+  moves = moves_until(:pearl, do_ranks_differ)
   book = Logbook { rival: each(Rank.all), moves }
   tab = resume(book)
   wait(3s)
@@ -55,9 +59,25 @@ test "each rival's button starts a race at that rank" {
 test "a hint is the admiral's order, whoever the rival is, by the button or the key" {
   set_time_limit(120s)
   (side, rival) = each((Side.saffron, some(Rank.deckhand)), (:saffron, :navigator), (:pearl, none))
-  book = Logbook { rival, moves: moves_until_ranks_differ(side) }
+  book = Logbook { rival, moves: moves_until(side, do_ranks_differ) }
   tab = resume(book)
   if side == :saffron { tab.click("Hint") } else { tab.press("h") }
+  tab.click("Give the order")
+  expect favorites(book.replay().game, :admiral).has(saved_order(tab, book.moves.size))
+}
+
+// Whether the admiral would pass over the ship that the helm starts with, and turn another.
+fn turns_another_ship(position: Game) -> Bool {
+  favorites(position, :admiral).all(
+    it => it is some(best) and best.ship != position.ready_ships()[0] and best.heading != :ahead
+  )
+}
+
+test "a hint picks the ship and turns her too" {
+  set_time_limit(120s)
+  book = Logbook { moves: moves_until(:saffron, turns_another_ship) }
+  tab = resume(book)
+  tab.click("Hint")
   tab.click("Give the order")
   expect favorites(book.replay().game, :admiral).has(saved_order(tab, book.moves.size))
 }

@@ -116,6 +116,18 @@ test "an admiral doesn't count on a reply to a spot that another ship has yet to
   expect gain_by_end_of_round([], [first, hold, barge, detour], first) == 500
 }
 
+test "an admiral knows that the harbor has room for every ship" {
+  game = arranged(
+    [at(16, :inner), :landed, :landed, at(17, :inner), :landed, :landed],
+    waiting: [0, 3],
+    round: last_round,
+  )
+  var lookout = Lookout()
+  open = choices_for(game, 0, :admiral, edit lookout) + choices_for(game, 3, :admiral, edit lookout)
+  landing = open.first_where(it => it.order.goal == :harbor) else panic("she can't land")
+  expect gain_by_end_of_round([], open, landing) == 0
+}
+
 test "there's no order to choose once the race is over" {
   expect choose_order(arranged(List.filled(ship_count, Place.landed)), :admiral, 1) is none
 }
