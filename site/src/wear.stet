@@ -18,8 +18,7 @@ pub spec fn is_worn(boat: Hull) -> Bool {
 pub proof fn new_hull_is_remnant(design: Design) {
   claim is_remnant(build(design), design)
 
-  built = build(design)
-  chain.chains_cross_nails(built.nails)
+  chain.chains_cross_nails(build(design).nails)
 }
 
 pub proof fn pull_leaves_remnant(boat: Hull, design: Design, mountain: Point) {
