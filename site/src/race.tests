@@ -123,6 +123,17 @@ test "a tab that hasn't heard of a new race doesn't give an order in it" {
   expect yet_to_sail(tab) == 6 and text_of(tab, ".fleet h2") == "Saffron You | Pearl The admiral"
 }
 
+test "a tab that hasn't heard of a race neither undoes its order nor gives it up" {
+  tab = race_a_friend()
+  sail(tab, "Roc", "Ray 2, outer lane")
+  theirs = tab.stored(:local, "logbook")
+  tab.click("Undo")
+  sail(tab, "Hoopoe", "Ray 4, inner lane")
+  tab.store(:local, "logbook", theirs, is_heard: false)
+  for label in each("Undo", "New race,A friend").split(',') { tab.click(label) }
+  expect tab.stored(:local, "logbook") == theirs
+}
+
 test "a damaged or forged logbook can't break the rules" {
   tab = open_tab("/")
   tab.store(:local, "logbook", each("nonsense", `{"rival":"admiral","moves":["pull","pull"]}`))
