@@ -13,6 +13,9 @@ import ./targets { Targets }
 import ./words
 import ./wreckage { Wreckage }
 
+// Nothing on the page saves over a race that this tab hasn't shown.
+claim never uses Storage.set except [race.change_as_seen]
+
 type Overlay = help | new_race
 
 var overlay: Overlay? = none

@@ -22,11 +22,14 @@ pub live can_undo = @book.last_persons_order() is not none
 // The ship that a person last gave an order to.
 pub live last_helmed: ShipId = @book.last_persons_order()?.ship else 0
 
-// If another tab has moved the race on, the move was meant for a position that's gone.
-pub fn play(move: Move) {
+// If another tab has moved the race on, the change was meant for a position that's gone, and this
+// tab only catches up.
+pub fn change_as_seen(change: pure fn(edit Logbook)) {
   seen = @book
-  @saved.change(it => if it == seen { it.record(move) })
+  @saved.change(it => if it == seen { change(edit it) })
 }
+
+pub fn play(move: Move) { change_as_seen(it => it.record(move)) }
 
 pub fn undo() { @saved.change(it => it.undo()) }
 
