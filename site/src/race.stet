@@ -31,9 +31,9 @@ pub fn change_as_seen(change: pure fn(edit Logbook)) {
 
 pub fn play(move: Move) { change_as_seen(it => it.record(move)) }
 
-pub fn undo() { @saved.change(it => it.undo()) }
+pub fn undo() { change_as_seen(it => it.undo()) }
 
-pub fn start(rival: Rank?) { @saved.set(Logbook { rival }) }
+pub fn start(rival: Rank?) { change_as_seen(it => it = Logbook { rival }) }
 
 task move_unaided {
   run while not @awaits_person and not @game.is_over()

@@ -132,6 +132,7 @@ test "a tab that hasn't heard of a race neither undoes its order nor gives it up
   tab.store(:local, "logbook", theirs, is_heard: false)
   for label in each("Undo", "New race,A friend").split(',') { tab.click(label) }
   expect tab.stored(:local, "logbook") == theirs
+  expect text_of(tab, ".fleet.saffron li small") == "Yet to sail | Yet to sail | Risks a nail"
 }
 
 test "a damaged or forged logbook can't break the rules" {
