@@ -74,6 +74,17 @@ test "Undo after a pull puts the nails back" {
   expect on_chart(tab, ".nail") == [10, 11, 14, 10, 11, 14] and yet_to_sail(tab) == 1
 }
 
+test "holding U down takes back one order, and not the whole race" {
+  tab = race_a_friend()
+  sail_first_round(tab)
+  tab.key_down("u")
+  for _ in 0..10 { tab.key_repeat("u") }
+  tab.key_up("u")
+  expect yet_to_sail(tab) == 1
+  tab.press("u")
+  expect yet_to_sail(tab) == 2
+}
+
 test "a new race stops the computer's move, and Cancel leaves the race alone" {
   tab = open_tab("/")
   sail(tab, "Roc", "Ray 2, outer lane")
