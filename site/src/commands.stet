@@ -20,6 +20,12 @@ var listener = shortcuts.Listener()
 
 pub fn hear(event: KeyEvent) {
   chosen = @listener.press(event, all) else return
+
+  // A key that's held down may go on steering, but it only changes the race once.
+  if event.repeat and chosen is not :further | :nearer | :turn_in | :turn_out | :next_ship {
+    return
+  }
+
   match chosen {
     :further => draft.step_goal(1)
     :nearer => draft.step_goal(-1)
