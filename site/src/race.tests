@@ -1,5 +1,6 @@
 import test_tabs { BrowserTab, css, open_tab, wait }
-import ./steps { card, race_a_friend, sail, sail_first_round, text_of }
+import ./game { Order }
+import ./steps { card, race_a_friend, resume, sail, sail_first_round, text_of }
 
 with test_tabs
 
@@ -153,4 +154,9 @@ test "a damaged or forged logbook can't break the rules" {
   expect text_of(tab, ".round") == "Round 1 of 7"
   sail(tab, "Roc", "Ray 2, outer lane")
   expect yet_to_sail(tab) == 5
+}
+
+test "a saved order that the rules refuse leaves nothing to undo" {
+  tab = resume(Logbook { moves: [:order(Order { ship: 2, goal: :harbor, heading: :ahead })] })
+  expect yet_to_sail(tab) == 6 and tab.is_disabled("Undo")
 }
