@@ -1,5 +1,7 @@
 import json
+import test_tabs
 import ./sea { Heading }
+import ./steps { resume }
 
 // A step is an order that's allowed, a pull whether it's due or not, or any order at all.
 type Step = sail(u8) | pull | forge(Order)
@@ -33,6 +35,33 @@ test "a move that's refused isn't recorded, and counts for nothing if it's forge
   expect kept.moves == accepted and kept.replay().game == race
   expect forged.replay() == kept.replay()
   expect json.try_decode<Logbook>(json.encode(kept)) == kept
+}
+
+type FewSteps = List<Step> where it.size <= 12
+
+// What the page shows when it opens this race, and then after Undo.
+fn screens(book: Logbook) -> (Text, Text) {
+  tab = resume(book)
+  opened = tab.screen()
+  tab.press("u")
+  undone = tab.screen()
+  tab.close()
+  (opened, undone)
+}
+
+test "the page treats a saved race just as it would without its refused moves" (
+  tried: FewSteps,
+  rival: Rank?,
+) with test_tabs {
+  set_time_limit(120s)
+  var kept = Logbook { rival }, forged = Logbook { rival }
+  for step in tried {
+    move = move_for(kept.replay().game, step)
+    kept.record(move)
+    forged.moves.push(move)
+  }
+
+  expect screens(forged) == screens(kept)
 }
 
 fn whole_race(picks: [u8], rival: Rank?) -> Logbook {
