@@ -44,6 +44,17 @@ pub fn Logbook.record(edit self, move: Move) {
   if replay.play(move) { @moves.push(move) }
 }
 
+// A saved race may have been edited, so only the moves that the rules allow are kept.
+pub fn read_logbook(text: Str) -> Logbook? {
+  saved = try json.try_decode<Logbook>(text)
+  var book = Logbook { rival: saved.rival }, replay = book.replay()
+  for move in saved.moves {
+    if replay.play(move) { book.moves.push(move) }
+  }
+
+  book
+}
+
 fn Replay.play(edit self, move: Move) -> Bool {
   if move is :order(order) { return @game.give(order) }
   if not @game.is_pull_due() { return false }

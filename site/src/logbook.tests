@@ -1,7 +1,6 @@
 import json
-import test_tabs
+import test_tabs { BrowserTab, open_tab }
 import ./sea { Heading }
-import ./steps { resume }
 
 // A step is an order that's allowed, a pull whether it's due or not, or any order at all.
 type Step = sail(u8) | pull | forge(Order)
@@ -39,14 +38,12 @@ test "a move that's refused isn't recorded, and counts for nothing if it's forge
 
 type FewSteps = List<Step> where it.size <= 12
 
-// What the page shows when it opens this race, and then after Undo.
-fn screens(book: Logbook) -> (Text, Text) {
-  tab = resume(book)
+// What the page shows once it has read this race, and then after Undo.
+fn screens(tab: BrowserTab, book: Logbook) -> (Text, Text) {
+  tab.store(:local, "logbook", json.encode(book))
   opened = tab.screen()
   tab.press("u")
-  undone = tab.screen()
-  tab.close()
-  (opened, undone)
+  (opened, tab.screen())
 }
 
 test "the page treats a saved race just as it would without its refused moves" (
@@ -61,7 +58,8 @@ test "the page treats a saved race just as it would without its refused moves" (
     forged.moves.push(move)
   }
 
-  expect screens(forged) == screens(kept)
+  tab = open_tab("/")
+  expect screens(tab, forged) == screens(tab, kept)
 }
 
 fn whole_race(picks: [u8], rival: Rank?) -> Logbook {

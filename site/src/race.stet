@@ -1,6 +1,6 @@
 // The race that's being sailed, and the moves that the computer and the mountain make in it.
 import storage
-import ./logbook { Logbook, Move }
+import ./logbook { Logbook, Move, read_logbook }
 import ./opponent { Rank, choose_order }
 import ./game { ShipId }
 
@@ -8,7 +8,7 @@ import ./game { ShipId }
 const pause_after_order = 1.1s
 const pause_after_pull = 2.4s
 
-live saved = storage.slot("logbook", Logbook {})
+live saved = storage.slot("logbook", Logbook {}, from_text: read_logbook)
 pub live book = @saved.value
 
 live replay = @book.replay()
