@@ -1,6 +1,7 @@
+import ./damage { worn }
 import ./game { arranged }
 import ./sea { Spot }
-import ./ship { Place, launch }
+import ./ship { Place, Ship, launch }
 
 const wreck = Place.sunk(Spot { ray: 9, lane: :inner })
 
@@ -24,4 +25,10 @@ test "a ship that's pulled to pieces is reported plank by plank, until she sinks
 
   expect lines[1] == "Round 2: Minnow lost a nail, and with it 1 plank and 2 crates."
   expect lines.last() == "Round 2: Minnow lost her last nail, and sank."
+}
+
+test "the log counts the crate that goes down with a ship" {
+  boat = Ship { ..launch(:saffron, :sambuk), hull: worn(:sambuk, [:hard_in, :half_out, :ahead]) }
+  expect report(Strike { round: 4, ship: boat, loss: boat.loss_in(:inner) })
+    == "Round 4: Hoopoe lost a nail, and with it 3 planks and 1 crate. She sank."
 }
