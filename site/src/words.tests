@@ -1,6 +1,6 @@
 import ./damage { worn }
-import ./game { arranged }
-import ./sea { Spot }
+import ./game { arranged, at, with_hull }
+import ./sea { Heading, Lane, Spot }
 import ./ship { Place, Ship, launch }
 
 const wreck = Place.sunk(Spot { ray: 9, lane: :inner })
@@ -31,4 +31,33 @@ test "the log counts the crate that goes down with a ship" {
   boat = Ship { ..launch(:saffron, :sambuk), hull: worn(:sambuk, [:hard_in, :half_out, :ahead]) }
   expect report(Strike { round: 4, ship: boat, loss: boat.loss_in(:inner) })
     == "Round 4: Hoopoe lost a nail, and with it 3 planks and 1 crate. She sank."
+}
+
+// A ship meets at most six pulls before her last.
+type EarlierPulls = List<Heading> where it.size <= 6
+
+test "the helm foretells, and the log reports, every plank, crate and ship that a pull takes" (
+  pulls: EarlierPulls,
+  lane: Lane,
+) {
+  for id in 0..3 {
+    start = arranged(List.filled_by(6, i => if i == id { at(5, lane) } else { Place.landed }))
+    whole = worn(start.ships[id].design, pulls)
+    if whole.nails.is_empty() { continue }
+    var race = with_hull(start, id, whole)
+    loss = race.forecast(id) else panic("she's alone at sea")
+    (foretold, logged) =
+      (outlook(race, id), report(Strike { round: 1, ship: race.ships[id], loss }))
+    expect race.pull()
+
+    after = race.ships[id]
+    (planks, cargo) =
+      (whole.planks.size - after.hull.planks.size, whole.crates() - after.hull.crates())
+    expect foretold.contains("sinks") == (after.place is :sunk(_))
+    expect logged.contains("sank") == (after.place is :sunk(_))
+    for said in [foretold, logged] {
+      expect said.replace("spare ", "").contains(" {planks} plank") == (planks > 0)
+      expect said.contains(" {cargo} crate") == (cargo > 0)
+    }
+  }
 }
