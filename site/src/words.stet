@@ -45,11 +45,12 @@ pub fn outlook(game: Game, id: ShipId) -> Text {
 
   loss = ship.loss_in(spot.lane)
   fall = if loss.fallen.is_empty() { "but no plank" } else { "and with it {wreckage(loss)}" }
+  fate = if loss.left.nails.is_empty() { " That sinks her." } else { "" }
   if spot.lane == :inner or game.is_pull_due() {
-    return "She's first on her ray, and loses the red nail, {fall}."
+    return "She's first on her ray, and loses the red nail, {fall}.{fate}"
   }
 
-  "Unless a ship ends the round between her and the mountain, she loses the red nail, {fall}."
+  "Unless a ship ends the round between her and the mountain, she loses the red nail, {fall}.{fate}"
 }
 
 fn wreckage(loss: Loss) -> Text {
@@ -74,13 +75,9 @@ pub fn prompt(book: Logbook, game: Game) -> Text {
 
 pub fn report(strike: Strike) -> Text {
   loss = strike.loss
-  start = "Round {strike.round}: {strike.ship.name()} lost"
-  if loss.left.nails.is_empty() { return "{start} her last nail, and sank." }
-  if loss.fallen.is_empty() {
-    "{start} a nail."
-  } else {
-    "{start} a nail, and with it {wreckage(loss)}."
-  }
+  fall = if loss.fallen.is_empty() { "" } else { ", and with it {wreckage(loss)}" }
+  fate = if loss.left.nails.is_empty() { " She sank." } else { "" }
+  "Round {strike.round}: {strike.ship.name()} lost a nail{fall}.{fate}"
 }
 
 pub fn verdict(book: Logbook, game: Game) -> Text {

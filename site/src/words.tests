@@ -24,7 +24,7 @@ test "a ship that's pulled to pieces is reported plank by plank, until she sinks
   }
 
   expect lines[1] == "Round 2: Minnow lost a nail, and with it 1 plank and 2 crates."
-  expect lines.last() == "Round 2: Minnow lost her last nail, and sank."
+  expect lines.last() == "Round 2: Minnow lost a nail, and with it 3 planks and 1 crate. She sank."
 }
 
 test "the log counts the crate that goes down with a ship" {
