@@ -55,6 +55,15 @@ test "crates that fall with their plank leave the score" {
   expect tab.count(css(".wreckage")) == 0
 }
 
+test "with reduced motion, a loss is still shown on the chart" {
+  set_time_limit(120s)
+  tab = race_a_friend()
+  tab.set_reduced_motion(true)
+  sail_first_round(tab)
+  wait(2s)
+  expect text_of(tab, ".wreckage text") == "−1 plank | −1 plank"
+}
+
 test "Undo takes back an order and the computer's answer, even one that's still to come" {
   tab = open_tab("/")
   expect tab.is_disabled("Undo")

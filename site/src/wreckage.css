@@ -2,7 +2,7 @@
 .wreckage { pointer-events: none }
 .flotsam { opacity: 0; animation: drift 3.2s ease-out }
 .flying-nail { opacity: 0; stroke: #fff; stroke-width: 11; stroke-linecap: round; animation: fly 0.9s cubic-bezier(0.7, 0, 1, 0.6) }
-text { opacity: 0; fill: var(--ink); stroke: var(--night); stroke-width: 14; stroke-linejoin: round; paint-order: stroke; font: bold 56px var(--font-heading); text-anchor: middle; animation: rise 3s }
+text { visibility: hidden; opacity: 0; fill: var(--ink); stroke: var(--night); stroke-width: 14; stroke-linejoin: round; paint-order: stroke; font: bold 56px var(--font-heading); text-anchor: middle; animation: rise 3s }
 text.costly { fill: var(--peril); font-size: 68px }
 
 @keyframes drift {
@@ -16,6 +16,6 @@ text.costly { fill: var(--peril); font-size: 68px }
 }
 
 @keyframes rise {
-  20%, 80% { opacity: 1 }
+  20%, 80% { visibility: visible; opacity: 1 }
   to { translate: 0 -50px }
 }
