@@ -1,4 +1,6 @@
+import json
 import test_tabs { css, open_tab }
+import ./logbook { Logbook, whole_race }
 import ./steps { dash_to_the_end, text_of }
 
 with test_tabs
@@ -45,6 +47,18 @@ test "the page fits a phone, and a spot on the chart can be pressed" {
   tab.click("Ray 2, middle lane")
   expect not tab.is_disabled("Give the order")
   expect not tab.overflows_horizontally(css("html"))
+}
+
+test "with reduced motion, every word on the chart shows, after each pull of a race" {
+  set_time_limit(120s)
+  tab = open_tab("/")
+  tab.set_reduced_motion(true)
+  book = whole_race([], none)
+  for i, move in book.moves {
+    if move != :pull { continue }
+    tab.store(:local, "logbook", json.encode(Logbook { ..book, moves: book.moves[..i + 1] }))
+    expect tab.texts(css(".chart text")).size == tab.count(css(".chart text"))
+  }
 }
 
 test "clicking at random breaks nothing" {

@@ -62,7 +62,7 @@ test "the page treats a saved race just as it would without its refused moves" (
   expect screens(tab, forged) == screens(tab, kept)
 }
 
-fn whole_race(picks: [u8], rival: Rank?) -> Logbook {
+pub fn whole_race(picks: [u8], rival: Rank?) -> Logbook {
   var book = Logbook { rival }, replay = book.replay()
   while not replay.game.is_over() {
     move = move_for(replay.game, :sail(picks.get(book.moves.size) else 0))
