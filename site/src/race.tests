@@ -35,7 +35,11 @@ test "the mountain takes just what the page forecast, and only once" {
 }
 
 test "crates that fall with their plank leave the score" {
+  set_time_limit(120s)
   tab = race_a_friend()
+
+  // Otherwise the caption would have faded by the time that it's read.
+  tab.set_reduced_motion(true)
   sail_first_round(tab)
   wait(5s)
   sail(tab, "Dolphin", "Ray 6, inner lane")

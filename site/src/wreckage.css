@@ -5,6 +5,11 @@
 text { visibility: hidden; opacity: 0; fill: var(--ink); stroke: var(--night); stroke-width: 14; stroke-linejoin: round; paint-order: stroke; font: bold 56px var(--font-heading); text-anchor: middle; animation: rise 3s }
 text.costly { fill: var(--peril); font-size: 68px }
 
+/* With no animation to show it, a caption stays until the next order. */
+@media (prefers-reduced-motion: reduce) {
+  text { visibility: visible; opacity: 1 }
+}
+
 @keyframes drift {
   from { translate: 0 0; rotate: 0deg }
   from, 65% { opacity: 1 }
