@@ -192,6 +192,15 @@ pub spec fn is_first(ships: [Ship], spot: Spot) -> Bool {
   }
 }
 
+pub spec fn is_behind_one_that_sailed(ships: [Ship], spot: Spot) -> Bool {
+  any other in ships {
+    other.has_sailed
+      and other.place is :at_sea(near)
+      and near.ray == spot.ray
+      and near.lane.radius < spot.lane.radius
+  }
+}
+
 // The ship that will take the pull in place of one at this spot. One that has yet to sail this
 // round doesn't count, since it may leave.
 pub fn Game.shield(self, spot: Spot) -> ShipId? {
@@ -200,6 +209,7 @@ pub fn Game.shield(self, spot: Spot) -> ShipId? {
   }
 
   // Even in the middle of a round, it's the first on the ray of those that have sailed.
+  claim (result is none) == not is_behind_one_that_sailed(@ships, spot)
   claim if result is some(id) {
     @ships[id].has_sailed
       and @ships[id].place is :at_sea(near)
@@ -226,6 +236,16 @@ fn Game.settled_at(self, spot: Spot) -> ShipId? {
 
 // What a ship that has sailed will lose this round, unless another comes to shelter it.
 pub fn Game.forecast(self, id: ShipId) -> Loss? {
+  // She's never shown as safe when she isn't, or at risk when she's safe, at any time in the round.
+  spec ship = @ships[id]
+  claim if ship.has_sailed
+      and ship.place is :at_sea(at)
+      and not is_behind_one_that_sailed(@ships, at) {
+    result == ship.loss_in(at.lane)
+  } else {
+    result is none
+  }
+
   spot = try @ships[id].spot()
   if not @ships[id].has_sailed or @shield(spot) is not none { return none }
   @ships[id].loss_in(spot.lane)
