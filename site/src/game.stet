@@ -4,6 +4,7 @@ import ./hull { Loss }
 import ./sea { Goal, Heading, Spot, all_goals, orders_to_harbor }
 import ./ship { Ship, Side, launch }
 import ./wear { is_remnant }
+import ./shipyard
 
 // The harbor closes after this round.
 pub const last_round = 7
@@ -45,6 +46,13 @@ pub type Game {
 pub fn Game.new() -> Game {
   claim result.round == 1 and result.turn() == :saffron
   claim every side: Side { result.landed(side) == 0 }
+
+  // Neither side starts ahead: each ship is whole and in port, and has a twin in the other fleet.
+  claim every ship in result.ships {
+    ship.hull == shipyard.build(ship.design) and ship.place == :in_port and not ship.has_sailed
+  }
+
+  claim every id in 0..3 { result.ships[id].design == result.ships[id + 3].design }
 
   Game {
     ships: [

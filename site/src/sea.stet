@@ -40,6 +40,16 @@ pub Goal is Json
 
 // Where the mountain's middle is, in the drawing of a hull that lies this way.
 pub fn mountain_from(lane: Lane, heading: Heading) -> Point {
+  // It's as far off as the lane says, but for rounding, and on the side that the helm names.
+  claim (lane.radius - 2).pow(2) <= result.x * result.x + result.y * result.y <= lane.radius.pow(2)
+  claim match heading {
+    :hard_in => result.y == 0 and result.x > 0
+    :half_in => result.y < 0 and result.x == -result.y
+    :ahead => result.y < 0 and result.x == 0
+    :half_out => result.y < 0 and result.x == result.y
+    :hard_out => result.y == 0 and result.x < 0
+  }
+
   Point {
     x: i16(lane.radius * heading.forward / 1000),
     y: i16(-lane.radius * heading.to_port / 1000),
