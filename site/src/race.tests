@@ -173,3 +173,25 @@ test "a saved order that the rules refuse leaves nothing to undo" {
   tab = resume(Logbook { moves: [:order(Order { ship: 2, goal: :harbor, heading: :ahead })] })
   expect yet_to_sail(tab) == 6 and tab.is_disabled("Undo")
 }
+
+test "a damaged or forged logbook opens as an unsailed race, and a new one replaces it" {
+  tab = open_tab("/")
+  tab.store(:local, "logbook", each("nonsense", `{"rival":null,"moves":["pull"]}`))
+  tab.reload()
+  expect tab.is_visible(css(".premise"))
+  tab.click("New race")
+  tab.click("The admiral")
+  expect tab.stored(:local, "logbook") == `{"rival":"admiral","moves":[]}`
+}
+
+test "orders, Undo and New race all work while nothing can be saved" {
+  tab = race_a_friend()
+  tab.set_storage_full(true)
+  sail(tab, "Roc", "Ray 2, outer lane")
+  sail(tab, "Whale", "Ray 3, inner lane")
+  tab.click("Undo")
+  expect yet_to_sail(tab) == 5
+  tab.click("New race")
+  tab.click("The admiral")
+  expect yet_to_sail(tab) == 6 and text_of(tab, ".fleet h2") == "Saffron You | Pearl The admiral"
+}
