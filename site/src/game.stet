@@ -3,8 +3,8 @@ import json { Json }
 import ./hull { Loss }
 import ./sea { Goal, Heading, Spot, all_goals, orders_to_harbor }
 import ./ship { Ship, Side, launch }
+import ./shipyard { build }
 import ./wear { is_remnant }
-import ./shipyard
 
 // The harbor closes after this round.
 pub const last_round = 7
@@ -49,7 +49,7 @@ pub fn Game.new() -> Game {
 
   // Neither side starts ahead: each ship is whole and in port, and has a twin in the other fleet.
   claim every ship in result.ships {
-    ship.hull == shipyard.build(ship.design) and ship.place == :in_port and not ship.has_sailed
+    ship.hull == build(ship.design) and ship.place == :in_port and not ship.has_sailed
   }
 
   claim every id in 0..3 { result.ships[id].design == result.ships[id + 3].design }
