@@ -14,12 +14,22 @@ Pick a ship, pick a ring on the chart, choose a heading, and give the order. A r
 
 **Rules** has the details and the keys. **New race** offers three computer rivals, or a friend at the same screen. **Hint** sets the helm as the strongest rival would, and **Undo** takes back your last order. The race is saved in the browser.
 
+## Open questions for the owner
+
+- **May a hull lose more nails than the one that's drawn?** The brief says exactly one. Nails that join two falling planks go down with them, so a ship can have up to five fewer after a pull. They could stay in her diagram, holding nothing.
+- **Should the deckhand mind the tide?** It sees only the next pull, and may turn to spare a plank or a crate when that strands her whole cargo. Ruling that out would make the easiest rival harder.
+- **Should the helm warn of a blockade?** A ship that needs one particular spot gets no warning that another may take it, and Rules doesn't say that a spot holds one ship. The admiral blocks on purpose, so Hint may keep a ship at sea, and spend crates, when she could land.
+- **Should the helm's mountain be an arrow?** It's drawn far closer than the real one, so the red nail isn't always the nearest to that picture. Nearness is measured to the mountain's middle on the chart.
+- **Should the page say when a saved race can't be read?** It starts a new one without a word.
+
 ## What was decided where the brief is silent
 
 - The harbor closes after round 7, and cargo that's still at sea counts for nothing. Equal cargo is a draw.
 - The sides give orders in turn, a ship at a time, and take turns to open a round. A ship shelters friends as well as rivals.
 - The mountain draws exactly one nail from a ship. If two planks fall together, the nail between them goes down with them.
-- A ship with no nails left sinks, so the first ship on a ray always has one to lose.
+- A ship with no nails left sinks, so the first ship on a ray always has one to lose. The helm warns of that.
+- A key that's held down goes on steering, but gives or undoes only one order. There's no redo.
+- In a tab that has missed another's save, an order, Undo or New race only brings up the newer race.
 
 ## What's proved
 
@@ -27,13 +37,14 @@ These hold in every position, for calls that return. Nothing is proved about pan
 
 **The mountain**
 
-- **Only the first ship on a ray loses a nail, and exactly one a round.** A pull takes one nail from each first ship, none of whose nails is nearer to the mountain, and leaves every other hull alone. It happens only once all ships have sailed, and can't happen twice in a row. Sailing never changes a hull. Where the mountain lies from a turned hull, and how far a nail is from it, are only tested. (`Game.pull`, `Game.give`, `Hull.nearest_nail`)
+- **The mountain draws a nail only from the first ship on a ray, and exactly one a round.** None of that ship's nails is nearer to the mountain, and any other that she loses is in two fallen planks. A pull leaves every other hull alone. It happens only once all ships have sailed, and can't happen twice in a row. Sailing never changes a hull. The mountain lies off the side that her heading turns to it, at her lane's distance. Measuring from there to a nail is only tested. (`Game.pull`, `Game.give`, `Hull.nearest_nail`, `mountain_from`)
 - **A plank falls when no nailed chain joins it to the keel, and only then.** From her launch on, a ship has just those of her planks that the nails still aboard hold. A crate is only lost from a hull on a plank that fell. (`Game`, `Hull.pulled_toward`, `held_timbers`)
 - **A ship sinks when she has no nails, and only then.** A pull moves no ship otherwise. (`Game`, `Game.pull`)
-- A ship that's named as shelter has already sailed, and is nearer the mountain on the same ray. Once all ships have sailed, the forecast for each hull is what the pull then does to it. (`Game.shield`, `Game.pull`)
+- A spot counts as sheltered just when a ship that has already sailed is nearer the mountain on the same ray. A ship at sea that has sailed is forecast a loss just when her spot isn't sheltered. Once all ships have sailed, the forecast for each hull is what the pull then does to it. (`Game.shield`, `Game.forecast`, `Game.pull`)
 
 **The race**
 
+- The two fleets start alike, whole and in port. (`Game.new`)
 - **Turning slows the next move,** by as much as Rules says. A ship at sea keeps the heading that she was given through the pull. (`reach`, `Game.give`, `Game.pull`)
 - An order is accepted just when it's that side's turn, the ship has yet to sail this round, and the goal is free and within her reach. She shifts at most one lane, never against her bow, and holds her spot or gains a ray. No two ships share a spot. (`Game`, `Game.allows`, `Ship.can_reach`, `can_shift`)
 - The sides take turns while both have a ship to sail, and take turns to open a round. A ship whose turn it is always has somewhere to go. (`Game.give`, `Game.pull`, `Game.goals`)
@@ -46,18 +57,23 @@ These hold in every position, for calls that return. Nothing is proved about pan
 - It finds an order whenever it's someone's turn, and the race accepts that order. (`choose_order`)
 - Hint never asks any rank but the admiral. This relies on Stet's experimental model of a page, and setting the helm from the answer is only tested. (`suggest`)
 
+**The saved race**
+
+- The page saves only through one function. That it refuses to change a race which the tab hasn't seen is only tested. (app.stet, `change_as_seen`)
+
 ## What's only tested
 
-- That the nail that goes is the one that's drawn nearest, and that each nail is drawn on the seam that it holds.
+- That the nail that goes is the one that the chart draws nearest to the mountain's middle, and that each nail is drawn on the seam that it holds.
 - How each rank chooses. The deckhand's and the navigator's orders, and the round that the admiral plays out, are compared with plain versions that make their moves in a real race. Each rank wins most of six races against the one below. Those races are the main check on what it charges for delay, and on the admiral's being the strongest.
 - That the rival plays at the chosen rank, and that Hint sets the admiral's order, in positions where no two ranks would agree.
-- The logbook, on generated races: a refused or forged move counts for nothing, the log accounts for every loss, and Undo goes back one of a person's turns.
+- The logbook, on generated races: a refused or forged move counts for nothing, on the page too, the log accounts for every loss, and Undo goes back one of a person's turns.
+- That the helm's and the log's sentences give the planks and crates that a pull takes, and say if the ship sinks.
 - The warning that a ship will miss the tide, against a search of every course on an empty sea. Other ships can still make her late without a warning.
-- All that the page draws and says, and its keys, saving, and use in two tabs, one of which may be out of date. The animations aren't tested.
+- All that the page draws and says, and its keys, saving, and use in two tabs, one of which may be out of date. The animations aren't tested, except that the chart's words show without them.
 
 ## What's checked as it runs
 
-- A saved race is read as a list of moves, and each goes through the rules again. If it can't be read, a new race starts.
+- A saved race is read as a list of moves, and each goes through the rules again. Those that are refused are dropped. If it can't be read, a new race starts.
 - Any index, sum or `require` that Stet didn't prove safe is checked, and panics if it fails.
 
 ## The code
@@ -76,7 +92,7 @@ It's all in site/src.
 
 It uses Stet's look, icons, dialog, shortcuts and storage. These parts might have fitted, and were left:
 
-- **extra/zoomable.** The whole chart is always in view, and the helm already enlarges a hull. Its arrow keys would also compete with steering.
+- **extra/zoomable.** The chart always fits the page's width, and the helm already enlarges a hull. Its arrow keys would also compete with steering.
 - **extra/undo.** The saved list of moves is already the history, so Undo shortens that, and works after a reload.
 - **extra/data_table.** There's no table: the ships are pictures, and the log is a list of sentences.
 - **Toasts and tooltips.** A loss is shown on the chart beside its ship, and each heading's cost is on its button, where it can be read on a phone too.
