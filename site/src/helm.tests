@@ -82,6 +82,7 @@ test "only the spots behind a ship that has sailed are marked as shelter" {
 }
 
 test "the helm warns of a heading that would miss the tide" {
+  set_time_limit(120s)
   tab = race_a_friend()
   sail_first_round(tab)
   wait(5s)

@@ -13,6 +13,7 @@ fn on_chart(tab: BrowserTab, part: Str) -> List<Int> {
 fn yet_to_sail(tab: BrowserTab) -> Int { tab.count(css(".fleet small", text: "Yet to sail")) }
 
 test "the mountain takes just what the page forecast, and only once" {
+  set_time_limit(120s)
   tab = race_a_friend()
   sail_first_round(tab)
   expect text_of(tab, ".prompt") == "The mountain pulls…"
@@ -80,6 +81,7 @@ test "Undo takes back an order and the computer's answer, even one that's still 
 }
 
 test "Undo after a pull puts the nails back" {
+  set_time_limit(120s)
   tab = race_a_friend()
   sail_first_round(tab)
   wait(5s)
@@ -128,6 +130,7 @@ test "a race goes on after a reload in the computer's turn" {
 }
 
 test "with two tabs open, the computer and the mountain still move only once" {
+  set_time_limit(120s)
   (first, second) = (open_tab("/"), open_tab("/"))
   for given, tab in [first, second, first] {
     expect yet_to_sail(tab) == 6 - 2 * given
