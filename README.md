@@ -14,22 +14,20 @@ Pick a ship, pick a ring on the chart, choose a heading, and give the order. A r
 
 **Rules** has the details and the keys. **New race** offers three computer rivals, or a friend at the same screen. **Hint** sets the helm as the strongest rival would, and **Undo** takes back your last order. The race is saved in the browser.
 
-## Open questions for the owner
-
-- **May a hull lose more nails than the one that's drawn?** The brief says exactly one. Nails that join two falling planks go down with them, so a ship can have up to five fewer after a pull. They could stay in her diagram, holding nothing.
-- **Should the deckhand mind the tide?** It sees only the next pull, and may turn to spare a plank or a crate when that strands her whole cargo. Ruling that out would make the easiest rival harder.
-- **Should the helm warn of a blockade?** A ship that needs one particular spot gets no warning that another may take it, and Rules doesn't say that a spot holds one ship. The admiral blocks on purpose, so Hint may keep a ship at sea, and spend crates, when she could land.
-- **Should the helm's mountain be an arrow?** It's drawn far closer than the real one, so the red nail isn't always the nearest to that picture. Nearness is measured to the mountain's middle on the chart.
-- **Should the page say when a saved race can't be read?** It starts a new one without a word.
-
 ## What was decided where the brief is silent
 
 - The harbor closes after round 7, and cargo that's still at sea counts for nothing. Equal cargo is a draw.
 - The sides give orders in turn, a ship at a time, and take turns to open a round. A ship shelters friends as well as rivals.
-- The mountain draws exactly one nail from a ship. If two planks fall together, the nail between them goes down with them.
+- A spot holds one ship, so a rival can make a ship miss the tide by taking the spots that she needs. The admiral, and so Hint, may stay at sea to do that.
+- If an order leaves a ship in time, but unable to land on her next move, the helm counts the spots where she could end the next round and, at her best heading, still be in time. It counts as on an empty sea, with her own spot if holding it would serve. If there are three or fewer, it names them. That never stops an order.
+- The deckhand never gives a ship with crates an order that the helm would call too slow, if she has an allowed order that lands her or keeps her in time. The navigator, the admiral and Hint may give up a cargo, to block or to make room.
+- The mountain draws exactly one nail from a ship. A nail between two planks that fall sinks with them, and isn't counted as drawn.
+- Nearness is measured to the mountain's middle on the chart. That's far outside the helm's picture, which only points to it with arrows.
+- The beams flare only once the round's last order has been given.
 - A ship with no nails left sinks, so the first ship on a ray always has one to lose. The helm warns of that.
 - A key that's held down goes on steering, but gives or undoes only one order. There's no redo.
 - In a tab that has missed another's save, an order, Undo or New race only brings up the newer race.
+- If a saved race can't be read, the page starts a new one, and says so until an order is given or another race is started.
 
 ## What's proved
 
