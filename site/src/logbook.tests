@@ -107,3 +107,15 @@ test "each Undo goes back by just one of a person's turns" (picks: List<u8>, riv
     expect book == Logbook { rival, moves: moves[..count] }
   }
 }
+
+// This was sailed against a deckhand that didn't mind the tide.
+const saved_race: [u8] = embed "golden/saved_race.json"
+
+test "a race that an earlier page saved replays to the same hulls and score" {
+  book = read_logbook(saved_race.utf8_lossy()) else panic("it can't be read")
+  race = book.replay().game
+  expect book.moves.size == 47 and (race.landed(:saffron), race.landed(:pearl)) == (14, 3)
+  expect race.ships.map(it => Int(it.hull.nails.size)) == [7, 6, 11, 5, 4, 5]
+  expect race.ships.map(it => it.hull.planks.map(plank => "{plank.id}").join(" "))
+    == ["2 3 4 5 6 7", "1 2 4 6 7", "2 3 4 5 6 7 8 9 10", "2 4 5 6 7", "2 5 6 8", "2 3 5 6 7"]
+}
