@@ -19,10 +19,14 @@ pub fn arranged(places: [Place], waiting: [Int] = [], round: Int = 1) -> Game {
   Game { ships, round }
 }
 
-pub fn with_hull(game: Game, id: ShipId, fitted: Hull) -> Game {
+pub fn with_ship(game: Game, id: ShipId, boat: Ship) -> Game {
   var ships = copy game.ships
-  ships[id].hull = fitted
+  ships[id] = boat
   Game { ..game, ships }
+}
+
+pub fn with_hull(game: Game, id: ShipId, fitted: Hull) -> Game {
+  with_ship(game, id, Ship { ..game.ships[id], hull: fitted })
 }
 
 // Hoopoe is left with only her first few nails, and the planks that they hold.

@@ -1,5 +1,5 @@
 import ./damage { aboard, plain_damage_ahead, worn }
-import ./game { arranged, at, last_round, spot, with_hull }
+import ./game { arranged, at, last_round, spot, with_hull, with_ship }
 import ./sea { Lane }
 import ./ship { Place }
 
@@ -74,6 +74,32 @@ test "exposure costs what the race then takes, and above a deckhand, what that l
 test "a ship that can reach the harbor in the last round lands" {
   game = arranged([at(16, :inner), at(17, :inner), :landed], waiting: [0], round: last_round)
   expect choose_order(game, each(Rank.all), each(0..4))?.goal == :harbor
+}
+
+// It's round 6, and only Whale has yet to sail. She lies half out at ray 12, with 6 crates.
+fn whale_last_to_sail(hoopoe: Goal) -> Game {
+  places = [at(14, :inner), :landed, :landed, :landed, :landed, at(10, :inner)]
+  battered = worn(:baghlah, [:ahead, :half_out, :half_out, :hard_in])
+  var game = with_hull(arranged(places, waiting: [5], round: 5), 5, battered)
+  _ = game.give(Order { ship: 5, goal: spot(12, :inner), heading: :half_out })
+  _ = game.pull()
+  with_ship(game, 0, game.ships[0].sailed_to(hoopoe, :ahead))
+}
+
+test "a deckhand gives up three crates to the mountain, rather than all six to the tide" {
+  var game = whale_last_to_sail(:harbor)
+  expect game.ships[5].hull.crates() == 6
+  order = Order { ship: 5, goal: spot(15, :inner), heading: :ahead }
+  expect choose_order(game, :deckhand, each(0..4)) == order
+  expect game.give(order) and game.pull() and game.round == 7
+  expect game.give(choose_order(game, :deckhand, 0) else panic("no order"))
+  expect game.ships[5].place == :landed and game.ships[5].hull.crates() == 3
+}
+
+test "a deckhand still sails a ship that no order keeps in time" {
+  var game = whale_last_to_sail(spot(15, :inner))
+  expect game.give(choose_order(game, :deckhand, each(0..4)) else panic("no order"))
+  expect game.pull() and game.ships[5].awaits_order() and not game.ships[5].can_reach(:harbor)
 }
 
 test "sheltering a friend is a gain, and sheltering a rival is a loss" {
