@@ -31,6 +31,19 @@ pub fn choose_order(game: Game, rank: Rank, seed: Int) -> Order? {
   claim if result is some(order) { game.allows(order.ship, order.goal) }
   claim (result is none) == (game.turn() is none)
 
+  // A deckhand only makes a laden ship too slow if every order that she's allowed would.
+  claim if rank == :deckhand
+      and result is some(order)
+      and game.ships[order.ship].hull.crates() > 0
+      and order.goal is :spot(to)
+      and game.is_too_late(to, order.heading) {
+    every goal: Goal {
+      every heading: Heading {
+        if game.allows(order.ship, goal) { goal is :spot(at) and game.is_too_late(at, heading) }
+      }
+    }
+  }
+
   var lookout = Lookout(), made = List<Choice>(), open = List<Choice>()
   for id, ship in game.ships {
     invariant every earlier in 0..id {
