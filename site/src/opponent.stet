@@ -7,8 +7,9 @@ import ./sea { Goal, Heading, all_goals, best_reach, finish, mountain_from }
 import ./ship { Side }
 import ./wear
 
-// A deckhand sees only the next pull on one ship. A navigator looks all the way home, and minds
-// whom it shelters. An admiral also plays out the rest of the round.
+// A deckhand sees only the next pull on one ship, and whether she'd miss the tide. A navigator
+// looks all the way home, and minds whom it shelters. An admiral also plays out the rest of the
+// round.
 pub type Rank = deckhand | navigator | admiral
 pub Rank is Json
 
@@ -37,11 +38,7 @@ pub fn choose_order(game: Game, rank: Rank, seed: Int) -> Order? {
       and game.ships[order.ship].hull.crates() > 0
       and order.goal is :spot(to)
       and game.is_too_late(to, order.heading) {
-    every goal: Goal {
-      every heading: Heading {
-        if game.allows(order.ship, goal) { goal is :spot(at) and game.is_too_late(at, heading) }
-      }
-    }
+    is_past_saving(game, order.ship)
   }
 
   var lookout = Lookout(), made = List<Choice>(), open = List<Choice>()
@@ -71,12 +68,19 @@ pub fn choose_order(game: Game, rank: Rank, seed: Int) -> Order? {
   rng.shuffle(edit open)
   allowed = open.filter(choice => game.allows(choice.order.ship, choice.order.goal))
   prove every id: ShipId {
+    every goal in all_goals {
+      if game.allows(id, goal) { sends(allowed, id, goal) }
+    }
+  }
+
+  prove every id: ShipId {
     if game.may_sail(id) { not allowed.is_empty() }
   } by {
     has_somewhere_to_go(game, id)
   }
 
-  best = allowed.max_by(choice => match rank {
+  considered = if rank == :deckhand { minding_the_tide(game, allowed) } else { allowed }
+  best = considered.max_by(choice => match rank {
     :deckhand => own_gain(made, choice)
     :navigator => gain(made, choice)
     :admiral => gain_by_end_of_round(made, open, choice)
@@ -85,8 +89,72 @@ pub fn choose_order(game: Game, rank: Rank, seed: Int) -> Order? {
   best?.order
 }
 
+// No order that a ship is allowed would land her or keep her in time.
+pub spec fn is_past_saving(game: Game, id: ShipId) -> Bool {
+  every goal: Goal {
+    every heading: Heading {
+      if game.allows(id, goal) { goal is :spot(at) and game.is_too_late(at, heading) }
+    }
+  }
+}
+
+// Leaves out each choice that makes a laden ship too slow, if she has another that doesn't.
+fn minding_the_tide(game: Game, allowed: [Choice]) -> List<Choice> {
+  proved require every id: ShipId {
+    every goal in all_goals {
+      if game.allows(id, goal) { sends(allowed, id, goal) }
+    }
+  }
+
+  claim result.is_empty() == allowed.is_empty()
+  claim every kept in result { allowed.has(kept) }
+  claim every kept in result {
+    if game.ships[kept.order.ship].hull.crates() > 0 and is_too_slow(game, kept.order) {
+      is_past_saving(game, kept.order.ship)
+    }
+  }
+
+  timely = allowed.filter(it => not is_too_slow(game, it.order))
+  prove every id: ShipId {
+    every goal: Goal {
+      every heading: Heading {
+        if game.allows(id, goal) and not timely.any(it => it.order.ship == id) {
+          goal is :spot(at) and game.is_too_late(at, heading)
+        }
+      }
+    }
+  } by {
+    prove all_goals.has(goal)
+    prove sends_at(allowed, id, goal, heading)
+    if allowed.first_where(
+      it => it.order.ship == id and it.order.goal == goal and it.order.heading == heading
+    ) is some(sent) {
+      prove not timely.has(sent)
+      prove is_too_slow(game, sent.order)
+      prove identical(sent.order.goal, goal)
+    }
+  }
+
+  allowed.filter(
+    choice => game.ships[choice.order.ship].hull.crates() == 0
+      or not is_too_slow(game, choice.order)
+      or not timely.any(it => it.order.ship == choice.order.ship)
+  )
+}
+
+fn is_too_slow(game: Game, order: Order) -> Bool {
+  order.goal is :spot(spot) and game.is_too_late(spot, order.heading)
+}
+
+// Whether the choices send a ship to this goal at each heading.
 spec fn sends(choices: [Choice], id: Int, goal: Goal) -> Bool {
-  any choice in choices { choice.order.ship == id and choice.order.goal == goal }
+  every heading: Heading { sends_at(choices, id, goal, heading) }
+}
+
+spec fn sends_at(choices: [Choice], id: Int, goal: Goal, heading: Heading) -> Bool {
+  any it in choices {
+    it.order.ship == id and it.order.goal == goal and it.order.heading == heading
+  }
 }
 
 // Every order for one ship, including those to spots that another may yet leave. Damage is counted
@@ -104,7 +172,7 @@ fn choices_for(game: Game, id: ShipId, rank: Rank, edit lookout: Lookout) -> Lis
     occupant = other_ship_at(game, goal, id)
     for tried, heading in Heading.all {
       invariant every i in 0..done { sends(choices, id, goals[i]) }
-      invariant tried == 0 or sends(choices, id, goal)
+      invariant every i in 0..tried { sends_at(choices, id, goal, Heading.all[i]) }
 
       choice = weigh(game, Order { ship: id, goal, heading }, rank, edit lookout)
       choices.push(Choice { ..choice, occupant })

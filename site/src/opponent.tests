@@ -102,6 +102,17 @@ test "a deckhand still sails a ship that no order keeps in time" {
   expect game.pull() and game.ships[5].awaits_order() and not game.ships[5].can_reach(:harbor)
 }
 
+test "a deckhand turns to spare a plank, and misses the tide, only if the ship is empty" {
+  places = [at(11, :inner), :landed, :landed, :landed, :landed, :landed]
+  laden = arranged(places, waiting: [0], round: 6)
+  var emptied = copy laden.ships[0].hull
+  for edit plank in emptied.planks { plank.crates = 0 }
+  order = Order { ship: 0, goal: spot(15, :inner), heading: :ahead }
+  expect choose_order(laden, :deckhand, 0) == order
+  expect choose_order(with_hull(laden, 0, emptied), :deckhand, 0)
+    == Order { ..order, heading: :half_out }
+}
+
 test "sheltering a friend is a gain, and sheltering a rival is a loss" {
   behind = Choice {
     order: Order { ship: 1, goal: spot(5, :outer), heading: :ahead },
@@ -214,11 +225,27 @@ fn plain_gains(game: Game, rank: Rank, edit lookout: Lookout) -> List<(Order, In
   gains
 }
 
+// Whether the ship would have landed, or could still get home, once this order had been given.
+fn makes_tide(take game: Game, order: Order) -> Bool {
+  _ = game.give(order)
+  ship = game.ships[order.ship]
+  not game.is_too_late(ship.spot() else return true, ship.heading)
+}
+
 test "a deckhand does the best for one ship, and a navigator for its fleet against the other" {
   set_time_limit(120s)
   (game, rank) = (turn_in_race(each(0..6), each(0..40)), each(Rank.deckhand, Rank.navigator))
   var lookout = Lookout()
-  gains = plain_gains(game, rank, edit lookout)
+  var gains = plain_gains(game, rank, edit lookout)
+
+  // A deckhand keeps each laden ship in time, if it can.
+  for id, ship in game.ships {
+    timely = gains.filter(it => it.0.ship == id and makes_tide(game, it.0))
+    if rank == :deckhand and ship.hull.crates() > 0 and not timely.is_empty() {
+      gains.retain(it => it.0.ship != id or timely.has(it))
+    }
+  }
+
   chosen = choose_order(game, rank, 0)
   expect gains.first_where(it => it.0 == chosen)?.1 == gains.map(it => it.1).max()
 }
