@@ -45,10 +45,14 @@ pub fn race_a_friend() -> BrowserTab {
 
 // Hoopoe, Falcon and Dolphin are left first on their rays, with the other three behind them.
 pub fn sail_first_round(tab: BrowserTab) {
+  sail_all_but_dolphin(tab)
+  sail(tab, "Dolphin", "Ray 3, inner lane", :half_in)
+}
+
+pub fn sail_all_but_dolphin(tab: BrowserTab) {
   sail(tab, "Hoopoe", "Ray 2, inner lane")
   sail(tab, "Whale", "Ray 2, middle lane, behind Hoopoe")
   sail(tab, "Roc", "Ray 2, outer lane, behind Hoopoe")
   sail(tab, "Minnow", "Ray 3, middle lane")
   sail(tab, "Falcon", "Ray 4, inner lane")
-  sail(tab, "Dolphin", "Ray 3, inner lane", :half_in)
 }
