@@ -109,10 +109,14 @@ test "each Undo goes back by just one of a person's turns" (picks: List<u8>, riv
 }
 
 // This was sailed against a deckhand that didn't mind the tide.
-const saved_race: [u8] = embed "golden/saved_race.json"
+const saved_text: [u8] = embed "golden/saved_race.json"
+
+pub fn saved_race() -> Logbook {
+  read_logbook(saved_text.utf8_lossy()) else panic("it can't be read")
+}
 
 test "a race that an earlier page saved replays to the same hulls and score" {
-  book = read_logbook(saved_race.utf8_lossy()) else panic("it can't be read")
+  book = saved_race()
   race = book.replay().game
   expect book.moves.size == 47 and (race.landed(:saffron), race.landed(:pearl)) == (14, 3)
   expect race.ships.map(it => Int(it.hull.nails.size)) == [7, 6, 11, 5, 4, 5]
