@@ -23,7 +23,12 @@ var overlay: Overlay? = none
 view Page() {
   <main class="dark" on.keydown={commands.hear(event)}>
     <Masthead/>
-    <Chart game={draft.preview} selected={draft.ship_id} nails_drawn={race.strikes.size}>
+    <Chart
+      game={draft.preview}
+      selected={draft.ship_id}
+      is_pulling={race.game.is_pull_due()}
+      nails_drawn={race.strikes.size}
+    >
       <g><Targets/></g>
       for strike in race.fresh_strikes key strike.ship.name() { <Wreckage strike={strike}/> }
     </Chart>

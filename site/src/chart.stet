@@ -8,13 +8,20 @@ import ./scenery { Sea, Town }
 import ./sea { Spot }
 import ./ship { Ship }
 
+// `game` may include an order that's only a draft, so it can't say whether the mountain is pulling.
 // `children` are drawn over the sea, in the chart's own units.
-pub view Chart(game: Game, selected: ShipId?, nails_drawn: Int, children: view()) {
+pub view Chart(
+  game: Game,
+  selected: ShipId?,
+  is_pulling: Bool,
+  nails_drawn: Int,
+  children: view(),
+) {
   <svg class="chart" viewBox="-1270 -1270 2540 2540" role="group" aria-label="Chart of the race">
     <Sea/>
     for id, ship in game.ships key id {
       if ship.spot() is some(spot) and game.forecast(id) is not none {
-        <Beam spot={spot} is_pulling={game.is_pull_due()}/>
+        <Beam spot={spot} is_pulling={is_pulling}/>
       }
     }
     <Mountain nails={nails_drawn}/>
