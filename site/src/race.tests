@@ -198,3 +198,18 @@ test "orders, Undo and New race all work while nothing can be saved" {
   tab.click("The admiral")
   expect yet_to_sail(tab) == 6 and text_of(tab, ".fleet h2") == "Saffron You | Pearl The admiral"
 }
+
+const notice = "Your saved race couldn't be read, so this is a new one."
+const torn_save = `{"rival":"admiral","moves":[{"ord`
+
+test "a saved race that can't be read gets a notice, until the first order" {
+  tab = open_tab("/")
+  expect not tab.is_visible(notice)
+  tab.store(:local, "logbook", torn_save)
+  tab.reload()
+  expect tab.is_visible(notice) and yet_to_sail(tab) == 6
+  sail(tab, "Roc", "Ray 2, outer lane")
+  expect not tab.is_visible(notice)
+  tab.reload()
+  expect not tab.is_visible(notice) and yet_to_sail(tab) == 5
+}
