@@ -213,3 +213,44 @@ test "a saved race that can't be read gets a notice, until the first order" {
   tab.reload()
   expect not tab.is_visible(notice) and yet_to_sail(tab) == 5
 }
+
+test "the notice shows for each save that can't be read, and for no other" {
+  set_time_limit(120s)
+  unreadable: List<Text> = [
+    "",
+    "null",
+    "[]",
+    `{"rival":"pirate"}`,
+    `{"moves":[{"order":{"ship":6}}]}`,
+  ]
+  readable: List<Text> = [`{"rival":"navigator","moves":[]}`, `{"rival":null,"moves":["pull"]}`]
+  tab = open_tab("/")
+  for text in unreadable + readable {
+    tab.store(:local, "logbook", text)
+    tab.reload()
+    expect tab.is_visible(notice) == unreadable.has(text)
+  }
+}
+
+test "only an order or a new race clears the notice, and then it stays gone" {
+  set_time_limit(120s)
+  (labels, does_stay) = each(
+    ("Hint", true),
+    ("Rules,Close,New race,Cancel", true),
+    ("Hint,Give the order", false),
+    ("New race,The navigator", false),
+    ("New race,A friend", false),
+  )
+  (tab, is_full) = (open_tab("/"), each(false, true))
+  tab.store(:local, "logbook", torn_save)
+  tab.reload()
+  tab.set_storage_full(is_full)
+  for label in labels.split(',') { tab.click(label) }
+  tab.press("u")
+  wait(1m)
+  expect tab.is_visible(notice) == does_stay
+  if not is_full {
+    tab.reload()
+    expect tab.is_visible(notice) == does_stay
+  }
+}
