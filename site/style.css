@@ -40,6 +40,7 @@ h1 { margin: 0; font-size: 1.6rem; line-height: 1.1; color: var(--gold) }
 dialog { border: 1px solid var(--rule); background: var(--panel); color: var(--ink) }
 dialog h2 { font: bold 1.6rem var(--font-heading); color: var(--gold) }
 
+.lost-save { margin: 0 0 0.4rem; padding: 0.3rem 0.7rem; border: 1px solid var(--gold); border-radius: 8px; background: var(--panel); color: var(--ink); font-size: 0.88rem }
 .turn { display: flex; justify-content: space-between; gap: 1rem; margin: 0 }
 
 @media (min-width: 100rem) and (min-height: 60rem) {

@@ -51,6 +51,11 @@ view Masthead() {
         <Icon name={icons.compass}/>"Hint"
       </Tool>
     </div>
+    if race.has_lost_save {
+      <p class="lost-save" role="alert">
+        "Your saved race couldn't be read, so this is a new one."
+      </p>
+    }
     <p class="turn" role="status">
       <b class="prompt">{words.prompt(race.book, race.game)}</b>
       if not race.game.is_over() { <Tide game={race.game}/> }

@@ -8,8 +8,13 @@ import ./game { ShipId }
 const pause_after_order = 1.1s
 const pause_after_pull = 2.4s
 
-live saved = storage.slot("logbook", Logbook {}, from_text: read_logbook)
-pub live book = @saved.value
+// This is none until a race is begun. If the default were a race, starting one just like it would
+// be no change, and would leave an unreadable save in place.
+live saved = storage.slot<Logbook?>("logbook", none, from_text: read_save)
+pub live book = @saved.value else Logbook {}
+
+// If storage is full, the unreadable text is still there after the next race has begun.
+pub live has_lost_save = @saved.is_unreadable and @saved.value is none
 
 live replay = @book.replay()
 pub live game = @replay.game
@@ -22,16 +27,24 @@ pub live can_undo = @book.last_persons_order() is not none
 // The ship that a person last gave an order to.
 pub live last_helmed: ShipId = @book.last_persons_order()?.ship else 0
 
+fn read_save(text: Str) -> Logbook?? { some(some(try read_logbook(text))) }
+
 // If another tab has moved the race on, the change was meant for a position that's gone, and this
 // tab only catches up.
-pub fn change_as_seen(change: pure fn(edit Logbook)) {
+pub fn change_as_seen(change: pure fn(edit Logbook?)) {
   seen = @book
-  @saved.change(it => if it == seen { change(edit it) })
+  @saved.change(it => if (it else Logbook {}) == seen { change(edit it) })
 }
 
-pub fn play(move: Move) { change_as_seen(it => it.record(move)) }
+pub fn play(move: Move) {
+  var next = copy @book
+  next.record(move)
+  change_as_seen(it => it = copy next)
+}
 
-pub fn undo() { change_as_seen(it => it.undo()) }
+pub fn undo() {
+  change_as_seen(it => if edit it is some(begun) { begun.undo() })
+}
 
 pub fn start(rival: Rank?) { change_as_seen(it => it = Logbook { rival }) }
 

@@ -254,3 +254,14 @@ test "only an order or a new race clears the notice, and then it stays gone" {
     expect tab.is_visible(notice) == does_stay
   }
 }
+
+test "a tab that shows the notice doesn't give up a race that another has since begun" {
+  tab = open_tab("/")
+  tab.store(:local, "logbook", torn_save)
+  expect tab.is_visible(notice)
+  theirs = `{"rival":"admiral","moves":[]}`
+  tab.store(:local, "logbook", theirs, is_heard: false)
+  tab.click("New race")
+  tab.click("The navigator")
+  expect tab.stored(:local, "logbook") == theirs and not tab.is_visible(notice)
+}
