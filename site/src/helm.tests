@@ -140,3 +140,13 @@ test "the ring, the ray, the close-up and the card all show the order that was m
   expect (tab.attribute(css(".turntable"), "style") else "").contains("rotate(-45deg)")
   expect tab.attribute(css("li[data-ship=Hoopoe] .nail.doomed"), "transform") == "translate(50 -26)"
 }
+
+test "the close-up points to the mountain, and draws no peak beside the ship" {
+  tab = open_tab("/")
+  tab.click("Ray 4, inner lane")
+  turn(tab, :half_out)
+  expect tab.attribute(css(".close-up .nail.doomed"), "transform") == "translate(-70 -6)"
+  expect tab.count(css(".close-up > path")) == 0
+  expect text_of(tab, ".close-up text") == "To the mountain"
+  expect tab.count(css(".close-up line[marker-end]")) > 1
+}
