@@ -1,6 +1,7 @@
 import test_tabs { css, open_tab, wait }
 import ./game { Order, spot }
 import ./logbook { Logbook }
+import ./sea { Lane, mountain_from }
 import ./steps { card, race_a_friend, resume, sail, sail_first_round, text_of, turn }
 
 with test_tabs
@@ -149,4 +150,16 @@ test "the close-up points to the mountain, and draws no peak beside the ship" {
   expect tab.count(css(".close-up > path")) == 0
   expect text_of(tab, ".close-up text") == "To the mountain"
   expect tab.count(css(".close-up line[marker-end]")) > 1
+}
+
+test "each line in the close-up aims at the point that nearness is measured from" {
+  (tab, lane) = (open_tab("/"), each(Lane.all))
+  tab.click("Ray 2, {lane.name} lane")
+  for n in 1..=tab.count(css(".field")) {
+    [x1, y1, x2, y2] = ["x1", "y1", "x2", "y2"].filter_map(
+      name => (try tab.attribute(css(".field:nth-of-type({n})"), name)).to_float()
+    ) else panic("a line has two ends")
+    miss = x1 + (x2 - x1) * (F64(mountain_from(lane, :ahead).y) - y1) / (y2 - y1)
+    expect y2 < y1 and miss.abs() < 5.0
+  }
 }
