@@ -2,8 +2,9 @@
 
 .close-up { height: clamp(10.5rem, 30vh - 2.5rem, 14.5rem); border-radius: 8px; background: #124b72 }
 .close-up.exposed { background: linear-gradient(#8c3a4e, #124b72 45%) }
-.field { stroke: var(--gold); stroke-dasharray: 2 7; opacity: 0.35 }
-.peak { fill: #221f38; stroke: #8f8abb; stroke-linejoin: round }
+.close-up text { fill: var(--ink); font: 19px var(--font-sans); text-anchor: middle }
+.close-up marker { overflow: visible; fill: var(--gold) }
+.field { stroke: var(--gold); stroke-width: 1.5; stroke-dasharray: 5 6; stroke-opacity: 0.55 }
 .turntable { transition: transform 0.35s }
 
 .orders { display: flex; flex-direction: column; gap: 0.3rem }

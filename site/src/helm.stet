@@ -3,6 +3,7 @@ import ./diagram { Diagram }
 import ./draft
 import ./game { ShipId }
 import ./hull { Loss }
+import ./plotting { plot_ship }
 import ./race
 import ./sea { Heading, best_reach }
 import ./ship { Ship }
@@ -46,8 +47,10 @@ pub view Helm(id: ShipId) {
   </section>
 }
 
-// The ship as the mountain sees it, with the mountain at the top.
+// The ship as the mountain sees it. The mountain is far above, where the arrows would meet.
 view CloseUp(ship: Ship, threat: Loss?) {
+  (tail, tip, mountain) = (115.0, -112.0, -plot_ship(ship).radius)
+
   <svg
     class="close-up"
     class.exposed={threat is not none}
@@ -55,10 +58,16 @@ view CloseUp(ship: Ship, threat: Loss?) {
     role="img"
     aria-label="{ship.name()}, with her {ship.heading.exposes} to the mountain"
   >
-    for x in [-90, -45, 0, 45, 90] {
-      <line class="field" x1={x} y1="115" x2={x * 3 / 4} y2="-145"/>
+    <defs>
+      <marker id="arrowhead" orient="auto" markerUnits="userSpaceOnUse">
+        <path d="M-8 -6L5 0L-8 6Z"/>
+      </marker>
+    </defs>
+    for x in [-112, -40, 40, 112] {
+      aim = (F64(x) * (tip - mountain) / (tail - mountain)).round_to(1)
+      <line class="field" x1={x} y1={tail} x2={aim} y2={tip} marker-end="url(#arrowhead)"/>
     }
-    <path class="peak" d="M-34 -116L-20 -132L-13 -125L0 -142L12 -124L19 -131L34 -116Z"/>
+    <text y="-125">"To the mountain"</text>
     <g class="turntable" style.transform="rotate({ship.heading.degrees()}deg)">
       <Diagram ship={ship} threat={threat} key={ship.name()}/>
     </g>
