@@ -358,8 +358,12 @@ pub fn Game.winner(self) -> Side? {
 }
 
 // Whether a ship that ends this round like this can no longer get home before the harbor closes.
+pub fn misses_tide(round: Int, spot: Spot, heading: Heading) -> Bool {
+  round + orders_to_harbor(spot, heading) > last_round
+}
+
 pub fn Game.is_too_late(self, spot: Spot, heading: Heading) -> Bool {
-  @round + orders_to_harbor(spot, heading) > last_round
+  misses_tide(@round, spot, heading)
 }
 
 // The crates on a side's ships that are still in the race.

@@ -115,6 +115,9 @@ pub fn orders_to_harbor(from: Spot, heading: Heading) -> Int {
 // Every spot in the order of the race, and then the harbor.
 pub const all_goals: List<Goal> = list_goals()
 
+pub const all_spots: List<Spot> =
+  all_goals.filter_map(goal => if goal is :spot(spot) { some(spot) } else { none })
+
 fn list_goals() -> List<Goal> {
   var goals = List<Goal>()
   for ray in 1..=ray_count {
