@@ -13,6 +13,7 @@ h2 { margin: 0; font: bold 1.3rem var(--font-heading) }
 h2 small { font: 0.8rem var(--font-sans); color: var(--faint) }
 p { margin: 0; font-size: 0.88rem; line-height: 1.35 }
 .premise { color: var(--gold) }
+.blockade { font-size: 0.8rem; color: #dcc994 }
 
 .headings { grid-column: 1 / -1; display: grid; grid-template-columns: repeat(5, minmax(0, 1fr)); gap: 0.3rem }
 .headings button { display: flex; flex-direction: column; justify-content: start; align-items: center; gap: 0; min-height: 6.6rem; padding: 0.2rem 0; border: 1px solid var(--rule); border-radius: 8px; font-size: 0.8rem; line-height: 1.25; text-align: center; cursor: pointer }

@@ -1,4 +1,5 @@
 // The helm, where a person turns a ship, sees which nail that offers, and gives the order.
+import ./blockade { spots_at_risk }
 import ./diagram { Diagram }
 import ./draft
 import ./game { ShipId }
@@ -7,7 +8,7 @@ import ./plotting { plot_ship }
 import ./race
 import ./sea { Heading, best_reach }
 import ./ship { Ship }
-import ./words { outlook, toll }
+import ./words { blockade_warning, outlook, toll }
 
 pub view Helm(id: ShipId) {
   ship = draft.preview.ships[id]
@@ -36,6 +37,9 @@ pub view Helm(id: ShipId) {
           and ship.spot() is some(spot)
           and draft.preview.is_too_late(spot, ship.heading) {
         <p class="late">"She can't get home before the harbor closes."</p>
+      }
+      if blockade_warning(spots_at_risk(draft.preview, id)) is some(warning) {
+        <p class="blockade">{warning}</p>
       }
       <button class="primary" disabled={draft.goal is none} on.click={draft.give()}>
         "Give the order"

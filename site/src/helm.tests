@@ -1,7 +1,7 @@
 import test_tabs { css, open_tab, wait }
 import ./game { Order, spot }
 import ./logbook { Logbook }
-import ./sea { Lane, mountain_from }
+import ./sea { Goal, Lane, Ray, mountain_from }
 import ./steps { card, race_a_friend, resume, sail, sail_first_round, text_of, turn }
 
 with test_tabs
@@ -24,19 +24,27 @@ test "each heading says what it would cost, and turning moves the red nail" {
   expect tab.count(css(".close-up .plank.doomed")) == 0
 }
 
-// Roc leads for three rounds, lying ahead, while the others wait by the port. Then it's her turn.
-fn roc_after_three_pulls() -> Logbook {
-  course = [spot(4, :inner), spot(8, :inner), spot(11, :middle)]
+// Roc sails this course, a spot a round, while the others wait by the port. Then it's her turn.
+fn roc_after(course: [Goal], heading: Heading = :ahead) -> Logbook {
   var book = Logbook { rival: none }
   loop {
     book.record(:pull)
     now = book.replay().game
-    if now.round == 4 and now.may_sail(2) { return book }
+    if now.round > course.size and now.may_sail(2) { return book }
     id = now.ready_ships()[0]
-    goal = if id == 2 { course[now.round - 1] } else { now.goals(id)[0] }
-    book.record(:order(Order { ship: id, goal, heading: :ahead }))
+    book.record(
+      :order(
+        if id == 2 {
+          Order { ship: id, goal: course[now.round - 1], heading }
+        } else {
+          Order { ship: id, goal: now.goals(id)[0], heading: :ahead }
+        }
+      )
+    )
   }
 }
+
+fn inner_lane(rays: [Ray]) -> List<Goal> { rays.map(ray => spot(ray, :inner)) }
 
 test "the helm gives the cost in the lane that's picked" {
   (lane, cost, fall) = each(
@@ -44,7 +52,7 @@ test "the helm gives the cost in the lane that's picked" {
     ("middle", "Lose 1 crate", "1 plank and 1 crate."),
     ("outer", "Lose 1 plank", "1 spare plank."),
   )
-  tab = resume(roc_after_three_pulls())
+  tab = resume(roc_after([spot(4, :inner), spot(8, :inner), spot(11, :middle)]))
   tab.click(card("Roc"))
   tab.click("Ray 12, {lane} lane")
   expect text_of(tab, "[data-heading=ahead] .toll") == cost
@@ -106,6 +114,53 @@ test "the helm warns of a heading that would miss the tide" {
   expect not tab.is_visible(warning)
   turn(tab, :hard_in)
   expect tab.is_visible(warning)
+}
+
+test "the warning of a blockade follows the heading, and doesn't stop the order" {
+  set_time_limit(120s)
+  tab = resume(roc_after(inner_lane([4, 8, 10, 11])))
+  tab.click(card("Roc"))
+  expect tab.count(css(".blockade")) == 0
+  tab.click("Ray 12, inner lane")
+  expect text_of(tab, ".blockade, p.late")
+    == "Only 3 spots keep her in time next round, and other ships may take them: ray 15 inner, ray 15 middle, ray 16 inner."
+  turn(tab, :hard_out)
+  expect text_of(tab, ".blockade, p.late") == "She can't get home before the harbor closes."
+  turn(tab, :half_out)
+  expect text_of(tab, ".blockade, p.late")
+    == "Only one spot keeps her in time next round, and another ship may take it: ray 15 inner."
+  tab.click("Give the order")
+  expect text_of(tab, ".prompt") == "Pearl's order" and tab.count(css(".blockade")) == 0
+}
+
+test "a blockade is warned of in any round, unless many spots serve or she can land next" {
+  set_time_limit(120s)
+  (round, ray, warning) = each(
+    (5, 13, ""),
+    (5, 15, ""),
+    (6, 15, ""),
+    (
+      4,
+      7,
+      "Only one spot keeps her in time next round, and another ship may take it: ray 11 inner.",
+    ),
+  )
+  tab = resume(roc_after(inner_lane([4, 6, 7, 11, 12])[..round - 1]))
+  tab.click(card("Roc"))
+  tab.click("Ray {ray}, inner lane")
+  expect text_of(tab, ".round") == "Round {round} of 7"
+  expect text_of(tab, ".blockade, p.late") == warning
+}
+
+test "the warning of a blockade fits a phone, above the button that gives the order" {
+  set_time_limit(120s)
+  tab = resume(roc_after(inner_lane([4, 8, 10, 11])))
+  tab.resize(320, 640)
+  tab.click(card("Roc"))
+  tab.click("Ray 12, middle lane")
+  (warning, button) = (tab.bounding_box(css(".blockade")), tab.bounding_box("Give the order"))
+  expect warning.y + warning.height <= button.y
+  expect ["html", ".helm", ".blockade"].all(it => not tab.overflows_horizontally(css(it)))
 }
 
 test "an order can be given by the keys alone, but not in the computer's turn" {

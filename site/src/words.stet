@@ -2,7 +2,7 @@
 import ./game { Game, ShipId }
 import ./hull { Loss }
 import ./logbook { Logbook, Strike }
-import ./sea { Goal }
+import ./sea { Goal, Spot }
 import ./ship { Side }
 
 pub fn crates(count: Int) -> Text { count.with_noun("crate", "crates") }
@@ -51,6 +51,16 @@ pub fn outlook(game: Game, id: ShipId) -> Text {
   }
 
   "Unless a ship ends the round between her and the mountain, she loses the red nail, {fall}.{fate}"
+}
+
+pub fn blockade_warning(spots: [Spot]) -> Text? {
+  names = spots.map(spot => "ray {spot.ray} {spot.lane.name}").join(", ")
+  match spots.size {
+    0 => none
+    1 => "Only one spot keeps her in time next round, and another ship may take it: {names}."
+    count =>
+      "Only {count} spots keep her in time next round, and other ships may take them: {names}."
+  }
 }
 
 fn wreckage(loss: Loss) -> Text {
