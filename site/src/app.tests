@@ -40,6 +40,15 @@ test "the rules' pictures show what their captions say, and keys don't steer beh
   expect tab.is_disabled("Give the order")
 }
 
+test "the rules explain blockades, and the nails that sink with their planks" {
+  tab = open_tab("/")
+  tab.click("Rules")
+  rules = text_of(tab, ".fine-print li")
+  expect rules.contains("A spot holds one ship, so a rival can make a ship miss the tide")
+  expect rules.contains("The admiral, and so Hint, may stay at sea")
+  expect rules.contains("draws exactly one nail") and rules.contains("isn't counted as drawn")
+}
+
 test "the page fits a phone, and a spot on the chart can be pressed" {
   set_time_limit(120s)
   tab = open_tab("/")

@@ -1,8 +1,9 @@
 import test_tabs { css, open_tab, wait }
-import ./game { Order, spot }
-import ./logbook { Logbook }
-import ./sea { Goal, Lane, Ray, mountain_from }
-import ./steps { card, race_a_friend, resume, sail, sail_first_round, text_of, turn }
+import ./game { spot }
+import ./sea { Lane, mountain_from }
+import ./steps {
+  card, inner_lane, race_a_friend, resume, roc_after, sail, sail_first_round, text_of, turn,
+}
 
 with test_tabs
 
@@ -23,28 +24,6 @@ test "each heading says what it would cost, and turning moves the red nail" {
   expect tab.attribute(css(".vessel .nail.doomed"), "transform") == "translate(-76 22)"
   expect tab.count(css(".close-up .plank.doomed")) == 0
 }
-
-// Roc sails this course, a spot a round, while the others wait by the port. Then it's her turn.
-fn roc_after(course: [Goal], heading: Heading = :ahead) -> Logbook {
-  var book = Logbook { rival: none }
-  loop {
-    book.record(:pull)
-    now = book.replay().game
-    if now.round > course.size and now.may_sail(2) { return book }
-    id = now.ready_ships()[0]
-    book.record(
-      :order(
-        if id == 2 {
-          Order { ship: id, goal: course[now.round - 1], heading }
-        } else {
-          Order { ship: id, goal: now.goals(id)[0], heading: :ahead }
-        }
-      )
-    )
-  }
-}
-
-fn inner_lane(rays: [Ray]) -> List<Goal> { rays.map(ray => spot(ray, :inner)) }
 
 test "the helm gives the cost in the lane that's picked" {
   (lane, cost, fall) = each(

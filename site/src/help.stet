@@ -82,5 +82,13 @@ view SailingRules() {
       "The harbor closes after round {last_round}, and cargo that's still at sea is lost. "
       "A ship with no nails left sinks."
     </li>
+    <li>
+      "A spot holds one ship, so a rival can make a ship miss the tide by taking the spots she needs. "
+      "The admiral, and so Hint, may stay at sea to do that."
+    </li>
+    <li>
+      "The mountain draws exactly one nail from each ship that it pulls. "
+      "A nail between two planks that fall sinks with them, and isn't counted as drawn."
+    </li>
   </ul>
 }

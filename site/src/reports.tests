@@ -1,5 +1,7 @@
 import test_tabs { BrowserTab, css, wait }
-import ./steps { card, race_a_friend, sail, sail_first_round, text_of }
+import ./steps {
+  card, inner_lane, race_a_friend, resume, roc_after, sail, sail_first_round, text_of,
+}
 
 with test_tabs
 
@@ -43,4 +45,17 @@ test "one battered ship that lands beats a whole fleet that misses the tide" {
 
   // Hoopoe and Dolphin were each first on a ray for all seven rounds.
   expect tab.is_visible("The mountain has drawn 18 nails")
+}
+
+test "the nails that sink with their planks aren't counted as drawn" {
+  set_time_limit(120s)
+  (pulls, nails) = each((2, 12), (3, 7))
+  tab = resume(roc_after(inner_lane([4, 6, 8])[..pulls], :hard_in))
+  expect tab.count(css("li[data-ship=Roc] .nail")) == nails
+
+  // Of the five ships that wait by the port, two are first on their rays.
+  tab.click("The mountain has drawn {3 * pulls} nails")
+  hers = tab.texts(css(".strikes li")).filter(line => line.contains("Roc"))
+  expect hers.size == pulls
+  expect hers.has("Round 3: Roc lost a nail, and with it 5 planks and 5 crates.") == (pulls == 3)
 }

@@ -1,8 +1,9 @@
 // Steps and questions that the page tests share.
 import json
 import test_tabs { BrowserTab, css, open_tab, wait }
+import ./game { Order, spot }
 import ./logbook { Logbook }
-import ./sea { Heading }
+import ./sea { Goal, Heading, Ray }
 
 pub fn card(name: Str) -> Text { css("li[data-ship={name}] button") }
 
@@ -28,6 +29,28 @@ pub fn dash_to_the_end(tab: BrowserTab) {
     }
   }
 }
+
+// Roc sails this course, a spot a round, while the others wait by the port. Then it's her turn.
+pub fn roc_after(course: [Goal], heading: Heading = :ahead) -> Logbook {
+  var book = Logbook { rival: none }
+  loop {
+    book.record(:pull)
+    now = book.replay().game
+    if now.round > course.size and now.may_sail(2) { return book }
+    id = now.ready_ships()[0]
+    book.record(
+      :order(
+        if id == 2 {
+          Order { ship: id, goal: course[now.round - 1], heading }
+        } else {
+          Order { ship: id, goal: now.goals(id)[0], heading: :ahead }
+        }
+      )
+    )
+  }
+}
+
+pub fn inner_lane(rays: [Ray]) -> List<Goal> { rays.map(ray => spot(ray, :inner)) }
 
 pub fn resume(book: Logbook) -> BrowserTab {
   tab = open_tab("/")
