@@ -47,11 +47,13 @@ These hold in every position, for calls that return. Nothing is proved about pan
 - An order is accepted just when it's that side's turn, the ship has yet to sail this round, and the goal is free and within her reach. She shifts at most one lane, never against her bow, and holds her spot or gains a ray. No two ships share a spot. (`Game`, `Game.allows`, `Ship.can_reach`, `can_shift`)
 - The sides take turns while both have a ship to sail, and take turns to open a round. A ship whose turn it is always has somewhere to go. (`Game.give`, `Game.pull`, `Game.goals`)
 - The race ends after round 7, or once every ship has landed or sunk. A score starts at 0, and changes only when a ship lands in time, by the crates that are aboard. A side wins just when the race is over and its score is the greater. Adding up a hull's crates is only tested. (`Game.is_over`, `Game.give`, `Game.pull`, `Game.winner`)
+- **A blockade's spots are just those that would keep a ship in time next round.** They're listed just when she has sailed, is in time, can't land next, and has three or fewer. Whether a ship is in time, the list's order, and the helm's showing it are only tested. (`spots_at_risk`, `spots_in_time`)
 
 **The opponent**
 
 - **Its measure of damage is the planks that would detach, and the crates on them.** In one pull, a crate outweighs all of a ship's planks. (`damage`, `cargo_outweighs_planks`, `few_planks_fall`)
 - **It prices exposure by what the race would take** in that lane and at that heading. A navigator or an admiral adds whatever more the hull that's left can expect to lose later. What it remembers of that search never changes an answer. The odds that it assumes for later rounds are guesses, and how it chooses among the orders that it has priced is only tested. (`weigh`, `Lookout`, `Lookout.damage_ahead`)
+- **The deckhand only makes a ship with crates too slow if every order that she's allowed would.** It goes by the helm's own measure of too slow, which is only tested. (`choose_order`)
 - It finds an order whenever it's someone's turn, and the race accepts that order. (`choose_order`)
 - Hint never asks any rank but the admiral. This relies on Stet's experimental model of a page, and setting the helm from the answer is only tested. (`suggest`)
 
@@ -61,17 +63,18 @@ These hold in every position, for calls that return. Nothing is proved about pan
 
 ## What's only tested
 
-- That the nail that goes is the one that the chart draws nearest to the mountain's middle, and that each nail is drawn on the seam that it holds.
+- That the nail that goes is the one that the chart draws nearest to the mountain's middle, that the helm's arrows aim there, and that each nail is drawn on the seam that it holds.
 - How each rank chooses. The deckhand's and the navigator's orders, and the round that the admiral plays out, are compared with plain versions that make their moves in a real race. Each rank wins most of six races against the one below. Those races are the main check on what it charges for delay, and on the admiral's being the strongest.
 - That the rival plays at the chosen rank, and that Hint sets the admiral's order, in positions where no two ranks would agree.
 - The logbook, on generated races: a refused or forged move counts for nothing, on the page too, the log accounts for every loss, and Undo goes back one of a person's turns.
 - That the helm's and the log's sentences give the planks and crates that a pull takes, and say if the ship sinks.
-- The warning that a ship will miss the tide, against a search of every course on an empty sea. Other ships can still make her late without a warning.
-- All that the page draws and says, and its keys, saving, and use in two tabs, one of which may be out of date. The animations aren't tested, except that the chart's words show without them.
+- Whether a ship will miss the tide, and a blockade's spots in order, against a search of every course on an empty sea, for every round, spot and heading. If more than three spots serve, other ships can still take them all without a warning.
+- That a whole race which an earlier page saved replays to the same hulls and score.
+- All that the page draws and says, and its keys, saving, and use in two tabs, one of which may be out of date. The animations aren't tested, except for when the beams flare, and that the chart's words show without them.
 
 ## What's checked as it runs
 
-- A saved race is read as a list of moves, and each goes through the rules again. Those that are refused are dropped. If it can't be read, a new race starts.
+- A saved race is read as a list of moves, and each goes through the rules again. Those that are refused are dropped. If it can't be read, a new race starts, with a notice.
 - Any index, sum or `require` that Stet didn't prove safe is checked, and panics if it fails.
 
 ## The code
@@ -80,7 +83,7 @@ It's all in site/src.
 
 | Part | Files |
 |-|-|
-| The rules | chain, hull, shipyard, sea, ship, game, logbook |
+| The rules | chain, hull, shipyard, sea, ship, game, blockade, logbook |
 | Lemmas about a hull that has lost nails | wear |
 | The opponent | damage, opponent |
 | Shapes and sentences | lofting, plotting, words |
