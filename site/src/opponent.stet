@@ -115,6 +115,8 @@ fn minding_the_tide(game: Game, allowed: [Choice]) -> List<Choice> {
   }
 
   timely = allowed.filter(it => not is_too_slow(game, it.order))
+
+  // Every allowed order is among the choices, so a ship with no timely choice is past saving.
   prove every id: ShipId {
     every goal: Goal {
       every heading: Heading {
@@ -170,10 +172,7 @@ fn choices_for(game: Game, id: ShipId, rank: Rank, edit lookout: Lookout) -> Lis
     invariant every i in 0..done { sends(choices, id, goals[i]) }
 
     occupant = other_ship_at(game, goal, id)
-    for tried, heading in Heading.all {
-      invariant every i in 0..done { sends(choices, id, goals[i]) }
-      invariant every i in 0..tried { sends_at(choices, id, goal, Heading.all[i]) }
-
+    for heading in Heading.all {
       choice = weigh(game, Order { ship: id, goal, heading }, rank, edit lookout)
       choices.push(Choice { ..choice, occupant })
     }
