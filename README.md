@@ -1,6 +1,6 @@
 # Fleets at the Lodestone
 
-Two fleets of three ships race once round a magnetic mountain. After each round, the mountain pulls a nail from the first ship on each of its 18 rays. Planks come loose, cargo goes down with them, and the side that lands more crates wins.
+Two fleets of three ships race once round a magnetic mountain. After each round, the mountain pulls a nail from the first ship on each of its 18 rays. Planks come loose, their cargo goes adrift for either fleet to haul aboard, and the side that lands more crates wins.
 
     stet run --watch    # serves it at http://127.0.0.1:8080, and needs Node 22.15 or later
     stet test           # runs the tests, a few of which need Chromium
@@ -14,13 +14,29 @@ Pick a ship, pick a ring on the chart, choose a heading, and give the order. A r
 
 **Rules** has the details and the keys. **New race** offers three computer rivals, or a friend at the same screen. **Hint** sets the helm as the strongest rival would, and **Undo** takes back your last order. The race is saved in the browser.
 
+## Salvage
+
+- **Adrift.** At each pull, the crates on fallen planks go into the water at their ship's spot, even if she sinks. Then every crate in the water drifts three rays on and one lane out, or stays in the outer lane. Those carried past ray 18 are swept away for good.
+- **Heaps.** Crates at one spot make one heap, which belongs to nobody, blocks no spot, shelters nobody and never scores. The chart shows its count, and where it will drift next.
+- **Hauling.** A ship whose order ends at a heap hauls at once, even if she only holds her spot. Passing over a heap hauls nothing, nor does one drifting onto her. She puts one crate on each spare plank, and the rest stay adrift. Planks fill starboard inner, starboard outer, port inner and then port outer, each from stern to bow.
+- **A hauled crate is cargo like any other.** It falls with its plank, even in that round, can be hauled again, and scores for the side that lands it.
+- **Rivals.** Every rank, and so Hint, counts a haul as a gain if the order keeps her in time, and otherwise doesn't.
+- **The account.** The log lists each haul, and what each pull swept away. The outcome says what each side sailed with, hauled, lost overboard and left at sea.
+- **Choosing it.** New race has a Salvage switch, which starts on. A first visit has salvage, as does the race that replaces an unreadable save. Undo, a reload and Race again keep the race's setting. Without salvage, fallen crates sink at once, and the page says "No salvage". A race that was saved before there was salvage has none.
+
+## An open question
+
+The ticket has the Salvage switch on "whenever the dialog opens", and also has Race again keep the race's setting. But Race again opens that same dialog. For now, the switch starts on after New race, and at the finished race's setting after Race again. Should Race again skip the dialog instead?
+
 ## What was decided where the brief is silent
 
 - The harbor closes after round 7, and cargo that's still at sea counts for nothing. Equal cargo is a draw.
 - The sides give orders in turn, a ship at a time, and take turns to open a round. A ship shelters friends as well as rivals.
 - A spot holds one ship, so a rival can make a ship miss the tide by taking the spots that she needs. The admiral, and so Hint, may stay at sea to do that.
 - If an order leaves a ship in time, but unable to land on her next move, the helm counts the spots where she could end the next round and, at her best heading, still be in time. It counts as on an empty sea, with her own spot if holding it would serve. If there are three or fewer, it names them. That never stops an order.
-- The deckhand never gives a ship with crates an order that the helm would call too slow, if she has an allowed order that lands her or keeps her in time. The navigator, the admiral and Hint may give up a cargo, to block or to make room.
+- The deckhand never gives a ship with crates an order that the helm would call too slow, if she has an allowed order that lands her or keeps her in time. Crates that the order would haul count as hers. The navigator, the admiral and Hint may give up a cargo, to block or to make room.
+- While an order is a draft, the chart shows the heap as she'd leave it. "She has no spare plank for the crates here." is said at any heap, even a heap of one.
+- A crate counts in the account each time that it's hauled or lost. Crates that are still adrift when the race ends stay on the chart.
 - The mountain draws exactly one nail from a ship. A nail between two planks that fall sinks with them, and isn't counted as drawn.
 - Nearness is measured to the mountain's middle on the chart. That's far outside the helm's picture, which only points to it with arrows.
 - The beams flare only once the round's last order has been given.
