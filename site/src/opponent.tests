@@ -34,6 +34,28 @@ test "over six races, each rank beats the one below it, and a headlong dash most
   expect wins_out_of_six(:admiral, :navigator) >= 4
 }
 
+// Each order of a race that a rank sails against itself: the ship, the ray, the lane and the turn.
+fn course(rank: Rank) -> Text {
+  var game = Game(), orders = List<Text>()
+  while choose_order(game, rank, 1) is some(order) {
+    goal = if order.goal is :spot(to) { "{to.ray}{to.lane.name.first_bytes(1)}" } else { "h" }
+    orders.push("{game.ships[order.ship].name().first_bytes(1)}{goal}{order.heading.turns}")
+    _ = game.give(order)
+    _ = game.pull()
+  }
+
+  orders.join(" ")
+}
+
+// These were sailed before there was salvage, and there's a line for each rank.
+const old_courses: [u8] = embed "golden/old_courses.txt"
+
+test "without salvage, each rank gives the orders that it always has" {
+  set_time_limit(120s)
+  rank = each(Rank.all)
+  expect course(rank) == old_courses.utf8_lossy().lines()[Int(rank)]
+}
+
 test "a ship that's alone turns so that no cargo detaches" {
   var game = arranged([:landed, at(12, :inner), :landed, :landed, :landed, :landed])
   expect game.pull()
