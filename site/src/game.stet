@@ -1,5 +1,6 @@
 // The race: whose turn it is, which orders are allowed, and what the mountain does after a round.
 import json { Json }
+import ./drift { carried_on, drifted }
 import ./hull { Loss }
 import ./sea { Goal, Heading, Spot, all_goals, orders_to_harbor }
 import ./ship { Ship, Side, launch }
@@ -21,6 +22,11 @@ pub type Game {
   pub readonly round: Int = 1,
   // This side gives the next order, unless all of its ships have sailed.
   next: Side = :saffron,
+  pub readonly has_salvage: Bool = false,
+  // The spot of each crate that's in the water. Those at one spot make a heap.
+  adrift: List<Spot> = [],
+  // How many crates have been swept away, or have sunk in a race without salvage.
+  pub readonly gone: Int = 0,
 }
   claim @ships.size == ship_count
   // The logbook and the page take it that a ship's number gives her side.
@@ -42,8 +48,12 @@ pub type Game {
   }
   // A ship has sunk if she has no nails, and only then.
   claim every ship in @ships { (ship.place is :sunk(_)) == ship.hull.nails.is_empty() }
+  // Each of the 30 crates is in just one place: aboard or landed, adrift, or gone for good.
+  claim @ships.sum(ship => ship.hull.crates()) + @adrift.size + @gone == 30 and @gone >= 0
+  claim @has_salvage or @adrift.is_empty()
 
-pub fn Game.new() -> Game {
+pub fn Game.new(has_salvage: Bool = false) -> Game {
+  claim result.has_salvage == has_salvage and result.adrift.is_empty() and result.gone == 0
   claim result.round == 1 and result.turn() == :saffron
   claim every side: Side { result.landed(side) == 0 }
 
@@ -59,8 +69,12 @@ pub fn Game.new() -> Game {
       launch(:saffron, :sambuk), launch(:saffron, :dhow), launch(:saffron, :baghlah),
       launch(:pearl, :sambuk), launch(:pearl, :dhow), launch(:pearl, :baghlah),
     ],
+    has_salvage,
   }
 }
+
+// How many crates are adrift at a spot.
+pub fn Game.heap(self, spot: Spot) -> Int { @adrift.count(it => it == spot) }
 
 pub fn Game.is_over(self) -> Bool {
   claim result == (@round == 8 or every ship in @ships { ship.place is :landed | :sunk(_) })
@@ -321,13 +335,39 @@ pub fn Game.pull(edit self) -> Bool {
     }
   }
 
+  // With salvage, every crate in the water drifts, whether it has just fallen or not.
+  claim @has_salvage == old @has_salvage
+  claim if result and @has_salvage {
+    every spot: Spot {
+      @heap(spot) == (old self).in_water().count(it => drifted(it) == spot)
+    }
+  }
+
+  // A crate that's gone never comes back.
+  claim @gone >= old @gone
+
   if not @is_pull_due() { return false }
+  crates = @in_water()
   var pulled = List<Ship>()
   for id in 0..ship_count { pulled.push(@after_pull(id)) }
   @ships = pulled
+  @adrift = if @has_salvage { carried_on(crates) } else { [] }
+  @gone += crates.size - @adrift.size
   @round += 1
   @next = if @round % 2 == 1 { :saffron } else { :pearl }
   true
+}
+
+// The crates that are in the water once the planks have fallen, and before any of them drifts.
+fn Game.in_water(self) -> List<Spot> {
+  var crates = copy @adrift
+  for id, ship in @ships {
+    if ship.spot() is some(spot) and @forecast(id) is some(loss) {
+      crates.grow_by(loss.crates(), spot)
+    }
+  }
+
+  crates
 }
 
 // A ship that has no nail left is a bare keel, and sinks.

@@ -1,6 +1,7 @@
 import ./chain { held_timbers }
+import ./damage { worn }
 import ./hull { Hull }
-import ./sea { Lane, Ray }
+import ./sea { Lane, Ray, all_spots }
 import ./ship { Place }
 
 pub fn spot(ray: Ray, lane: Lane) -> Goal { :spot(Spot { ray, lane }) }
@@ -27,6 +28,19 @@ pub fn with_ship(game: Game, id: ShipId, boat: Ship) -> Game {
 
 pub fn with_hull(game: Game, id: ShipId, fitted: Hull) -> Game {
   with_ship(game, id, Ship { ..game.ships[id], hull: fitted })
+}
+
+pub fn with_salvage(game: Game) -> Game { Game { ..game, has_salvage: true } }
+
+pub fn with_heap(game: Game, ray: Ray, lane: Lane, crates: Int) -> Game {
+  Game { ..with_salvage(game), adrift: game.adrift + List.filled(crates, Spot { ray, lane }) }
+}
+
+pub fn heaps(game: Game) -> Text {
+  all_spots
+    .filter(it => game.heap(it) > 0)
+    .map(it => "{game.heap(it)} at {it.ray} {it.lane.name}")
+    .join(", ")
 }
 
 // Hoopoe is left with only her first few nails, and the planks that they hold.
@@ -175,4 +189,40 @@ test "the count of orders to the harbor agrees with a search of every course" {
   }
 
   expect orders_to_harbor(start, heading) == orders
+}
+
+// Hoopoe is alone at sea, and the next pull takes two of her crates.
+fn about_to_spill(place: Place) -> Game {
+  game = arranged([place, :landed, :landed, :landed, :landed, :landed])
+  with_hull(game, 0, worn(:sambuk, [:ahead]))
+}
+
+test "crates drift in the pull that they fall in, unless there's no salvage" {
+  (place, left, gone) = each(
+    (at(4, :inner), "2 at 7 middle", 0),
+    (at(15, :outer), "2 at 18 outer", 0),
+    (at(16, :inner), "", 2),
+  )
+  var plain = about_to_spill(place), salvaged = with_salvage(plain)
+  expect plain.pull() and heaps(plain) == "" and plain.gone == 2
+  expect salvaged.pull() and heaps(salvaged) == left and salvaged.gone == gone
+  expect salvaged.ships == plain.ships
+}
+
+test "crates that fall on a heap, and heaps that drift together, make one heap" {
+  var game = with_heap(with_heap(about_to_spill(at(5, :middle)), 5, :middle, 1), 5, :outer, 4)
+  expect game.pull() and heaps(game) == "7 at 8 outer"
+}
+
+test "a ship that sinks leaves her crates adrift" {
+  last_nail = worn(:sambuk, [:hard_in, :half_out, :ahead])
+  var game = with_salvage(with_hull(about_to_spill(at(5, :inner)), 0, last_nail))
+  expect game.pull() and game.ships[0].place is :sunk(_)
+  expect heaps(game) == "1 at 8 middle"
+}
+
+test "a heap blocks no spot, shelters nobody and isn't anyone's cargo" {
+  game = with_heap(Game(), 2, :inner, 3)
+  expect game.goals(0) == Game().goals(0) and game.shield(Spot { ray: 2, lane: :outer }) is none
+  expect Side.all.map(side => game.at_stake(side) + game.landed(side)) == [15, 15]
 }
