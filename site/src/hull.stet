@@ -2,11 +2,11 @@
 import ./chain { Nail, Point, Timber, held_timbers, is_chained }
 
 // A strake is a row of planks from stern to bow. Port is the negative side.
-pub table Strake  | side: Int | is_outer: Bool {
-  port_outer      | -1        | true
-  port_inner      | -1        | false
-  starboard_inner | 1         | false
-  starboard_outer | 1         | true
+pub table Strake  | side: Int | is_outer: Bool | turn_to_fill: Int {
+  port_outer      | -1        | true           | 4
+  port_inner      | -1        | false          | 3
+  starboard_inner | 1         | false          | 1
+  starboard_outer | 1         | true           | 2
 }
 
 // A plank that has no crates on it is a spare.
