@@ -1,9 +1,8 @@
 // How the opponent judges damage: by what would detach, now and on the rest of the way home.
-import ./chain { Nail }
+import ./chain
 import ./game { last_round }
 import ./hull { Hull, Loss, Plank, crates_on }
 import ./sea { Heading, Lane, finish, mountain_from, reach }
-import ./wear { is_worn }
 
 // One crate is worth more than all of a ship's planks together.
 const crate_worth = 1000
@@ -68,17 +67,13 @@ spec fn least_damage(hull: Hull, headings: [Heading], progress: Int, round: Int)
   )
 }
 
-// A ship's nails say which planks it has too, so they can stand for its hull.
-data Voyage { nails: List<Nail>, progress: Int, round: Int }
+// Two hulls with the same nails may have hauled different crates, so the whole hull is remembered.
+data Voyage { hull: Hull, progress: Int, round: Int }
 
 // Looks down the rest of a ship's course, and remembers what it has worked out.
 pub type Lookout { known: Map<Voyage, Int> = Map() }
   claim every voyage, answer in @known {
-    every hull: Hull {
-      if is_worn(hull) and hull.nails == voyage.nails {
-        answer == expected_damage(hull, voyage.progress, voyage.round)
-      }
-    }
+    answer == expected_damage(voyage.hull, voyage.progress, voyage.round)
   }
 
 pub fn Lookout.new() -> Lookout { Lookout {} }
@@ -86,13 +81,12 @@ pub fn Lookout.new() -> Lookout { Lookout {} }
 // The damage that a hull can expect, if it gets this far in this round, and then keeps to the inner
 // lane and steers as well as it can. Missing the tide loses everything.
 pub fn Lookout.damage_ahead(edit self, hull: Hull, progress: Int, round: Int) -> Int {
-  proved require is_worn(hull)
   claim result == expected_damage(hull, progress, round)
 
   furthest = progress + Lane.inner.speed * (last_round - round)
   if round > last_round or furthest < finish { return worth(hull.planks) }
   if progress >= finish or hull.nails.is_empty() { return 0 }
-  voyage = Voyage { nails: copy hull.nails, progress, round }
+  voyage = Voyage { hull: copy hull, progress, round }
   if @known.get(voyage) is some(known) { return known }
 
   var least = worth(hull.planks)
@@ -100,7 +94,6 @@ pub fn Lookout.damage_ahead(edit self, hull: Hull, progress: Int, round: Int) ->
     invariant least == least_damage(hull, Heading.all[..tried], progress, round)
 
     loss = hull.pulled_toward(mountain_from(:inner, heading))
-    proof wear.stays_worn(hull, mountain_from(:inner, heading))
     next = progress + reach(:inner, heading)
     exposed = damage(loss) + @damage_ahead(loss.left, next, round + 1)
     sheltered = @damage_ahead(hull, next, round + 1)

@@ -1,5 +1,6 @@
-import ./chain { Point, keel }
+import ./chain { Nail, Point, keel }
 import ./shipyard { Design, build }
+import ./stowage { stowed }
 
 // A hull after a pull in the inner lane at each of these headings, or until her nails run out.
 pub fn worn(design: Design, headings: [Heading]) -> Hull {
@@ -50,18 +51,37 @@ test "the lookout sees that losing one of a plank's two nails puts it at risk in
   expect lookout.damage_ahead(sound, finish, last_round + 1) == 1030
 }
 
+test "the lookout tells apart hulls that differ only in where their hauled crates lie" {
+  var lookout = Lookout()
+  bare = worn(:dhow, [:half_out])
+  for i, plank in bare.planks {
+    var laden = copy bare
+    if plank.crates == 0 { laden.planks[i].crates = 1 }
+    expect lookout.damage_ahead(laden, 12, 5) == plain_damage_ahead(laden, 12, 5)
+  }
+}
+
 type Pulls = List<Heading> where it.size <= 4
 
 // The slow version can only search the last few rounds.
 type LateRound = Int where 5 <= it <= 8
 type LateProgress = Int where 10 <= it <= 20
-data Question { design: Design, pulls: Pulls, progress: LateProgress, round: LateRound }
+type Hauled = Int where 0 <= it <= 6
+
+data Question {
+  design: Design,
+  pulls: Pulls,
+  hauled: Hauled,
+  progress: LateProgress,
+  round: LateRound,
+}
+
 type Questions = List<Question> where it.size <= 6
 
 test "one lookout that's asked about many ships agrees with a plain search" (questions: Questions) {
   var lookout = Lookout()
   for asked in questions {
-    boat = worn(asked.design, asked.pulls)
+    boat = stowed(worn(asked.design, asked.pulls), asked.hauled)
     expect lookout.damage_ahead(boat, asked.progress, asked.round)
       == plain_damage_ahead(boat, asked.progress, asked.round)
   }

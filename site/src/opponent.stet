@@ -5,7 +5,6 @@ import ./damage { Lookout, damage, expected_damage }
 import ./game { Game, Order, ShipId, has_somewhere_to_go, ship_count }
 import ./sea { Goal, Heading, all_goals, best_reach, finish, mountain_from }
 import ./ship { Side }
-import ./wear
 
 // A deckhand sees only the next pull on one ship, and whether she'd miss the tide. A navigator
 // looks all the way home, and minds whom it shelters. An admiral also plays out the rest of the
@@ -212,7 +211,6 @@ fn weigh(game: Game, order: Order, rank: Rank, edit lookout: Lookout) -> Choice 
   delay = ray_worth * (finish - spot.ray + max(0, finish - next)) * (1 + hull.crates())
   var exposed = delay + damage(loss), sheltered = delay
   if rank != :deckhand {
-    proof wear.stays_worn(hull, mountain_from(spot.lane, order.heading))
     exposed += lookout.damage_ahead(loss.left, next, game.round + 1)
     sheltered += lookout.damage_ahead(hull, next, game.round + 1)
   }

@@ -11,10 +11,6 @@ pub spec fn is_remnant(boat: Hull, design: Design) -> Bool {
     and every nail in boat.nails { build(design).nails.has(nail) }
 }
 
-pub spec fn is_worn(boat: Hull) -> Bool {
-  any design: Design { is_remnant(boat, design) }
-}
-
 pub proof fn new_hull_is_remnant(design: Design) {
   claim is_remnant(build(design), design)
 
@@ -44,33 +40,10 @@ pub proof fn pull_leaves_remnant(boat: Hull, design: Design, mountain: Point) {
   )
 }
 
-pub proof fn stays_worn(boat: Hull, mountain: Point) {
-  require is_worn(boat) and not boat.nails.is_empty()
-  claim is_worn(boat.pulled_toward(mountain).left)
-
-  prove every design: Design {
-    if is_remnant(boat, design) { is_worn(boat.pulled_toward(mountain).left) }
-  } by {
-    pull_leaves_remnant(boat, design, mountain)
-  }
-}
-
 // So `damage.cargo_outweighs_planks` covers every pull that a race can make.
 pub proof fn few_planks_fall(boat: Hull, design: Design, mountain: Point) {
   require is_remnant(boat, design) and not boat.nails.is_empty()
   claim boat.pulled_toward(mountain).fallen.size <= chain.most_timbers
-}
-
-// No two designs have a nail in common, so a hull's nails say which planks she has.
-pub proof fn nails_give_hull(a: Hull, design_a: Design, b: Hull, design_b: Design) {
-  require is_remnant(a, design_a) and is_remnant(b, design_b)
-  require a.nails == b.nails and not a.nails.is_empty()
-
-  about is_remnant(a, design_a), is_remnant(b, design_b)
-  claim a == b
-
-  prove build(design_a).nails.has(a.nails[0]) and build(design_b).nails.has(a.nails[0])
-  prove design_a == design_b
 }
 
 proof fn filter_twice(
