@@ -25,6 +25,17 @@ pub fn carried_on(crates: [Spot]) -> List<Spot> {
   crates.filter_map(drifted)
 }
 
+// The crates that stay in the water when this many are hauled from a spot.
+pub fn left_adrift(crates: [Spot], spot: Spot, hauled: Int) -> List<Spot> {
+  require 0 <= hauled <= crates.count(it => it == spot)
+  claim result.size == crates.size - hauled
+  claim every other: Spot {
+    result.count(it => it == other) == crates.count(it => it == other) - if other == spot { hauled } else { 0 }
+  }
+
+  crates.filter(it => it != spot) + List.filled(crates.count(it => it == spot) - hauled, spot)
+}
+
 test drifted {
   Spot { ray: 4, lane: :inner }   => Spot { ray: 7, lane: :middle }
   Spot { ray: 7, lane: :middle }  => Spot { ray: 10, lane: :outer }

@@ -1,10 +1,11 @@
 // The race: whose turn it is, which orders are allowed, and what the mountain does after a round.
 import json { Json }
-import ./drift { carried_on, drifted }
+import ./drift { carried_on, drifted, left_adrift }
 import ./hull { Loss }
 import ./sea { Goal, Heading, Spot, all_goals, orders_to_harbor }
 import ./ship { Ship, Side, launch }
 import ./shipyard { build }
+import ./stowage { spare_planks, stowed }
 import ./wear { is_remnant }
 
 // The harbor closes after this round.
@@ -51,6 +52,10 @@ pub type Game {
   // Each of the 30 crates is in just one place: aboard or landed, adrift, or gone for good.
   claim @ships.sum(ship => ship.hull.crates()) + @adrift.size + @gone == 30 and @gone >= 0
   claim @has_salvage or @adrift.is_empty()
+  // Each ship's account adds up to what she has aboard.
+  claim every ship in @ships {
+    build(ship.design).crates() + ship.hauled - ship.lost == ship.hull.crates()
+  }
 
 pub fn Game.new(has_salvage: Bool = false) -> Game {
   claim result.has_salvage == has_salvage and result.adrift.is_empty() and result.gone == 0
@@ -161,6 +166,18 @@ pub proof fn has_somewhere_to_go(game: Game, id: ShipId) {
   }
 }
 
+// How many crates a ship would haul aboard, if she were ordered to this goal.
+pub fn Game.haul(self, id: ShipId, goal: Goal) -> Int {
+  claim if goal is :spot(spot) and not @ships[id].has_sailed {
+    result == min(@heap(spot), @ships[id].hull.planks.count(plank => plank.crates == 0))
+  } else {
+    result == 0
+  }
+
+  :spot(spot) = goal else return 0
+  if @ships[id].has_sailed { 0 } else { min(@heap(spot), spare_planks(@ships[id].hull)) }
+}
+
 // Returns false, and changes nothing, if the order isn't allowed.
 pub fn Game.give(edit self, order: Order) -> Bool {
   claim result == (old self).allows(order.ship, order.goal)
@@ -174,10 +191,15 @@ pub fn Game.give(edit self, order: Order) -> Bool {
 
   // She goes where she was sent, and lies as she was told to.
   spec sent = (old @ships)[order.ship]
+  spec taken = (old self).haul(order.ship, order.goal)
   claim if result {
     match order.goal {
-      :spot(spot) => @ships[order.ship]
-        == Ship { ..sent, place: :at_sea(spot), heading: order.heading, has_sailed: true }
+      :spot(spot) => @ships[order.ship] == Ship {
+        ..sent.laden_from(taken),
+        place: :at_sea(spot),
+        heading: order.heading,
+        has_sailed: true,
+      }
       :harbor => @ships[order.ship].place == :landed
     }
   }
@@ -196,13 +218,25 @@ pub fn Game.give(edit self, order: Order) -> Bool {
     @landed(side) == (old self).landed(side) + if has_scored { sent.hull.crates() } else { 0 }
   }
 
-  // Sailing never costs a nail, a plank or a crate, and moves no other ship.
-  claim every id, ship in old @ships {
-    @ships[id].hull == ship.hull and (id == order.ship or @ships[id] == ship)
+  // Sailing changes her hull only by what she hauls, and changes no other ship.
+  claim if result { @ships[order.ship].hull == stowed(sent.hull, taken) }
+  claim every id, ship in old @ships { id == order.ship or @ships[id] == ship }
+
+  // What she hauls comes from the heap where she stops, and from no other.
+  claim @has_salvage == old @has_salvage and @gone == old @gone
+  claim if result {
+    @ships[order.ship].hull.crates() == sent.hull.crates() + taken
+  }
+
+  claim every spot: Spot {
+    @heap(spot)
+      == (old self).heap(spot) - if result and order.goal == :spot(spot) { taken } else { 0 }
   }
 
   if not @allows(order.ship, order.goal) { return false }
-  @ships[order.ship] = @ships[order.ship].sailed_to(order.goal, order.heading)
+  crates = @haul(order.ship, order.goal)
+  if order.goal is :spot(spot) { @adrift = left_adrift(@adrift, spot, crates) }
+  @ships[order.ship] = @ships[order.ship].laden_from(crates).sailed_to(order.goal, order.heading)
   @next = @ships[order.ship].side.other()
   true
 }
@@ -373,7 +407,11 @@ fn Game.in_water(self) -> List<Spot> {
 // A ship that has no nail left is a bare keel, and sinks.
 fn Game.after_pull(self, id: ShipId) -> Ship {
   var ship = Ship { ..@ships[id], has_sailed: false }
-  if @forecast(id) is some(loss) { ship.hull = loss.left }
+  if @forecast(id) is some(loss) {
+    ship.lost += loss.crates()
+    ship.hull = loss.left
+  }
+
   if ship.hull.nails.is_empty() and ship.spot() is some(spot) { ship.place = :sunk(spot) }
   ship
 }

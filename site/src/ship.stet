@@ -2,6 +2,7 @@
 import ./hull { Hull, Loss }
 import ./sea { Goal, Heading, Lane, Spot, can_shift, finish, mountain_from, reach }
 import ./shipyard { Design, build }
+import ./stowage { stowed }
 import ./wear { is_remnant }
 
 pub table Side | label: Str {
@@ -22,6 +23,9 @@ pub data Ship {
   place: Place = :in_port,
   heading: Heading = :ahead,
   has_sailed: Bool = false,
+  // The crates that she has hauled aboard in this race, and those that she has lost overboard.
+  hauled: Int = 0,
+  lost: Int = 0,
 }
 
 pub fn launch(side: Side, design: Design) -> Ship {
@@ -93,6 +97,15 @@ pub fn Ship.sailed_to(self, goal: Goal, heading: Heading) -> Ship {
     :spot(spot) => Ship { ..self, place: :at_sea(spot), heading, has_sailed: true }
     :harbor => Ship { ..self, place: :landed, heading: :ahead, has_sailed: true }
   }
+}
+
+// The ship once she has hauled what she can from a heap of this many crates.
+pub fn Ship.laden_from(self, heap: Int) -> Ship {
+  require heap >= 0
+  claim if is_remnant(@hull, @design) { is_remnant(result.hull, @design) }
+
+  laden = stowed(@hull, heap)
+  Ship { ..self, hauled: @hauled + laden.crates() - @hull.crates(), hull: laden }
 }
 
 // What the mountain would take, if the ship were first on its ray in this lane.

@@ -3,13 +3,20 @@ import ./chain { Point, Timber, is_chained, wreckage_holds_nothing }
 import ./hull { Hull, Plank }
 import ./shipyard { Design, build }
 
-// The hull has some of the nails that she was built with, and just the planks that those hold.
+// The hull has some of the nails that she was built with, and just the planks that those hold. Each
+// plank has the crates that it was built with, except that a spare may have been given one.
 pub spec fn is_remnant(boat: Hull, design: Design) -> Bool {
   opaque
 
-  boat.planks == build(design).planks.filter(plank => is_chained(boat.nails, plank.id))
-    and every nail in boat.nails { build(design).nails.has(nail) }
+  built = build(design)
+  boat.planks.map(bare) == built.planks.map(bare).filter(plank => is_chained(boat.nails, plank.id))
+    and every nail in boat.nails { built.nails.has(nail) }
+    and every plank in boat.planks {
+      built.planks.has(plank) or (plank.crates == 1 and built.planks.has(bare(plank)))
+    }
 }
+
+spec fn bare(plank: Plank) -> Plank { Plank { ..plank, crates: 0 } }
 
 pub proof fn new_hull_is_remnant(design: Design) {
   claim is_remnant(build(design), design)
@@ -33,7 +40,7 @@ pub proof fn pull_leaves_remnant(boat: Hull, design: Design, mountain: Point) {
   }
 
   filter_twice(
-    build(design).planks,
+    build(design).planks.map(bare),
     plank => is_chained(boat.nails, plank.id),
     plank => is_chained(others, plank.id),
     plank => is_chained(kept, plank.id),
