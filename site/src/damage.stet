@@ -5,7 +5,7 @@ import ./hull { Hull, Loss, Plank, crates_on }
 import ./sea { Heading, Lane, finish, mountain_from, reach }
 
 // One crate is worth more than all of a ship's planks together.
-const crate_worth = 1000
+pub const crate_worth = 1000
 const plank_worth = 30
 
 // A ship expects to be exposed in this many of every hundred later rounds.
@@ -83,8 +83,7 @@ pub fn Lookout.new() -> Lookout { Lookout {} }
 pub fn Lookout.damage_ahead(edit self, hull: Hull, progress: Int, round: Int) -> Int {
   claim result == expected_damage(hull, progress, round)
 
-  furthest = progress + Lane.inner.speed * (last_round - round)
-  if round > last_round or furthest < finish { return worth(hull.planks) }
+  if is_written_off(progress, round) { return worth(hull.planks) }
   if progress >= finish or hull.nails.is_empty() { return 0 }
   voyage = Voyage { hull: copy hull, progress, round }
   if @known.get(voyage) is some(known) { return known }
@@ -103,6 +102,11 @@ pub fn Lookout.damage_ahead(edit self, hull: Hull, progress: Int, round: Int) ->
   expected = blend(@damage_ahead(hull, progress - 1, round), crowded_percent, least)
   @known[voyage] = expected
   expected
+}
+
+// Whether a ship that gets this far in this round would miss the tide even in the inner lane.
+pub fn is_written_off(progress: Int, round: Int) -> Bool {
+  round > last_round or progress + Lane.inner.speed * (last_round - round) < finish
 }
 
 fn blend(risk: Int, percent: Int, otherwise: Int) -> Int {

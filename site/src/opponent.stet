@@ -1,10 +1,11 @@
 // The computer's captain, who weighs each order by the damage that it leaves each fleet facing.
 import json { Json }
 import random
-import ./damage { Lookout, damage, expected_damage }
+import ./damage { Lookout, crate_worth, damage, expected_damage, is_written_off }
 import ./game { Game, Order, ShipId, has_somewhere_to_go, ship_count }
 import ./sea { Goal, Heading, all_goals, best_reach, finish, mountain_from }
 import ./ship { Side }
+import ./stowage { stowed }
 
 // A deckhand sees only the next pull on one ship, and whether she'd miss the tide. A navigator
 // looks all the way home, and minds whom it shelters. An admiral also plays out the rest of the
@@ -21,6 +22,9 @@ data Choice {
   side: Side,
   exposed: Int,
   sheltered: Int,
+  // What her haul is worth. It's kept apart from the damage, which is counted from each ship's own
+  // best, so that a ship with a heap in reach sails before a rival can take it.
+  prize: Int = 0,
   // Another ship that lies at the goal, and so has to sail first.
   occupant: ShipId? = none,
 }
@@ -31,10 +35,11 @@ pub fn choose_order(game: Game, rank: Rank, seed: Int) -> Order? {
   claim if result is some(order) { game.allows(order.ship, order.goal) }
   claim (result is none) == (game.turn() is none)
 
-  // A deckhand only makes a laden ship too slow if every order that she's allowed would.
+  // A deckhand only makes a laden ship too slow if every order that she's allowed would. The
+  // crates that she'd haul count as hers.
   claim if rank == :deckhand
       and result is some(order)
-      and game.ships[order.ship].hull.crates() > 0
+      and game.ships[order.ship].hull.crates() + game.haul(order.ship, order.goal) > 0
       and order.goal is :spot(to)
       and game.is_too_late(to, order.heading) {
     is_past_saving(game, order.ship)
@@ -108,7 +113,7 @@ fn minding_the_tide(game: Game, allowed: [Choice]) -> List<Choice> {
   claim result.is_empty() == allowed.is_empty()
   claim every kept in result { allowed.has(kept) }
   claim every kept in result {
-    if game.ships[kept.order.ship].hull.crates() > 0 and is_too_slow(game, kept.order) {
+    if is_laden(game, kept.order) and is_too_slow(game, kept.order) {
       is_past_saving(game, kept.order.ship)
     }
   }
@@ -137,10 +142,14 @@ fn minding_the_tide(game: Game, allowed: [Choice]) -> List<Choice> {
   }
 
   allowed.filter(
-    choice => game.ships[choice.order.ship].hull.crates() == 0
+    choice => not is_laden(game, choice.order)
       or not is_too_slow(game, choice.order)
       or not timely.any(it => it.order.ship == choice.order.ship)
   )
+}
+
+fn is_laden(game: Game, order: Order) -> Bool {
+  game.ships[order.ship].hull.crates() > 0 or game.haul(order.ship, order.goal) > 0
 }
 
 fn is_too_slow(game: Game, order: Order) -> Bool {
@@ -188,8 +197,17 @@ fn other_ship_at(game: Game, goal: Goal, id: ShipId) -> ShipId? {
 }
 
 fn weigh(game: Game, order: Order, rank: Rank, edit lookout: Lookout) -> Choice {
-  spec ship = game.ships[order.ship]
+  // She's judged as the race would load her, with each hauled crate on its plank.
+  spec crates = game.haul(order.ship, order.goal)
+  spec ship = game.ships[order.ship].laden_from(crates)
   claim result.order == order and result.side == ship.side
+
+  // At every rank, a haul is a prize just when the order keeps her in time.
+  claim if order.goal is :spot(at) and not game.is_too_late(at, order.heading) {
+    result.prize == crate_worth * crates
+  } else {
+    result.prize == 0
+  }
 
   // Exposure costs what the race itself would take from her there. Above a deckhand, it also costs
   // whatever more the hull that's left can expect to lose on the way home.
@@ -203,19 +221,25 @@ fn weigh(game: Game, order: Order, rank: Rank, edit lookout: Lookout) -> Choice 
     result.exposed == 0 and result.sheltered == 0
   }
 
-  (hull, side) = (game.ships[order.ship].hull, game.ships[order.ship].side)
+  (before_haul, side) = (game.ships[order.ship].hull, game.ships[order.ship].side)
   :spot(spot) = order.goal else return Choice { order, side, exposed: 0, sheltered: 0 }
+  hauled = game.haul(order.ship, order.goal)
+  hull = stowed(before_haul, hauled)
   loss = hull.pulled_toward(mountain_from(spot.lane, order.heading))
   next = spot.ray + best_reach(spot.lane, order.heading)
 
-  delay = ray_worth * (finish - spot.ray + max(0, finish - next)) * (1 + hull.crates())
+  // Far from home, charging for the delay of the hauled crates too would outweigh them.
+  delay = ray_worth * (finish - spot.ray + max(0, finish - next)) * (1 + before_haul.crates())
   var exposed = delay + damage(loss), sheltered = delay
   if rank != :deckhand {
-    exposed += lookout.damage_ahead(loss.left, next, game.round + 1)
-    sheltered += lookout.damage_ahead(hull, next, game.round + 1)
+    // A haul that the tide will take is no prize, but it leaves her no worse off either.
+    never_hers = if is_written_off(next, game.round + 1) { crate_worth * hauled } else { 0 }
+    exposed += lookout.damage_ahead(loss.left, next, game.round + 1) - never_hers
+    sheltered += lookout.damage_ahead(hull, next, game.round + 1) - never_hers
   }
 
-  Choice { order, side, exposed, sheltered }
+  prize = if is_too_slow(game, order) { 0 } else { crate_worth * hauled }
+  Choice { order, side, exposed, sheltered, prize }
 }
 
 fn Choice.shelters(self, other: Choice) -> Bool {
@@ -237,7 +261,7 @@ fn is_sheltered(made: [Choice], choice: Choice) -> Bool { made.any(it => it.shel
 
 // What a choice is worth to its own ship, after those that were made.
 fn own_gain(made: [Choice], choice: Choice) -> Int {
-  if is_sheltered(made, choice) { -choice.sheltered } else { -choice.exposed }
+  choice.prize - if is_sheltered(made, choice) { choice.sheltered } else { choice.exposed }
 }
 
 // What it's worth to its side, which gains by sheltering a friend and loses by sheltering a rival.

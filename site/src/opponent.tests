@@ -1,11 +1,11 @@
 import ./damage { aboard, plain_damage_ahead, worn }
-import ./game { arranged, at, last_round, spot, with_hull, with_ship }
-import ./sea { Lane }
+import ./game { arranged, at, last_round, spot, with_heap, with_hull, with_ship }
+import ./sea { Lane, Ray }
 import ./ship { Place }
 
 // A side that has no captain sails each ship straight ahead, as far as it can.
-fn race(saffron: Rank?, pearl: Rank?, seed: Int) -> Game {
-  var game = Game()
+fn race(saffron: Rank?, pearl: Rank?, seed: Int, has_salvage: Bool) -> Game {
+  var game = Game(has_salvage: has_salvage)
   while not game.is_over() {
     if game.pull() { continue }
     captain = if game.turn() == :saffron { saffron } else { pearl }
@@ -21,17 +21,18 @@ fn dash(game: Game) -> Order? {
   Order { ship, goal: try game.goals(ship).last(), heading: :ahead }
 }
 
-fn wins_out_of_six(captain: Rank, other: Rank?) -> Int {
-  [1, 2, 3].count(seed => race(captain, other, seed).winner() == :saffron)
-    + [1, 2, 3].count(seed => race(other, captain, seed).winner() == :pearl)
+fn wins_out_of_six(captain: Rank, other: Rank?, has_salvage: Bool) -> Int {
+  [1, 2, 3].count(seed => race(captain, other, seed, has_salvage).winner() == :saffron)
+    + [1, 2, 3].count(seed => race(other, captain, seed, has_salvage).winner() == :pearl)
 }
 
 test "over six races, each rank beats the one below it, and a headlong dash mostly loses" {
   set_time_limit(120s)
-  expect wins_out_of_six(:deckhand, none) >= 4
-  expect wins_out_of_six(:navigator, none) == 6
-  expect wins_out_of_six(:navigator, :deckhand) >= 4
-  expect wins_out_of_six(:admiral, :navigator) >= 4
+  has_salvage = each(false, true)
+  expect wins_out_of_six(:deckhand, none, has_salvage) >= 4
+  expect wins_out_of_six(:navigator, none, has_salvage) == 6
+  expect wins_out_of_six(:navigator, :deckhand, has_salvage) >= 4
+  expect wins_out_of_six(:admiral, :navigator, has_salvage) >= 4
 }
 
 // Each order of a race that a rank sails against itself: the ship, the ray, the lane and the turn.
@@ -135,6 +136,79 @@ test "a deckhand turns to spare a plank, and misses the tide, only if the ship i
     == Order { ..order, heading: :half_out }
 }
 
+// It's round 6, and only Minnow has yet to sail. Two other ships lie in the inner lane.
+fn minnow_last_to_sail(rival: Ray, friend: Ray) -> Game {
+  places = [at(rival, :inner), :landed, :landed, at(13, :middle), at(friend, :inner), :landed]
+  arranged(places, waiting: [3], round: 6)
+}
+
+test "every rank goes for a heap from which she can get home, and not for one from which she can't" {
+  (rank, seed) = (each(Rank.all), each(0..3))
+  (rival, friend) = each((12, 18), (15, 14), (15, 17), (16, 17), (16, 15))
+  start = minnow_last_to_sail(rival, friend)
+  expect choose_order(with_heap(start, 15, :outer, 3), rank, seed)?.goal != spot(15, :outer)
+
+  var game = with_heap(start, 16, :middle, 3)
+  order = choose_order(game, rank, seed) else panic("no order")
+  expect order.goal == spot(16, :middle) and game.give(order) and game.pull()
+  while choose_order(game, rank, seed) is some(next) { expect game.give(next) }
+  expect game.ships[3].place == :landed and game.ships[3].hull.crates() == 6
+}
+
+test "a haul adds to an order's worth if she's in time, however far from home, and never if she's late" {
+  set_time_limit(120s)
+  (rank, round, lane) = (each(Rank.all), each(3..=7), each(Lane.middle, Lane.outer))
+  var lookout = Lookout()
+  for ray in 4..=18 {
+    game = arranged([at(ray, lane)], waiting: [0], round: round)
+    for heading in Heading.all {
+      order = Order { ship: 0, goal: spot(ray, lane), heading }
+      plain = weigh(game, order, rank, edit lookout)
+      hauling = weigh(with_heap(game, ray, lane, 3), order, rank, edit lookout)
+      if_sheltered = hauling.prize - hauling.sheltered + plain.sheltered
+      if_exposed = hauling.prize - hauling.exposed + plain.exposed
+      for added in [if_sheltered, if_exposed] {
+        expect (added > 0) == makes_tide(game, order) and added <= 3000
+
+        // Only in the outer lane can the lookout think that a late ship has something to lose.
+        expect added >= 0 or lane == :outer
+      }
+    }
+  }
+}
+
+test "the ship that has a heap in reach sails first, before a rival can take it" {
+  places = [at(3, :inner), at(6, :middle), at(12, :inner), at(7, :middle), :landed, :landed]
+  game = with_heap(arranged(places, waiting: [0, 1, 2, 3], round: 3), 9, :middle, 3)
+  order = choose_order(game, each(Rank.all), each(0..4)) else panic("no order")
+  expect order.ship == 1 and order.goal == spot(9, :middle)
+}
+
+test "exposure costs the hauled crates that would fall, now and later" {
+  places = [:landed, at(10, :inner), :landed, :landed, :landed, :landed]
+  plain = with_hull(arranged(places, waiting: [1], round: 4), 1, worn(:dhow, [:half_out]))
+  game = with_heap(plain, 12, :middle, 2)
+  order = Order { ship: 1, goal: spot(12, :middle), heading: :half_out }
+  var after = copy game
+  expect after.give(order)
+  laden = copy after.ships[1].hull
+  expect after.pull()
+  later = plain_damage_ahead(after.ships[1].hull, 14, 5) - plain_damage_ahead(laden, 14, 5)
+  expect cost_of_exposure(plain, order, :deckhand) == 30
+  expect Rank.all.map(rank => cost_of_exposure(game, order, rank))
+    == [1030, 1030 + later, 1030 + later]
+}
+
+test "a deckhand may make an empty ship too slow, but not one that would haul" {
+  laden =
+    arranged([at(13, :middle), :landed, :landed, :landed, :landed, :landed], waiting: [0], round: 6)
+  var emptied = copy laden.ships[0].hull, lookout = Lookout()
+  for edit plank in emptied.planks { plank.crates = 0 }
+  game = with_heap(with_hull(laden, 0, emptied), 15, :outer, 1)
+  kept = minding_the_tide(game, choices_for(game, 0, :deckhand, edit lookout))
+  expect [14, 15].map(ray => kept.any(it => it.order.goal == spot(ray, :outer))) == [true, false]
+}
+
 test "sheltering a friend is a gain, and sheltering a rival is a loss" {
   behind = Choice {
     order: Order { ship: 1, goal: spot(5, :outer), heading: :ahead },
@@ -193,8 +267,8 @@ test "there's no order to choose once the race is over" {
 
 // A turn that's this many orders into a race, or the last one. Each ship has pressed on, to one of
 // her furthest goals, so the fleets are bunched together and most can still make the tide.
-fn turn_in_race(seed: Int, orders: Int) -> Game {
-  var rng = random.new(seed), game = Game()
+fn turn_in_race(seed: Int, orders: Int, has_salvage: Bool) -> Game {
+  var rng = random.new(seed), game = Game(has_salvage: has_salvage)
   for _ in 0..orders {
     ready = game.ready_ships()
     ship = ready[rng.below(ready.size)]
@@ -234,8 +308,14 @@ fn plain_gains(game: Game, rank: Rank, edit lookout: Lookout) -> List<(Order, In
     for order in orders {
       var after = copy game, total = least
       if not after.give(order) { continue }
+      own = weigh(game, order, rank, edit lookout)
+      total -= if after.forecast(ship) is none { own.sheltered } else { own.exposed }
+      if makes_tide(game, order) {
+        total += 1000 * (crates_after(game, order) - game.ships[ship].hull.crates())
+      }
+
       for id, other in game.ships {
-        if rank == :deckhand and id != ship { continue }
+        if rank == :deckhand or id == ship { continue }
         spared = facing(game, id, rank, edit lookout) - facing(after, id, rank, edit lookout)
         total += if other.side == game.ships[ship].side { spared } else { -spared }
       }
@@ -254,17 +334,23 @@ fn makes_tide(take game: Game, order: Order) -> Bool {
   not game.is_too_late(ship.spot() else return true, ship.heading)
 }
 
+fn crates_after(take game: Game, order: Order) -> Int {
+  _ = game.give(order)
+  game.ships[order.ship].hull.crates()
+}
+
 test "a deckhand does the best for one ship, and a navigator for its fleet against the other" {
   set_time_limit(120s)
-  (game, rank) = (turn_in_race(each(0..6), each(0..40)), each(Rank.deckhand, Rank.navigator))
+  game = turn_in_race(each(0..6), each(0..40), each(false, true))
+  rank = each(Rank.deckhand, Rank.navigator)
   var lookout = Lookout()
   var gains = plain_gains(game, rank, edit lookout)
 
   // A deckhand keeps each laden ship in time, if it can.
-  for id, ship in game.ships {
+  for id in 0..ship_count {
     timely = gains.filter(it => it.0.ship == id and makes_tide(game, it.0))
-    if rank == :deckhand and ship.hull.crates() > 0 and not timely.is_empty() {
-      gains.retain(it => it.0.ship != id or timely.has(it))
+    if rank == :deckhand and not timely.is_empty() {
+      gains.retain(it => it.0.ship != id or timely.has(it) or crates_after(game, it.0) == 0)
     }
   }
 
@@ -274,7 +360,7 @@ test "a deckhand does the best for one ship, and a navigator for its fleet again
 
 test "the round that an admiral plays out is one that the race would allow, and scores the same" {
   set_time_limit(120s)
-  var game = turn_in_race(each(0..4), each(0..6) * ship_count)
+  var game = turn_in_race(each(0..4), each(0..6) * ship_count, each(false, true))
   var lookout = Lookout(), open = List<Choice>(), total = 0
   for id, ship in game.ships {
     if ship.awaits_order() { open.append(choices_for(game, id, :admiral, edit lookout)) }
