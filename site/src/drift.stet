@@ -30,15 +30,16 @@ pub fn left_adrift(crates: [Spot], spot: Spot, hauled: Int) -> List<Spot> {
   require 0 <= hauled <= crates.count(it => it == spot)
   claim result.size == crates.size - hauled
   claim every other: Spot {
-    result.count(it => it == other) == crates.count(it => it == other) - if other == spot { hauled } else { 0 }
+    result.count(it => it == other)
+      == crates.count(it => it == other) - if other == spot { hauled } else { 0 }
   }
 
   crates.filter(it => it != spot) + List.filled(crates.count(it => it == spot) - hauled, spot)
 }
 
 test drifted {
-  Spot { ray: 4, lane: :inner }   => Spot { ray: 7, lane: :middle }
-  Spot { ray: 7, lane: :middle }  => Spot { ray: 10, lane: :outer }
-  Spot { ray: 15, lane: :outer }  => Spot { ray: 18, lane: :outer }
-  Spot { ray: 16, lane: :inner }  => none
+  Spot { ray: 4, lane: :inner }  => Spot { ray: 7, lane: :middle }
+  Spot { ray: 7, lane: :middle } => Spot { ray: 10, lane: :outer }
+  Spot { ray: 15, lane: :outer } => Spot { ray: 18, lane: :outer }
+  Spot { ray: 16, lane: :inner } => none
 }

@@ -8,8 +8,9 @@ import ./ship { Ship, Side }
 pub type Move = order(Order) | pull
 pub Move is Json
 
-// `rival` is the computer's rank, and none if two people share the screen.
-pub data Logbook { rival: Rank? = :navigator, moves: List<Move> = [] }
+// `rival` is the computer's rank, and none if two people share the screen. A race that was saved
+// before there was salvage doesn't mention it, so `has_salvage` has to default to false.
+pub data Logbook { rival: Rank? = :navigator, moves: List<Move> = [], has_salvage: Bool = false }
 pub Logbook is Json
 
 // One nail that the mountain drew, with the ship as it was just before.
@@ -33,7 +34,7 @@ pub fn Logbook.undo(edit self) {
 }
 
 pub fn Logbook.replay(self) -> Replay {
-  var replay = Replay { game: Game(), strikes: [] }
+  var replay = Replay { game: Game(has_salvage: @has_salvage), strikes: [] }
   for move in @moves { _ = replay.play(move) }
   replay
 }
@@ -47,7 +48,7 @@ pub fn Logbook.record(edit self, move: Move) {
 // A saved race may have been edited, so only the moves that the rules allow are kept.
 pub fn read_logbook(text: Str) -> Logbook? {
   saved = try json.try_decode<Logbook>(text)
-  var book = Logbook { rival: saved.rival }, replay = book.replay()
+  var book = Logbook { ..saved, moves: [] }, replay = book.replay()
   for move in saved.moves {
     if replay.play(move) { book.moves.push(move) }
   }

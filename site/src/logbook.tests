@@ -1,6 +1,9 @@
 import json
 import test_tabs { BrowserTab, open_tab }
+import ./game { heaps }
 import ./sea { Heading }
+import ./steps { after_orders, holding_for, three_heaps }
+import ./stowage { filled }
 
 // A step is an order that's allowed, a pull whether it's due or not, or any order at all.
 type Step = sail(u8) | pull | forge(Order)
@@ -122,4 +125,29 @@ test "a race that an earlier page saved replays to the same hulls and score" {
   expect race.ships.map(it => Int(it.hull.nails.size)) == [7, 6, 11, 5, 4, 5]
   expect race.ships.map(it => it.hull.planks.map(plank => "{plank.id}").join(" "))
     == ["2 3 4 5 6 7", "1 2 4 6 7", "2 3 4 5 6 7 8 9 10", "2 4 5 6 7", "2 5 6 8", "2 3 5 6 7"]
+}
+
+test "the same moves leave heaps with salvage, and none in a save from before it" {
+  race = three_heaps().replay().game
+  expect heaps(race) == "2 at 7 middle, 2 at 8 middle, 3 at 9 middle"
+  expect read_logbook(json.encode(three_heaps())) == three_heaps()
+
+  earlier = read_logbook(`{"rival":null,"moves":` + json.encode(three_heaps().moves) + "}")
+    else panic("it can't be read")
+  expect earlier.replay().game.ships == race.ships and heaps(earlier.replay().game) == ""
+}
+
+test "Minnow and Dolphin haul two of the heaps, and the one that they pass drifts on" {
+  book = after_orders(three_heaps(), "Roc 10 inner, Minnow 9 middle")
+  expect filled(book.replay().game.ships[3].hull, :sambuk) == [4, 5, 6]
+  race = after_orders(book, "Hoopoe 9 inner, Dolphin 8 middle, Falcon 8 inner, Whale 7 inner")
+    .replay().game
+  expect race.ships.map(it => it.hauled) == [0, 0, 0, 3, 2, 0]
+  expect heaps(race) == "2 at 10 outer" and Side.all.map(side => race.at_stake(side)) == [10, 18]
+}
+
+test "heaps that nobody hauls drift along the outer lane" {
+  (rounds, rays) = each((1, [10, 11, 12]), (3, [16, 17, 18]))
+  expect heaps(holding_for(three_heaps(), rounds).replay().game)
+    .ends_with("2 at {rays[0]} outer, 2 at {rays[1]} outer, 3 at {rays[2]} outer")
 }

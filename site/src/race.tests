@@ -184,7 +184,7 @@ test "a damaged or forged logbook opens as an unsailed race, and a new one repla
   expect tab.is_visible(css(".premise"))
   tab.click("New race")
   tab.click("The admiral")
-  expect tab.stored(:local, "logbook") == `{"rival":"admiral","moves":[]}`
+  expect tab.stored(:local, "logbook") == `{"rival":"admiral","moves":[],"has_salvage":false}`
 }
 
 test "orders, Undo and New race all work while nothing can be saved" {

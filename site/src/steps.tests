@@ -1,9 +1,9 @@
 // Steps and questions that the page tests share.
 import json
 import test_tabs { BrowserTab, css, open_tab, wait }
-import ./game { Order, spot }
+import ./game { Order, ShipId, spot }
 import ./logbook { Logbook }
-import ./sea { Goal, Heading, Ray }
+import ./sea { Goal, Heading, Lane, Ray }
 
 pub fn card(name: Str) -> Text { css("li[data-ship={name}] button") }
 
@@ -51,6 +51,48 @@ pub fn roc_after(course: [Goal], heading: Heading = :ahead) -> Logbook {
 }
 
 pub fn inner_lane(rays: [Ray]) -> List<Goal> { rays.map(ray => spot(ray, :inner)) }
+
+// Gives orders such as "Roc 3 inner, Minnow 3 middle", all ahead, with a pull whenever one is due.
+pub fn after_orders(take book: Logbook, orders: Str) -> Logbook {
+  for text in orders.split(',') {
+    book.record(:order(read_order(book, text) else panic("that's no order")))
+    book.record(:pull)
+  }
+
+  book
+}
+
+fn read_order(book: Logbook, text: Str) -> Order? {
+  [name, ray, lane] = text.words().list() else return none
+  id = try book.replay().game.ships.find_where(it => it.name() == name)
+  goal = spot(Ray(try ray.to_int()), try Lane.from_name(lane))
+  Order { ship: ShipId(id), goal, heading: :ahead }
+}
+
+// It's round 3, and the middle lane has heaps of 2, 2 and 3 at rays 7, 8 and 9.
+pub fn three_heaps() -> Logbook {
+  after_orders(
+    Logbook { rival: none, has_salvage: true },
+    "Roc 3 inner, Minnow 3 middle, Hoopoe 2 middle, Dolphin 2 inner, Falcon 1 inner, Whale 1 middle, "
+      + "Minnow 6 middle, Roc 6 inner, Dolphin 5 inner, Hoopoe 5 middle, Whale 4 middle, Falcon 4 inner",
+  )
+}
+
+// Every ship holds her spot for this many rounds.
+pub fn holding_for(take book: Logbook, rounds: Int) -> Logbook {
+  var now = book.replay().game
+  for _ in 0..rounds {
+    while now.ready_ships().first() is some(id) {
+      here = now.ships[id].spot() else panic("she's in port")
+      order = Order { ship: id, goal: :spot(here), heading: :ahead }
+      if now.give(order) { book.moves.push(:order(order)) }
+    }
+
+    if now.pull() { book.moves.push(:pull) }
+  }
+
+  book
+}
 
 pub fn resume(book: Logbook) -> BrowserTab {
   tab = open_tab("/")
