@@ -12,6 +12,7 @@
   --gold: #e9b949;
   --peril: #ff9484;
   --calm: #8ff0cf;
+  --drift: #d9c2ff;
   --tar: #2a1708;
 }
 

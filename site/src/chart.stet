@@ -1,11 +1,12 @@
 // The chart of the race, with the ships on it and the rays that reach them.
 import ./diagram { Diagram }
 import ./game { Game, ShipId }
+import ./heaps { DriftArrow, HeapCount, Wake }
 import ./hull { Loss }
 import ./mountain { Mountain }
 import ./plotting { plot_ship, plot_spot, rim_radius, wedge }
 import ./scenery { Sea, Town }
-import ./sea { Spot }
+import ./sea { Spot, all_spots }
 import ./ship { Ship }
 
 // `game` may include an order that's only a draft, so it can't say whether the mountain is pulling.
@@ -17,6 +18,8 @@ pub view Chart(
   nails_drawn: Int,
   children: view(),
 ) {
+  heaped = all_spots.filter(spot => game.heap(spot) > 0)
+
   <svg class="chart" viewBox="-1270 -1270 2540 2540" role="group" aria-label="Chart of the race">
     <Sea/>
     for id, ship in game.ships key id {
@@ -26,10 +29,15 @@ pub view Chart(
     }
     <Mountain nails={nails_drawn}/>
     <Town/>
+    <DriftArrow/>
+    for spot in heaped key (spot.ray, spot.lane) { <Wake spot={spot} crates={game.heap(spot)}/> }
     for id, ship in game.ships key id {
       <Vessel ship={ship} threat={game.forecast(id)} is_selected={selected == id}/>
     }
     children()
+    for spot in heaped key (spot.ray, spot.lane) {
+      <HeapCount spot={spot} crates={game.heap(spot)}/>
+    }
   </svg>
 }
 

@@ -35,6 +35,32 @@ pub fn plot_ship(ship: Ship) -> Position {
   }
 }
 
+// A heap's count goes off the starboard quarter of a ship that lies at its spot.
+pub fn plot_count(spot: Spot) -> Position {
+  at = plot_spot(spot)
+  Position { angle: at.angle + (88.0 / at.radius).to_degrees(), radius: at.radius + 84.0 }
+}
+
+// The path of a heap's drift, which stops short of both spots. In one lane it bows toward the
+// mountain, or the paths of neighboring heaps would run into one.
+pub fn drift_path(from: Spot, to: Spot) -> Text {
+  (start, end) = (plot_spot(from), plot_spot(to))
+  bow = if from.lane == to.lane { 360.0 } else { 0.0 }
+  points = List.filled_by(17, step => {
+    share = 0.08 + 0.05 * F64(step)
+    angle = start.angle + share * (end.angle - start.angle)
+    radius = start.radius + share * (end.radius - start.radius - bow * (1.0 - share))
+    Position { angle, radius }.pair()
+  })
+
+  "M{points.join("L")}"
+}
+
+// A heap that's about to be swept away is shown leaving by the rim.
+pub fn swept_to(from: Spot) -> Position {
+  Position { angle: angle_of(from.ray) - 0.36 * degrees_per_ray, radius: rim_radius - 30.0 }
+}
+
 // The path of a slice of the sea that points straight down, and is this many rays wide.
 pub fn wedge(rays: F64, near: F64, far: F64) -> Text {
   angle = rays * degrees_per_ray / 2.0

@@ -1,4 +1,5 @@
 // What the page says about ships and their losses.
+import ./drift { drifted }
 import ./game { Game, ShipId }
 import ./hull { Loss }
 import ./logbook { Logbook, Strike }
@@ -30,6 +31,18 @@ pub fn goal_label(game: Game, goal: Goal) -> Text {
   "Ray {spot.ray}, {spot.lane.name} lane{shelter}"
 }
 
+pub fn heap_label(spot: Spot, count: Int) -> Text {
+  fate = if drifted(spot) is some(next) {
+    "drifting next to {place(next)}"
+  } else {
+    "to be swept away next"
+  }
+
+  "{crates(count)} adrift at {place(spot)}, {fate}"
+}
+
+fn place(spot: Spot) -> Text { "ray {spot.ray} {spot.lane.name}" }
+
 // What the end of this round holds for a ship.
 pub fn outlook(game: Game, id: ShipId) -> Text {
   ship = game.ships[id]
@@ -54,7 +67,7 @@ pub fn outlook(game: Game, id: ShipId) -> Text {
 }
 
 pub fn blockade_warning(spots: [Spot]) -> Text? {
-  names = spots.map(spot => "ray {spot.ray} {spot.lane.name}").join(", ")
+  names = spots.map(place).join(", ")
   match spots.size {
     0 => none
     1 => "Only one spot keeps her in time next round, and another ship may take it: {names}."
