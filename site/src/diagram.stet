@@ -9,7 +9,7 @@ import ./shipyard { Design, build }
 pub view Diagram(ship: Ship, threat: Loss? = none) {
   <g class="diagram {ship.side.name}">
     for plank in build(ship.design).planks {
-      if ship.hull.planks.has(plank) { continue }
+      if ship.hull.planks.any(it => it.id == plank.id) { continue }
       <polygon class="gap" points={outline(ship.design, plank)}/>
     }
     for plank in ship.hull.planks {

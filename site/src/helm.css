@@ -13,6 +13,9 @@ h2 { margin: 0; font: bold 1.3rem var(--font-heading) }
 h2 small { font: 0.8rem var(--font-sans); color: var(--faint) }
 p { margin: 0; font-size: 0.88rem; line-height: 1.35 }
 .premise { color: var(--gold) }
+.haul { color: var(--drift); font-weight: bold }
+/* It takes no room when it's empty, but stays there for a screen reader to listen to. */
+.haul:empty { position: absolute }
 .blockade { font-size: 0.8rem; color: #dcc994 }
 
 .headings { grid-column: 1 / -1; display: grid; grid-template-columns: repeat(5, minmax(0, 1fr)); gap: 0.3rem }

@@ -8,7 +8,7 @@ import ./plotting { plot_ship }
 import ./race
 import ./sea { Heading, best_reach }
 import ./ship { Ship }
-import ./words { blockade_warning, outlook, toll }
+import ./words { blockade_warning, haul_offer, outlook, toll }
 
 pub view Helm(id: ShipId) {
   ship = draft.preview.ships[id]
@@ -25,6 +25,9 @@ pub view Helm(id: ShipId) {
           "Each round, it pulls a nail from the first ship on every ray."
         </p>
       }
+      <p class="haul" aria-live="polite">
+        if draft.goal is some(goal) and haul_offer(race.game, id, goal) is some(offer) { {offer} }
+      </p>
       <p class="outlook" aria-live="polite">
         if draft.ship_id == id and draft.goal is none {
           "Choose a ring on the chart to sail her to, and then turn her."

@@ -1,8 +1,10 @@
-import test_tabs { css, open_tab, wait }
+import test_tabs { css, open_tab, role, wait }
 import ./game { spot }
+import ./logbook { Logbook }
 import ./sea { Lane, mountain_from }
 import ./steps {
-  card, inner_lane, race_a_friend, resume, roc_after, sail, sail_first_round, text_of, turn,
+  after_orders, card, inner_lane, race_a_friend, resume, roc_after, sail, sail_first_round, text_of,
+  three_heaps, turn,
 }
 
 with test_tabs
@@ -196,4 +198,51 @@ test "each line in the close-up aims at the point that nearness is measured from
     miss = x1 + (x2 - x1) * (F64(mountain_from(lane, :ahead).y) - y1) / (y2 - y1)
     expect y2 < y1 and miss.abs() < 5.0
   }
+}
+
+test "the helm shows a haul, which the order makes, a reload keeps and Undo puts back" {
+  set_time_limit(120s)
+  tab = resume(after_orders(three_heaps(), "Roc 10 inner"))
+  tab.click("Ray 9, inner lane")
+  expect text_of(tab, ".haul") == ""
+  tab.click("Ray 9, middle lane, 3 crates adrift")
+  expect text_of(tab, ".helm h2, .haul") == "Minnow sambuk, 6 crates | She hauls 3 crates aboard."
+  expect tab.count(css(".close-up .crate")) == 6 and tab.count(css(".close-up .gap")) == 0
+  expect tab.count(css("li[data-ship=Minnow] .crate")) == 3
+
+  tab.click("Give the order")
+  for _ in 0..2 {
+    expect tab.count(css("li[data-ship=Minnow] .crate")) == 6 and text_of(tab, ".heap") == "2 | 2"
+    tab.reload()
+  }
+
+  tab.click("Undo")
+  expect tab.count(css("li[data-ship=Minnow] .crate")) == 3 and text_of(tab, ".heap") == "2 | 2 | 3"
+}
+
+test "each heading's loss counts the crates that she hauls, and is what the pull then takes" {
+  set_time_limit(120s)
+
+  // Falcon is pulled once, half out, and Dolphin's two crates drift to ray 8.
+  book = after_orders(
+    Logbook { rival: none, has_salvage: true },
+    "Falcon 3 inner half_out, Dolphin 2 inner, Hoopoe 2 middle, Minnow 3 middle, Roc 2 outer, "
+      + "Whale 1 inner, Dolphin 5 inner, Falcon 5 middle, Minnow 3 middle hard_in, "
+      + "Hoopoe 2 middle, Whale 1 inner hard_out, Roc 2 outer, Hoopoe 2 middle hard_in, "
+      + "Dolphin 5 inner, Roc 2 outer, Whale 1 inner hard_in",
+  )
+  tab = resume(book)
+  tab.click("Ray 7, middle lane")
+  expect text_of(tab, "[data-heading=half_out] .toll") == "Lose 1 plank"
+  tab.click("Ray 8, middle lane, 2 crates adrift")
+  expect text_of(tab, "[data-heading=half_out] .toll") == "Lose 1 crate"
+  turn(tab, :half_out)
+  expect text_of(tab, ".outlook").ends_with("and with it 1 plank and 1 crate.")
+  expect tab.count(css(".close-up .crate")) == 7 and tab.count(css(".close-up .doomed .crate")) == 1
+
+  tab.click("Give the order")
+  sail(tab, "Minnow", "Ray 3, middle lane")
+  wait(5s)
+  expect tab.count(css("li[data-ship=Falcon] .crate")) == 6
+  expect tab.is_visible(role(:img, "1 crate adrift at ray 11 outer, drifting next to ray 14 outer"))
 }

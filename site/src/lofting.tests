@@ -1,5 +1,6 @@
 import ./chain { Point, Timber, keel }
 import ./shipyard { build }
+import ./stowage { stowed }
 
 fn touches(design: Design, timber: Timber, point: Point) -> Bool {
   (x, y) = (F64(point.x), F64(point.y))
@@ -16,9 +17,9 @@ test "each nail is drawn on the seam between the two timbers that it joins" {
   }
 }
 
-test "each crate is drawn on the plank that carries it" {
+test "each crate is drawn on the plank that carries it, even if it was hauled" {
   design = each(Design.all)
-  for plank in build(design).planks {
+  for plank in stowed(build(design), 6).planks {
     places = crate_places(design, plank)
     expect places.size == plank.crates
     for (x, y) in places {

@@ -52,10 +52,12 @@ pub fn roc_after(course: [Goal], heading: Heading = :ahead) -> Logbook {
 
 pub fn inner_lane(rays: [Ray]) -> List<Goal> { rays.map(ray => spot(ray, :inner)) }
 
-// Gives orders such as "Roc 3 inner, Minnow 3 middle", all ahead, with a pull whenever one is due.
+// Gives orders such as "Roc 3 inner, Minnow 3 middle half_in", with a pull whenever one is due.
 pub fn after_orders(take book: Logbook, orders: Str) -> Logbook {
   for text in orders.split(',') {
-    book.record(:order(read_order(book, text) else panic("that's no order")))
+    order = read_order(book, text) else panic("that's no order")
+    if not book.replay().game.allows(order.ship, order.goal) { panic("the order was refused") }
+    book.record(:order(order))
     book.record(:pull)
   }
 
@@ -63,10 +65,11 @@ pub fn after_orders(take book: Logbook, orders: Str) -> Logbook {
 }
 
 fn read_order(book: Logbook, text: Str) -> Order? {
-  [name, ray, lane] = text.words().list() else return none
+  parts = text.words().list()
+  [name, ray, lane, ..] = parts else return none
   id = try book.replay().game.ships.find_where(it => it.name() == name)
   goal = spot(Ray(try ray.to_int()), try Lane.from_name(lane))
-  Order { ship: ShipId(id), goal, heading: :ahead }
+  Order { ship: ShipId(id), goal, heading: try Heading.from_name(parts.get(3) else "ahead") }
 }
 
 // It's round 3, and the middle lane has heaps of 2, 2 and 3 at rays 7, 8 and 9.

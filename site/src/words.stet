@@ -28,7 +28,18 @@ pub fn ship_status(game: Game, id: ShipId) -> Text {
 pub fn goal_label(game: Game, goal: Goal) -> Text {
   :spot(spot) = goal else return "Land at the harbor"
   shelter = if game.shield(spot) is some(id) { ", behind {game.ships[id].name()}" } else { "" }
-  "Ray {spot.ray}, {spot.lane.name} lane{shelter}"
+  heap = if game.heap(spot) > 0 { ", {crates(game.heap(spot))} adrift" } else { "" }
+  "Ray {spot.ray}, {spot.lane.name} lane{shelter}{heap}"
+}
+
+// What a ship would haul at a goal that she has yet to be sent to. It's none if there's no heap.
+pub fn haul_offer(game: Game, id: ShipId, goal: Goal) -> Text? {
+  :spot(spot) = goal else return none
+  (heap, hauled) = (game.heap(spot), game.haul(id, goal))
+  if heap == 0 { return none }
+  if hauled == 0 { return "She has no spare plank for the crates here." }
+  share = if hauled < heap { "{hauled} of " } else { "" }
+  "She hauls {share}{crates(heap)} aboard."
 }
 
 pub fn heap_label(spot: Spot, count: Int) -> Text {

@@ -1,5 +1,5 @@
 import ./damage { worn }
-import ./game { arranged, at, with_hull }
+import ./game { Order, arranged, at, spot, with_heap, with_hull }
 import ./sea { Heading, Lane, Spot }
 import ./ship { Place, Ship, launch }
 
@@ -60,4 +60,24 @@ test "the helm foretells, and the log reports, every plank, crate and ship that 
       expect said.contains(" {cargo} crate") == (cargo > 0)
     }
   }
+}
+
+test "a ship that runs out of spare planks hauls part of a heap, and may still sail to another" {
+  start = arranged([at(9, :inner), :landed, :landed, :landed, :landed, :landed], waiting: [0])
+  battered = with_hull(start, 0, worn(:sambuk, [:half_in, :half_out, :half_in]))
+  var race = with_heap(battered, 10, :middle, 3)
+  order = Order { ship: 0, goal: spot(10, :middle), heading: :ahead }
+  expect haul_offer(race, 0, order.goal) == "She hauls 2 of 3 crates aboard."
+  expect race.give(order) and race.heap(Spot { ray: 10, lane: :middle }) == 1
+
+  race = with_heap(with_hull(start, 0, race.ships[0].hull), 10, :middle, each(1, 3))
+  expect haul_offer(race, 0, order.goal) == "She has no spare plank for the crates here."
+  expect race.give(order) and race.ships[0].hull.crates() == 3
+}
+
+test "a ring's name has its shelter and then its heap, and one crate is singular" {
+  race = with_heap(arranged([at(9, :inner), at(10, :inner)], waiting: [0]), 10, :middle, 1)
+  expect goal_label(race, spot(10, :middle)) == "Ray 10, middle lane, behind Falcon, 1 crate adrift"
+  expect haul_offer(race, 0, spot(10, :middle)) == "She hauls 1 crate aboard."
+  expect haul_offer(race, 0, each(spot(11, :middle), Goal.harbor)) is none
 }
