@@ -77,6 +77,6 @@ view Quarterdeck() {
     for side in Side.all {
       <Fleet game={race.game} side={side} captain={words.captain(race.book, side)}/>
     }
-    <Toll strikes={race.strikes}/>
+    <Toll entries={race.entries}/>
   </div>
 }

@@ -16,7 +16,17 @@ pub Logbook is Json
 // One nail that the mountain drew, with the ship as it was just before.
 pub data Strike { round: Int, ship: Ship, loss: Loss }
 
-pub data Replay { game: Game, strikes: List<Strike> }
+// A line of the log.
+pub type Entry =
+  | strike(Strike)
+  | haul(round: Int, ship: Text, crates: Int)
+  | sweep(round: Int, crates: Int)
+
+pub data Replay { game: Game, entries: List<Entry> }
+
+pub fn Replay.strikes(self) -> List<Strike> {
+  @entries.filter_map(entry => if entry is :strike(strike) { some(strike) } else { none })
+}
 
 pub fn Logbook.is_person(self, side: Side) -> Bool { side == :saffron or @rival is none }
 
@@ -34,7 +44,7 @@ pub fn Logbook.undo(edit self) {
 }
 
 pub fn Logbook.replay(self) -> Replay {
-  var replay = Replay { game: Game(has_salvage: @has_salvage), strikes: [] }
+  var replay = Replay { game: Game(has_salvage: @has_salvage), entries: [] }
   for move in @moves { _ = replay.play(move) }
   replay
 }
@@ -57,11 +67,27 @@ pub fn read_logbook(text: Str) -> Logbook? {
 }
 
 fn Replay.play(edit self, move: Move) -> Bool {
-  if move is :order(order) { return @game.give(order) }
-  if not @game.is_pull_due() { return false }
-  for id, ship in @game.ships {
-    if @game.forecast(id) is some(loss) { @strikes.push(Strike { round: @game.round, ship, loss }) }
+  if move is :order(order) { @give(order) } else { @pull() }
+}
+
+fn Replay.give(edit self, order: Order) -> Bool {
+  crates = @game.haul(order.ship, order.goal)
+  if not @game.give(order) { return false }
+  if crates > 0 {
+    @entries.push(:haul(@game.round, @game.ships[order.ship].name(), crates))
   }
 
-  @game.pull()
+  true
+}
+
+fn Replay.pull(edit self) -> Bool {
+  if not @game.is_pull_due() { return false }
+  (round, gone) = (@game.round, @game.gone)
+  for id, ship in @game.ships {
+    if @game.forecast(id) is some(loss) { @entries.push(:strike(Strike { round, ship, loss })) }
+  }
+
+  _ = @game.pull()
+  if @game.has_salvage and @game.gone > gone { @entries.push(:sweep(round, @game.gone - gone)) }
+  true
 }

@@ -1,6 +1,6 @@
 import json
 import test_tabs { BrowserTab, open_tab }
-import ./game { heaps }
+import ./game { heaps, spot }
 import ./sea { Heading }
 import ./steps { after_orders, holding_for, three_heaps }
 import ./stowage { filled }
@@ -80,11 +80,11 @@ test "the log accounts for all that each ship has lost, at one nail a ray a roun
   picks: List<u8>,
 ) {
   replay = whole_race(picks, none).replay()
-  expect Set.of(replay.strikes.map(it => (it.round, it.ship.spot()?.ray))).size
-    == replay.strikes.size
+  expect Set.of(replay.strikes().map(it => (it.round, it.ship.spot()?.ray))).size
+    == replay.strikes().size
   for id, launched in Game().ships {
     var left = copy launched.hull
-    for strike in replay.strikes.filter(it => it.ship.name() == launched.name()) {
+    for strike in replay.strikes().filter(it => it.ship.name() == launched.name()) {
       expect strike.ship.hull == left and left.nails.has(strike.loss.nail)
       left = strike.loss.left
       expect not left.nails.has(strike.loss.nail)
@@ -150,4 +150,15 @@ test "heaps that nobody hauls drift along the outer lane" {
   (rounds, rays) = each((1, [10, 11, 12]), (3, [16, 17, 18]))
   expect heaps(holding_for(three_heaps(), rounds).replay().game)
     .ends_with("2 at {rays[0]} outer, 2 at {rays[1]} outer, 3 at {rays[2]} outer")
+}
+
+test "without salvage, crates that sink aren't logged as swept away" {
+  replay = saved_race().replay()
+  expect replay.game.gone > 0 and replay.entries.all(entry => entry is :strike(_))
+}
+
+test "an order to a heap isn't logged as a haul if it's refused" {
+  var book = three_heaps()
+  book.moves.push(:order(Order { ship: 3, goal: spot(9, :middle), heading: :ahead }))
+  expect book.replay() == three_heaps().replay()
 }

@@ -18,7 +18,8 @@ pub live has_lost_save = @saved.is_unreadable and @saved.value is none
 
 live replay = @book.replay()
 pub live game = @replay.game
-pub live strikes = @replay.strikes
+pub live entries = @replay.entries
+pub live strikes = @replay.strikes()
 pub live has_just_pulled = @book.moves.last() == Move.pull
 pub live fresh_strikes = @strikes.filter(it => @has_just_pulled and it.round == @game.round - 1)
 pub live awaits_person = @game.turn() is some(side) and @book.is_person(side)

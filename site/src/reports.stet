@@ -1,6 +1,6 @@
 // What has happened so far, and how the race came out.
 import ./game { Game, last_round }
-import ./logbook { Logbook, Strike }
+import ./logbook { Entry, Logbook }
 import ./ship { Side }
 import ./words
 
@@ -31,12 +31,14 @@ pub view Outcome(book: Logbook, game: Game, on.again) {
   </section>
 }
 
-pub view Toll(strikes: List<Strike>) {
+pub view Toll(entries: List<Entry>) {
+  nails = entries.count(entry => entry is :strike(_))
+
   <details>
-    <summary>"The mountain has drawn {strikes.size.with_noun("nail", "nails")}"</summary>
-    if strikes.is_empty() { <p>"It pulls once every ship has sailed."</p> }
+    <summary>"The mountain has drawn {nails.with_noun("nail", "nails")}"</summary>
+    if entries.is_empty() { <p>"It pulls once every ship has sailed."</p> }
     <ol class="strikes">
-      for i, strike in strikes.reversed() key i { <li>{words.report(strike)}</li> }
+      for i, entry in entries.reversed() key i { <li>{words.log_line(entry)}</li> }
     </ol>
   </details>
 }

@@ -1,6 +1,7 @@
 import test_tabs { BrowserTab, css, wait }
 import ./steps {
-  card, inner_lane, race_a_friend, resume, roc_after, sail, sail_first_round, text_of,
+  after_orders, card, holding_for, inner_lane, race_a_friend, resume, roc_after, sail,
+  sail_first_round, text_of, three_heaps,
 }
 
 with test_tabs
@@ -58,4 +59,23 @@ test "the nails that sink with their planks aren't counted as drawn" {
   hers = tab.texts(css(".strikes li")).filter(line => line.contains("Roc"))
   expect hers.size == pulls
   expect hers.has("Round 3: Roc lost a nail, and with it 5 planks and 5 crates.") == (pulls == 3)
+}
+
+test "the log lists each haul in its place, and still counts only nails" {
+  orders =
+    "Roc 10 inner, Minnow 9 middle, Hoopoe 9 inner, Dolphin 8 middle, Falcon 8 inner, Whale 7 inner"
+  tab = resume(after_orders(three_heaps(), orders))
+  tab.click("The mountain has drawn 10 nails")
+  lines = tab.texts(css(".strikes li"))
+  expect lines.size == 12 and tab.count(css(".caught")) == 10
+  expect lines[4..6]
+    == ["Round 3: Dolphin hauled 2 crates aboard.", "Round 3: Minnow hauled 3 crates aboard."]
+}
+
+test "the log has one line for all the heaps that a pull sweeps away" {
+  tab = resume(holding_for(three_heaps(), 4))
+  tab.click(css("summary"))
+  lines = tab.texts(css(".strikes li"))
+  expect lines[0] == "Round 6: 7 crates were swept away."
+  expect lines.count(line => line.contains("swept")) == 1
 }

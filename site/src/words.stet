@@ -2,7 +2,7 @@
 import ./drift { drifted }
 import ./game { Game, ShipId }
 import ./hull { Loss }
-import ./logbook { Logbook, Strike }
+import ./logbook { Entry, Logbook, Strike }
 import ./sea { Goal, Spot }
 import ./ship { Side }
 
@@ -107,7 +107,16 @@ pub fn prompt(book: Logbook, game: Game) -> Text {
   if book.is_person(side) { "Your order" } else { "{captain(book, side)} is thinking…" }
 }
 
-pub fn report(strike: Strike) -> Text {
+pub fn log_line(entry: Entry) -> Text {
+  match entry {
+    :strike(strike) => report(strike)
+    :haul(round, ship, count) => "Round {round}: {ship} hauled {crates(count)} aboard."
+    :sweep(round, count) =>
+      "Round {round}: {count.with_noun("crate was", "crates were")} swept away."
+  }
+}
+
+fn report(strike: Strike) -> Text {
   loss = strike.loss
   fall = if loss.fallen.is_empty() { "" } else { ", and with it {wreckage(loss)}" }
   fate = if loss.left.nails.is_empty() { " She sank." } else { "" }
