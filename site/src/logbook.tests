@@ -1,7 +1,9 @@
 import json
 import test_tabs { BrowserTab, open_tab }
+import ./account { account_of }
 import ./game { heaps, spot }
-import ./sea { Heading }
+import ./opponent { choose_order }
+import ./sea { Heading, all_spots }
 import ./steps { after_orders, holding_for, three_heaps }
 import ./stowage { filled }
 
@@ -161,4 +163,33 @@ test "an order to a heap isn't logged as a haul if it's refused" {
   var book = three_heaps()
   book.moves.push(:order(Order { ship: 3, goal: spot(9, :middle), heading: :ahead }))
   expect book.replay() == three_heaps().replay()
+}
+
+test "each side's account agrees with the log, and every crate that fell is accounted for" {
+  set_time_limit(120s)
+  seed = each(0..20)
+  var replay = three_heaps().replay()
+  while choose_order(replay.game, :deckhand, seed) is some(order) {
+    expect replay.play(:order(order))
+    _ = replay.play(:pull)
+  }
+
+  var unaccounted = 0
+  for side in Side.all {
+    names = replay.game.ships.filter(it => it.side == side).map(it => it.name())
+    tally = account_of(replay.game, side)
+    expect tally.hauled
+      == replay.entries.sum(it => if it is :haul(_, name, crates) and names.has(name) {
+        crates
+      } else {
+        0
+      })
+
+    expect tally.lost
+      == replay.strikes().filter(it => it.ship.side == side).sum(it => it.loss.crates())
+    unaccounted += tally.lost - tally.hauled
+  }
+
+  swept = replay.entries.sum(it => if it is :sweep(_, crates) { crates } else { 0 })
+  expect unaccounted == swept + all_spots.sum(it => replay.game.heap(it))
 }

@@ -1,4 +1,5 @@
 // What has happened so far, and how the race came out.
+import ./account { account_of }
 import ./game { Game, last_round }
 import ./logbook { Entry, Logbook }
 import ./ship { Side }
@@ -26,6 +27,7 @@ pub view Outcome(book: Logbook, game: Game, on.again) {
           for i in 0..game.landed(side) { <i style.animation-delay="{i * 70}ms"></i> }
         </span>
       </p>
+      <p class="account">{words.reckoning(account_of(game, side))}</p>
     }
     <button class="primary" on.click={on.again()}>"Race again"</button>
   </section>

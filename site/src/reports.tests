@@ -39,6 +39,8 @@ test "one battered ship that lands beats a whole fleet that misses the tide" {
 
   expect text_of(tab, ".outcome h2") == "Saffron wins"
   expect text_of(tab, ".quay") == "Saffron landed 2 crates | Pearl landed 0 crates"
+  expect text_of(tab, ".quay.saffron + .account")
+    == "Sailed with 15, lost 6 overboard, 7 missed the tide."
   expect text_of(tab, ".score") == "2 landed · 0 to come | 0 landed · 0 to come"
 
   // Hoopoe has three nails to port and four in her keel, so the seventh pull sinks her.
@@ -78,4 +80,24 @@ test "the log has one line for all the heaps that a pull sweeps away" {
   lines = tab.texts(css(".strikes li"))
   expect lines[0] == "Round 6: 7 crates were swept away."
   expect lines.count(line => line.contains("swept")) == 1
+}
+
+test "the outcome accounts for what each side hauled, lost and left at sea" {
+  set_time_limit(120s)
+  book = after_orders(
+    three_heaps(),
+    "Roc 10 inner, Minnow 9 middle, Hoopoe 9 inner, Dolphin 8 middle, Falcon 8 inner, "
+      + "Whale 7 inner, Minnow 12 middle, Roc 14 inner, Dolphin 11 middle, Hoopoe 13 inner, "
+      + "Whale 11 inner, Falcon 12 inner, Roc 18 inner, Minnow 15 middle, Hoopoe 17 inner, "
+      + "Dolphin 11 middle, Falcon 15 inner, Whale 11 inner, Minnow harbor, Roc harbor, "
+      + "Dolphin 11 middle, Hoopoe harbor, Whale 11 inner, Falcon harbor",
+  )
+  tab = resume(holding_for(book, 1))
+  expect text_of(tab, ".quay") == "Saffron landed 6 crates | Pearl landed 7 crates"
+
+  // Minnow hauled 3 and 1, and Dolphin 2. Dolphin is left at sea with 5, and Whale with 3.
+  expect tab.texts(css(".account")) == [
+    "Sailed with 15, lost 9 overboard.",
+    "Sailed with 15, hauled 6, lost 6 overboard, 8 missed the tide.",
+  ]
 }

@@ -66,9 +66,8 @@ pub fn after_orders(take book: Logbook, orders: Str) -> Logbook {
 
 fn read_order(book: Logbook, text: Str) -> Order? {
   parts = text.words().list()
-  [name, ray, lane, ..] = parts else return none
-  id = try book.replay().game.ships.find_where(it => it.name() == name)
-  goal = spot(Ray(try ray.to_int()), try Lane.from_name(lane))
+  id = try book.replay().game.ships.find_where(it => it.name() == parts[0])
+  goal = if parts[1] == "harbor" { Goal.harbor } else { spot(Ray(try parts[1].to_int()), try Lane.from_name(parts[2])) }
   Order { ship: ShipId(id), goal, heading: try Heading.from_name(parts.get(3) else "ahead") }
 }
 

@@ -1,4 +1,5 @@
 // What the page says about ships and their losses.
+import ./account { Account }
 import ./drift { drifted }
 import ./game { Game, ShipId }
 import ./hull { Loss }
@@ -121,6 +122,14 @@ fn report(strike: Strike) -> Text {
   fall = if loss.fallen.is_empty() { "" } else { ", and with it {wreckage(loss)}" }
   fate = if loss.left.nails.is_empty() { " She sank." } else { "" }
   "Round {strike.round}: {strike.ship.name()} lost a nail{fall}.{fate}"
+}
+
+pub fn reckoning(account: Account) -> Text {
+  var text = "Sailed with {account.sailed_with}"
+  if account.hauled > 0 { text += ", hauled {account.hauled}" }
+  if account.lost > 0 { text += ", lost {account.lost} overboard" }
+  if account.at_sea > 0 { text += ", {account.at_sea} missed the tide" }
+  text + "."
 }
 
 pub fn verdict(book: Logbook, game: Game) -> Text {

@@ -17,6 +17,12 @@ expect ship_status(ended_with_wreck(0), 0) == "Sunk"
 expect log_line(:haul(4, "Roc", 1)) == "Round 4: Roc hauled 1 crate aboard."
 expect log_line(:sweep(5, 1)) == "Round 5: 1 crate was swept away."
 
+test reckoning {
+  Account { sailed_with: 15, hauled: 3, lost: 5, at_sea: 4 } => "Sailed with 15, hauled 3, lost 5 overboard, 4 missed the tide."
+  Account { sailed_with: 15, hauled: 0, lost: 0, at_sea: 0 } => "Sailed with 15."
+  Account { sailed_with: 15, hauled: 1, lost: 0, at_sea: 1 } => "Sailed with 15, hauled 1, 1 missed the tide."
+}
+
 test "a ship that's pulled to pieces is reported plank by plank, until she sinks" {
   var boat = launch(:pearl, :sambuk), lines = List<Text>()
   while not boat.hull.nails.is_empty() {
