@@ -42,7 +42,8 @@ dialog { border: 1px solid var(--rule); background: var(--panel); color: var(--i
 dialog h2 { font: bold 1.6rem var(--font-heading); color: var(--gold) }
 
 .lost-save { margin: 0 0 0.4rem; padding: 0.3rem 0.7rem; border: 1px solid var(--gold); border-radius: 8px; background: var(--panel); color: var(--ink); font-size: 0.88rem }
-.turn { display: flex; justify-content: space-between; gap: 1rem; margin: 0 }
+.turn { display: flex; justify-content: space-between; align-items: baseline; gap: 0.6rem; margin: 0 }
+.no-salvage { margin-inline-start: auto; color: var(--drift); font-size: 0.8rem; white-space: nowrap }
 
 @media (min-width: 100rem) and (min-height: 60rem) {
   html { font-size: 112.5% }

@@ -16,7 +16,7 @@ import ./wreckage { Wreckage }
 // Nothing on the page saves over a race that this tab hasn't shown.
 claim never uses Storage.set except [race.change_as_seen]
 
-type Overlay = help | new_race
+type Overlay = help | new_race(has_salvage: Bool)
 
 var overlay: Overlay? = none
 
@@ -34,7 +34,9 @@ view Page() {
     </Chart>
     <Quarterdeck/>
     if @overlay == Overlay.help { <Help on.close={@overlay = none}/> }
-    if @overlay == Overlay.new_race { <NewRace on.close={@overlay = none}/> }
+    if @overlay is some(:new_race(has_salvage)) {
+      <NewRace starts_with_salvage={has_salvage} on.close={@overlay = none}/>
+    }
   </main>
 }
 
@@ -43,7 +45,9 @@ view Masthead() {
     <h1>"Fleets at the Lodestone"</h1>
     <div class="tools">
       <Tool on.click={@overlay = :help}><Icon name={icons.book_open}/>"Rules"</Tool>
-      <Tool on.click={@overlay = :new_race}><Icon name={icons.flag}/>"New race"</Tool>
+      <Tool on.click={@overlay = :new_race(has_salvage: true)}>
+        <Icon name={icons.flag}/>"New race"
+      </Tool>
       <Tool disabled={not race.can_undo} on.click={race.undo()}>
         <Icon name={icons.undo_2}/>"Undo"
       </Tool>
@@ -58,6 +62,7 @@ view Masthead() {
     }
     <p class="turn" role="status">
       <b class="prompt">{words.prompt(race.book, race.game)}</b>
+      if not race.game.has_salvage { <span class="no-salvage">"No salvage"</span> }
       if not race.game.is_over() { <Tide game={race.game}/> }
     </p>
   </header>
@@ -70,7 +75,11 @@ view Tool(children: view(), ...button) {
 view Quarterdeck() {
   <div class="quarterdeck">
     if race.game.is_over() {
-      <Outcome book={race.book} game={race.game} on.again={@overlay = :new_race}/>
+      <Outcome
+        book={race.book}
+        game={race.game}
+        on.again={@overlay = :new_race(has_salvage: race.book.has_salvage)}
+      />
     } else {
       <Helm id={draft.ship_id else race.last_helmed}/>
     }

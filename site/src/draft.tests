@@ -53,7 +53,7 @@ test "each rival's button starts a race at that rank" {
   tab = resume(Logbook { rival: none })
   tab.click("New race")
   tab.click("The {rank.name}")
-  expect tab.stored(:local, "logbook") == json.encode(Logbook { rival: rank })
+  expect tab.stored(:local, "logbook") == json.encode(Logbook { rival: rank, has_salvage: true })
 }
 
 test "a hint is the admiral's order, whoever the rival is, by the button or the key" {

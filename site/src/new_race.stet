@@ -1,4 +1,4 @@
-// The dialog in which a rival is chosen for a new race.
+// The dialog in which a rival, and salvage, are chosen for a new race.
 import widgets/dialog
 import ./draft
 import ./opponent { Rank }
@@ -13,12 +13,24 @@ table introduction(rival: Rank?) -> (Str, Str) {
 
 const rivals: List<Rank?> = [:deckhand, :navigator, :admiral, none]
 
-pub view NewRace(on.close) {
+pub view NewRace(starts_with_salvage: Bool, on.close) {
+  var has_salvage = starts_with_salvage
+
   <dialog.Dialog aria-label="Choose your rival" on.close={on.close()}>
     <h2>"Choose your rival"</h2>
     if not race.book.moves.is_empty() and not race.game.is_over() {
       <p>"This gives up the race that you're in."</p>
     }
+    <label>
+      <input
+        type="checkbox"
+        role="switch"
+        aria-describedby="salvage-hint"
+        checked={edit @has_salvage}
+      />
+      "Salvage"
+    </label>
+    <small id="salvage-hint">"Fallen crates drift, and either fleet can haul them aboard."</small>
     <div class="rivals">
       for i, rival in rivals key i {
         (name, manner) = introduction(rival)
@@ -27,7 +39,7 @@ pub view NewRace(on.close) {
           aria-label={name}
           on.click={
             draft.drop()
-            race.start(rival)
+            race.start(rival, @has_salvage)
             on.close()
           }
         >

@@ -8,10 +8,13 @@ import ./game { ShipId }
 const pause_after_order = 1.1s
 const pause_after_pull = 2.4s
 
+// The race of a first visit, and the one that replaces an unreadable save.
+const first_race = Logbook { has_salvage: true }
+
 // This is none until a race is begun. If the default were a race, starting one just like it would
 // be no change, and would leave an unreadable save in place.
 live saved = storage.slot<Logbook?>("logbook", none, from_text: read_save)
-pub live book = @saved.value else Logbook {}
+pub live book = @saved.value else first_race
 
 // If storage is full, the unreadable text is still there after the next race has begun.
 pub live has_lost_save = @saved.is_unreadable and @saved.value is none
@@ -34,7 +37,7 @@ fn read_save(text: Str) -> Logbook?? { some(some(try read_logbook(text))) }
 // tab only catches up.
 pub fn change_as_seen(change: pure fn(edit Logbook?)) {
   seen = @book
-  @saved.change(it => if (it else Logbook {}) == seen { change(edit it) })
+  @saved.change(it => if (it else first_race) == seen { change(edit it) })
 }
 
 pub fn play(move: Move) {
@@ -47,7 +50,9 @@ pub fn undo() {
   change_as_seen(it => if edit it is some(begun) { begun.undo() })
 }
 
-pub fn start(rival: Rank?) { change_as_seen(it => it = Logbook { rival }) }
+pub fn start(rival: Rank?, has_salvage: Bool) {
+  change_as_seen(it => it = Logbook { rival, has_salvage })
+}
 
 task move_unaided {
   run while not @awaits_person and not @game.is_over()

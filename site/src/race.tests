@@ -1,6 +1,8 @@
+import json
 import test_tabs { BrowserTab, css, open_tab, wait }
 import ./game { Order }
-import ./steps { card, race_a_friend, resume, sail, sail_first_round, text_of }
+import ./logbook { saved_race }
+import ./steps { card, race_a_friend, resume, sail, sail_first_round, text_of, three_heaps }
 
 with test_tabs
 
@@ -184,7 +186,7 @@ test "a damaged or forged logbook opens as an unsailed race, and a new one repla
   expect tab.is_visible(css(".premise"))
   tab.click("New race")
   tab.click("The admiral")
-  expect tab.stored(:local, "logbook") == `{"rival":"admiral","moves":[],"has_salvage":false}`
+  expect tab.stored(:local, "logbook") == `{"rival":"admiral","moves":[],"has_salvage":true}`
 }
 
 test "orders, Undo and New race all work while nothing can be saved" {
@@ -264,4 +266,53 @@ test "a tab that shows the notice doesn't give up a race that another has since 
   tab.click("New race")
   tab.click("The navigator")
   expect tab.stored(:local, "logbook") == theirs and not tab.is_visible(notice)
+}
+
+fn saved_salvage(tab: BrowserTab) -> Bool? {
+  read_logbook(try tab.stored(:local, "logbook"))?.has_salvage
+}
+
+test "a first visit has salvage, as does the race that replaces an unreadable save" {
+  tab = open_tab("/")
+  if each(false, true) { tab.store(:local, "logbook", torn_save) }
+  tab.reload()
+  expect not tab.is_visible("No salvage")
+  sail(tab, "Roc", "Ray 2, outer lane")
+  expect saved_salvage(tab) == true
+}
+
+test "the switch sets the race, which Undo and a reload keep, and is on again at the next New race" {
+  (tab, has_salvage) = (open_tab("/"), each(false, true))
+  tab.click("New race")
+  if not has_salvage { tab.click("Salvage") }
+  tab.click("A friend")
+  sail(tab, "Roc", "Ray 2, outer lane")
+  tab.click("Undo")
+  tab.reload()
+  for _ in 0..2 {
+    tab.click("New race")
+    expect tab.is_checked("Salvage")
+    tab.click("Salvage")
+    tab.click("Cancel")
+  }
+
+  expect tab.is_visible("No salvage") == not has_salvage and saved_salvage(tab) == has_salvage
+}
+
+test "Race again keeps the race's setting" {
+  set_time_limit(120s)
+  has_salvage = each(false, true)
+  tab = resume(Logbook { ..saved_race(), has_salvage })
+  tab.click("Race again")
+  expect tab.is_checked("Salvage") == has_salvage
+  tab.click("The admiral")
+  expect yet_to_sail(tab) == 6 and saved_salvage(tab) == has_salvage
+}
+
+test "a race that was saved before salvage has no heaps, and says so beside the round" {
+  tab = open_tab("/")
+  tab.store(:local, "logbook", `{"rival":null,"moves":` + json.encode(three_heaps().moves) + "}")
+  tab.reload()
+  expect text_of(tab, ".no-salvage, .no-salvage + .round") == "No salvage | Round 3 of 7"
+  expect tab.count(css(".heap")) == 0 and on_chart(tab, ".crate") == [3, 3, 4, 3, 3, 7]
 }

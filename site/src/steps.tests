@@ -67,7 +67,12 @@ pub fn after_orders(take book: Logbook, orders: Str) -> Logbook {
 fn read_order(book: Logbook, text: Str) -> Order? {
   parts = text.words().list()
   id = try book.replay().game.ships.find_where(it => it.name() == parts[0])
-  goal = if parts[1] == "harbor" { Goal.harbor } else { spot(Ray(try parts[1].to_int()), try Lane.from_name(parts[2])) }
+  goal = if parts[1] == "harbor" {
+    Goal.harbor
+  } else {
+    spot(Ray(try parts[1].to_int()), try Lane.from_name(parts[2]))
+  }
+
   Order { ship: ShipId(id), goal, heading: try Heading.from_name(parts.get(3) else "ahead") }
 }
 
