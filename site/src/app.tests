@@ -49,6 +49,14 @@ test "the rules explain blockades, and the nails that sink with their planks" {
   expect rules.contains("draws exactly one nail") and rules.contains("isn't counted as drawn")
 }
 
+test "the rules teach salvage, with a picture whose heap is the crates that fall" {
+  tab = open_tab("/")
+  tab.click("Rules")
+  expect tab.count(css(".salvage .doomed .crate")) == 2 and text_of(tab, ".salvage text") == "2"
+  expect text_of(tab, ".salvage figcaption").contains("drift 3 rays on and one lane out")
+  expect text_of(tab, ".fine-print li").contains("Hauled crates fill the starboard inner planks")
+}
+
 test "the page fits a phone, and a spot on the chart can be pressed" {
   set_time_limit(120s)
   tab = open_tab("/")

@@ -3,8 +3,10 @@ import widgets/dialog
 import widgets/shortcuts
 import ./commands
 import ./diagram { Diagram }
+import ./drift { rays_adrift }
 import ./game { last_round }
-import ./sea { Lane }
+import ./heaps { Pile, Tally }
+import ./sea { Lane, ray_count }
 import ./ship { Ship, launch }
 
 pub view Help(on.close) {
@@ -48,7 +50,36 @@ view Lessons() {
     >
       <Exposed ship={Ship { ..falcon, hull: falcon.loss_in(:inner).left }}/>
     </Lesson>
+    <SalvageLesson spilling={Ship { ..falcon, hull: falcon.loss_in(:inner).left }}/>
   </div>
+}
+
+view SalvageLesson(spilling: Ship) {
+  crates = spilling.loss_in(:inner).crates()
+
+  <figure class="salvage">
+    <svg viewBox="-140 -115 1040 500" aria-hidden="true">
+      for ray in 1..=rays_adrift { <path class="ray" d="M{ray * 250} -115V385"/> }
+      <Exposed ship={spilling}/>
+      <path class="current" d="M125 10Q450 30 660 175"/>
+      <path class="arrow" d="M690 197L636 190L666 148Z"/>
+      <g transform="translate(750 250)"><Pile crates={crates}/></g>
+      <g transform="translate(662 325)"><Tally crates={crates}/></g>
+      <g transform="translate(250 250)"><Diagram ship={launch(:pearl, :sambuk)}/></g>
+      <path class="course" d="M385 250H630M605 230L630 250L605 270"/>
+    </svg>
+    <figcaption>
+      <p>
+        <b>"Salvage. "</b>
+        "Fallen crates float. At each pull they drift {rays_adrift} rays on and one lane out, as far as the outer lane. "
+        "An arrow shows where, or a red cross if they'll be swept away past ray {ray_count}."
+      </p>
+      <p>
+        "End an order at a heap, or hold your spot there, to haul one crate onto each spare plank. "
+        "It's then cargo like any other, and falls if its plank does."
+      </p>
+    </figcaption>
+  </figure>
 }
 
 view Lesson(title: Str, moral: Str, children: view()) {
@@ -89,6 +120,10 @@ view SailingRules() {
     <li>
       "The mountain draws exactly one nail from each ship that it pulls. "
       "A nail between two planks that fall sinks with them, and isn't counted as drawn."
+    </li>
+    <li>
+      "Hauled crates fill the starboard inner planks, then starboard outer, port inner and port outer, each from stern to bow. "
+      "Passing over a heap hauls nothing, nor does one that drifts onto a ship. New race can turn salvage off."
     </li>
   </ul>
 }
