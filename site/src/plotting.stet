@@ -1,6 +1,6 @@
 // Where things go on the chart. The mountain is at the origin, the harbor is straight below it, and
 // the race runs counterclockwise.
-import ./sea { Lane, Spot, ray_count }
+import ./sea { Spot, ray_count }
 import ./ship { Ship }
 
 // The harbor is two rays wide, with a column of berths for each side.
@@ -8,6 +8,9 @@ pub const degrees_per_ray = 360.0 / F64(ray_count + 2)
 
 pub const shore_radius = 500.0
 pub const rim_radius = 1185.0
+
+// At the inner lane a ray is narrower than a ship is long, so the berths begin further out.
+const berth_radii = [772.0, 939.0, 1106.0]
 
 // This is where SVG's `rotate(angle) translate(0 radius)` leads.
 pub data Position { angle: F64, radius: F64 }
@@ -27,7 +30,7 @@ pub fn plot_spot(spot: Spot) -> Position {
 // A ship comes home to its own berth, a whole turn later, so that it's never seen to sail backward.
 pub fn plot_ship(ship: Ship) -> Position {
   angle = angle_of(if ship.side == :saffron { 0 } else { -1 })
-  radius = F64(Lane.all[Int(ship.design)].radius)
+  radius = berth_radii[Int(ship.design)]
   match ship.place {
     :at_sea(spot) | :sunk(spot) => plot_spot(spot)
     :in_port => Position { angle, radius }
