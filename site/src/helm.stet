@@ -44,13 +44,13 @@ pub view Helm(id: ShipId) {
       if blockade_warning(spots_at_risk(draft.preview, id)) is some(warning) {
         <p class="blockade">{warning}</p>
       }
-      <button class="primary" disabled={draft.goal is none} on.click={draft.give()}>
-        "Give the order"
-      </button>
     </div>
     <div class="headings" role="group" aria-label="Heading">
       for heading in Heading.all { <HeadingButton ship={Ship { ..ship, heading }}/> }
     </div>
+    <button class="primary give" disabled={draft.goal is none} on.click={draft.give()}>
+      "Give the order"
+    </button>
   </section>
 }
 

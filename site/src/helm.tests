@@ -144,6 +144,20 @@ test "the warning of a blockade fits a phone, above the button that gives the or
   expect ["html", ".helm", ".blockade"].all(it => not tab.overflows_horizontally(css(it)))
 }
 
+test "Give the order is below the headings on a phone, and above them on a wide screen" {
+  set_time_limit(120s)
+  tab = open_tab("/")
+  for (width, height) in [(320, 640), (844, 390), (1280, 800)] {
+    tab.resize(width, height)
+    (headings, button) = (tab.bounding_box(css(".headings")), tab.bounding_box("Give the order"))
+    expect if width < 1280 {
+      button.y >= headings.y + headings.height
+    } else {
+      button.y + button.height <= headings.y
+    }
+  }
+}
+
 test "an order can be given by the keys alone, but not in the computer's turn" {
   set_time_limit(120s)
   tab = open_tab("/")
