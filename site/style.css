@@ -55,6 +55,12 @@ dialog h2 { font: bold 1.6rem var(--font-heading); color: var(--gold) }
   .tools button { padding-inline: 0.45rem }
 }
 
+/* A phone hasn't room for the prompt, "No salvage" and the round on one line. */
+@media (max-width: 30rem) {
+  .turn:has(.no-salvage + .round) { flex-wrap: wrap; row-gap: 0 }
+  .turn:has(.no-salvage + .round) .prompt { width: 100% }
+}
+
 @media (prefers-reduced-motion: reduce) {
   * { animation-duration: 0s !important; animation-delay: 0s !important; transition: none !important }
 }

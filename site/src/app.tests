@@ -1,7 +1,7 @@
 import json
 import test_tabs { css, open_tab }
 import ./logbook { Logbook, whole_race }
-import ./steps { dash_to_the_end, text_of }
+import ./steps { dash_to_the_end, resume, sail, text_of }
 
 with test_tabs
 
@@ -64,6 +64,17 @@ test "the page fits a phone, and a spot on the chart can be pressed" {
   tab.click("Ray 2, middle lane")
   expect not tab.is_disabled("Give the order")
   expect not tab.overflows_horizontally(css("html"))
+}
+
+test "on a narrow phone, No salvage fits beside the round, however long the prompt is" {
+  set_time_limit(120s)
+  tab = resume(Logbook {})
+  tab.resize(320, 640)
+  sail(tab, "Roc", "Ray 2, outer lane")
+  expect text_of(tab, ".prompt") == "The navigator is thinking…"
+  (label, round) = (tab.bounding_box(css(".no-salvage")), tab.bounding_box(css(".round")))
+  expect label.x + label.width <= round.x and (label.y - round.y).abs() < label.height / 2.0
+  expect ["html", ".turn"].all(it => not tab.overflows_horizontally(css(it)))
 }
 
 test "with reduced motion, every word on the chart shows, after each pull of a race" {
