@@ -32,6 +32,8 @@ pub type Game {
   claim @ships.size == ship_count
   // The logbook and the page take it that a ship's number gives her side.
   claim every id, ship in @ships { (ship.side == :saffron) == (id < 3) }
+  // Each fleet has one ship of each design, so every ship has a twin in the other.
+  claim every id, ship in @ships { Int(ship.design) == id % 3 }
   claim 1 <= @round <= last_round + 1
   // No two ships share a spot, so each ray has at most one first ship.
   claim every i, a in @ships {
@@ -62,12 +64,10 @@ pub fn Game.new(has_salvage: Bool = false) -> Game {
   claim result.round == 1 and result.turn() == :saffron
   claim every side: Side { result.landed(side) == 0 }
 
-  // Neither side starts ahead: each ship is whole and in port, and has a twin in the other fleet.
+  // Neither side starts ahead: each ship is whole and in port.
   claim every ship in result.ships {
     ship.hull == build(ship.design) and ship.place == :in_port and not ship.has_sailed
   }
-
-  claim every id in 0..3 { result.ships[id].design == result.ships[id + 3].design }
 
   Game {
     ships: [
@@ -380,10 +380,21 @@ pub fn Game.pull(edit self) -> Bool {
   // A crate that's gone never comes back.
   claim @gone >= old @gone
 
+  // Nothing is hauled in a pull, not even a heap that drifts onto a ship.
+  claim every id, ship in old @ships { @ships[id].hauled == ship.hauled }
+
   if not @is_pull_due() { return false }
   crates = @in_water()
   var pulled = List<Ship>()
   for id in 0..ship_count { pulled.push(@after_pull(id)) }
+  prove every id, ship in @ships { pulled[id].hull == (@forecast(id)?.left else ship.hull) }
+  prove every id, ship in @ships {
+    if ship.place is :at_sea(spot) and is_first(@ships, spot) {
+      pulled[id].hull == ship.loss_in(spot.lane).left
+    }
+  }
+
+  proof spills_add_up(@ships, pulled, ship => spilled(@ships, ship))
   @ships = pulled
   @adrift = if @has_salvage { carried_on(crates) } else { [] }
   @gone += crates.size - @adrift.size
@@ -392,10 +403,45 @@ pub fn Game.pull(edit self) -> Bool {
   true
 }
 
+// How many crates a pull would take from one of these ships.
+spec fn spilled(ships: [Ship], ship: Ship) -> Int {
+  if ship.has_sailed
+      and ship.place is :at_sea(at)
+      and not ship.hull.nails.is_empty()
+      and not is_behind_one_that_sailed(ships, at) {
+    ship.loss_in(at.lane).crates()
+  } else {
+    0
+  }
+}
+
+proof fn spills_add_up(ships: [Ship], pulled: [Ship], spill: fn(Ship) -> Int) {
+  require pulled.size == ships.size
+  require every id, ship in ships { pulled[id].hull.crates() + spill(ship) == ship.hull.crates() }
+  claim pulled.sum(it => it.hull.crates()) + ships.sum(spill) == ships.sum(it => it.hull.crates())
+
+  if not ships.is_empty() { spills_add_up(ships[1..], pulled[1..], spill) }
+}
+
 // The crates that are in the water once the planks have fallen, and before any of them drifts.
 fn Game.in_water(self) -> List<Spot> {
+  claim result.size == @adrift.size + @ships.sum(ship => spilled(@ships, ship))
+
+  // Each falls at its own ship's spot, even if she sinks.
+  claim every spot: Spot {
+    result.count(it => it == spot)
+      == @heap(spot)
+        + @ships.sum(ship => if ship.spot() == spot { spilled(@ships, ship) } else { 0 })
+  }
+
   var crates = copy @adrift
   for id, ship in @ships {
+    invariant crates.size == @adrift.size + @ships[..id].sum(it => spilled(@ships, it))
+    invariant every at: Spot {
+      crates.count(it => it == at)
+        == @heap(at) + @ships[..id].sum(it => if it.spot() == at { spilled(@ships, it) } else { 0 })
+    }
+
     if ship.spot() is some(spot) and @forecast(id) is some(loss) {
       crates.grow_by(loss.crates(), spot)
     }

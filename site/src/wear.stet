@@ -1,5 +1,5 @@
 // What stays true of a hull, however many pulls it has been through.
-import ./chain { Point, Timber, is_chained, wreckage_holds_nothing }
+import ./chain { Nail, Point, Timber, is_chained, wreckage_holds_nothing }
 import ./hull { Hull, Plank }
 import ./shipyard { Design, build }
 
@@ -39,6 +39,7 @@ pub proof fn pull_leaves_remnant(boat: Hull, design: Design, mountain: Point) {
     wreckage_holds_nothing(others, boat.nails, timber)
   }
 
+  bare_keeps_ids(boat.planks, others)
   filter_twice(
     build(design).planks.map(bare),
     plank => is_chained(boat.nails, plank.id),
@@ -51,6 +52,13 @@ pub proof fn pull_leaves_remnant(boat: Hull, design: Design, mountain: Point) {
 pub proof fn few_planks_fall(boat: Hull, design: Design, mountain: Point) {
   require is_remnant(boat, design) and not boat.nails.is_empty()
   claim boat.pulled_toward(mountain).fallen.size <= chain.most_timbers
+}
+
+proof fn bare_keeps_ids(planks: [Plank], nails: [Nail]) {
+  claim planks.filter(plank => is_chained(nails, plank.id)).map(bare)
+    == planks.map(bare).filter(plank => is_chained(nails, plank.id))
+
+  if not planks.is_empty() { bare_keeps_ids(planks[..planks.size - 1], nails) }
 }
 
 proof fn filter_twice(
