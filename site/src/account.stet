@@ -19,6 +19,7 @@ pub fn account_of(game: Game, side: Side) -> Account {
         0
       })
 
+    // A fleet's ships are launched with 3, 5 and 7 crates.
     invariant account.sailed_with == [0, 3, 8, 15][(id - 3 * Int(side)).clamp(0, 3)]
 
     if ship.side != side { continue }

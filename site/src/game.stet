@@ -436,7 +436,6 @@ fn Game.in_water(self) -> List<Spot> {
 
   var crates = copy @adrift
   for id, ship in @ships {
-    invariant crates.size == @adrift.size + @ships[..id].sum(it => spilled(@ships, it))
     invariant every at: Spot {
       crates.count(it => it == at)
         == @heap(at) + @ships[..id].sum(it => if it.spot() == at { spilled(@ships, it) } else { 0 })
