@@ -10,7 +10,7 @@ It's written in Stet, whose pages are experimental. It has only been tried in Ch
 
 ## How to play
 
-Pick a ship, pick a ring on the chart, choose a heading, and give the order. A ring with a shield is behind another ship, and is safe for the round. Anywhere else, the helm marks in red the nail that would go and the planks that would fall with it. The inner lane is the fastest and has no shelter. Turning offers a different nail, and slows the next move.
+Pick a ship, pick a ring on the chart, choose a heading, and give the order. A ring with a shield is behind another ship, and is safe for the round. Anywhere else, the helm marks in red the nail that would go and the planks that would fall with it. The inner lane is the fastest and has no shelter. Turning offers a different nail, and slows the next move. A purple number is a heap of crates, which a ship hauls aboard by stopping there.
 
 **Rules** has the details and the keys. **New race** offers three computer rivals, or a friend at the same screen. **Hint** sets the helm as the strongest rival would, and **Undo** takes back your last order. The race is saved in the browser.
 
@@ -51,25 +51,34 @@ These hold in every position, for calls that return. Nothing is proved about pan
 
 **The mountain**
 
-- **The mountain draws a nail only from the first ship on a ray, and exactly one a round.** None of that ship's nails is nearer to the mountain, and any other that she loses is in two fallen planks. A pull leaves every other hull alone. It happens only once all ships have sailed, and can't happen twice in a row. Sailing never changes a hull. The mountain lies off the side that her heading turns to it, at her lane's distance. Measuring from there to a nail is only tested. (`Game.pull`, `Game.give`, `Hull.nearest_nail`, `mountain_from`)
+- **The mountain draws a nail only from the first ship on a ray, and exactly one a round.** None of that ship's nails is nearer to the mountain, and any other that she loses is in two fallen planks. A pull leaves every other hull alone. It happens only once all ships have sailed, and can't happen twice in a row. Sailing changes a hull only by the crates that she hauls. The mountain lies off the side that her heading turns to it, at her lane's distance. Measuring from there to a nail is only tested. (`Game.pull`, `Game.give`, `Hull.nearest_nail`, `mountain_from`)
 - **A plank falls when no nailed chain joins it to the keel, and only then.** From her launch on, a ship has just those of her planks that the nails still aboard hold. A crate is only lost from a hull on a plank that fell. (`Game`, `Hull.pulled_toward`, `held_timbers`)
 - **A ship sinks when she has no nails, and only then.** A pull moves no ship otherwise. (`Game`, `Game.pull`)
 - A spot counts as sheltered just when a ship that has already sailed is nearer the mountain on the same ray. A ship at sea that has sailed is forecast a loss just when her spot isn't sheltered. Once all ships have sailed, the forecast for each hull is what the pull then does to it. (`Game.shield`, `Game.forecast`, `Game.pull`)
 
 **The race**
 
-- The two fleets start alike, whole and in port. (`Game.new`)
+- The two fleets start alike, whole and in port. (`Game`, `Game.new`)
 - **Turning slows the next move,** by as much as Rules says. A ship at sea keeps the heading that she was given through the pull. (`reach`, `Game.give`, `Game.pull`)
 - An order is accepted just when it's that side's turn, the ship has yet to sail this round, and the goal is free and within her reach. She shifts at most one lane, never against her bow, and holds her spot or gains a ray. No two ships share a spot. (`Game`, `Game.allows`, `Ship.can_reach`, `can_shift`)
 - The sides take turns while both have a ship to sail, and take turns to open a round. A ship whose turn it is always has somewhere to go. (`Game.give`, `Game.pull`, `Game.goals`)
 - The race ends after round 7, or once every ship has landed or sunk. A score starts at 0, and changes only when a ship lands in time, by the crates that are aboard. A side wins just when the race is over and its score is the greater. Adding up a hull's crates is only tested. (`Game.is_over`, `Game.give`, `Game.pull`, `Game.winner`)
 - **A blockade's spots are just those that would keep a ship in time next round.** They're listed just when she has sailed, is in time, can't land next, and has three or fewer. Whether a ship is in time, the list's order, and the helm's showing it are only tested. (`spots_at_risk`, `spots_in_time`)
 
+**Salvage**
+
+- **The crates that are aboard, landed, adrift or gone for good always add up to 30.** None that's gone comes back, and without salvage none is ever adrift. (`Game`, `Game.give`, `Game.pull`)
+- **Each side's account adds up to its score,** from the 15 that it sailed with. That what it hauled and lost agrees with the log is only tested. (`account_of`)
+- With salvage, a pull puts the crates that fall at their ship's spot. It then carries those, and all that were adrift, three rays on and one lane out, as far as the outer lane. Just those that pass ray 18 are gone. (`Game.pull`, `Game.in_water`, `drifted`)
+- An order hauls from the heap where it ends, and from no other, as many crates as that heap and her spare planks allow. A pull hauls nothing. (`Game.give`, `Game.haul`, `Game.pull`)
+- **Hauling adds and removes no nail or plank.** It puts one crate on a spare plank, passes over none that fills earlier, and moves no other crate. (`stowed`, `Game.give`)
+
 **The opponent**
 
 - **Its measure of damage is the planks that would detach, and the crates on them.** In one pull, a crate outweighs all of a ship's planks. (`damage`, `cargo_outweighs_planks`, `few_planks_fall`)
-- **It prices exposure by what the race would take** in that lane and at that heading. A navigator or an admiral adds whatever more the hull that's left can expect to lose later. What it remembers of that search never changes an answer. The odds that it assumes for later rounds are guesses, and how it chooses among the orders that it has priced is only tested. (`weigh`, `Lookout`, `Lookout.damage_ahead`)
-- **The deckhand only makes a ship with crates too slow if every order that she's allowed would.** It goes by the helm's own measure of too slow, which is only tested. (`choose_order`)
+- **It prices exposure by what the race would take** in that lane and at that heading, with each crate that she has hauled, or would haul there, on its plank. A navigator or an admiral adds whatever more the hull that's left can expect to lose later. What it remembers of that search never changes an answer. The odds that it assumes for later rounds are guesses, and how it chooses among the orders that it has priced is only tested. (`weigh`, `Lookout`, `Lookout.damage_ahead`)
+- Every rank credits an order with the crates that it hauls, just when it keeps her in time. That the credit outweighs the risk to those crates, and that a late haul never makes an order look better, are only tested. (`weigh`)
+- **The deckhand only makes a ship with crates too slow if every order that she's allowed would.** That counts the crates that she'd haul. It goes by the helm's own measure of too slow, which is only tested. (`choose_order`)
 - It finds an order whenever it's someone's turn, and the race accepts that order. (`choose_order`)
 - Hint never asks any rank but the admiral. This relies on Stet's experimental model of a page, and setting the helm from the answer is only tested. (`suggest`)
 
@@ -80,10 +89,13 @@ These hold in every position, for calls that return. Nothing is proved about pan
 ## What's only tested
 
 - That the nail that goes is the one that the chart draws nearest to the mountain's middle, that the helm's arrows aim there, and that each nail is drawn on the seam that it holds.
-- How each rank chooses. The deckhand's and the navigator's orders, and the round that the admiral plays out, are compared with plain versions that make their moves in a real race. Each rank wins most of six races against the one below. Those races are the main check on what it charges for delay, and on the admiral's being the strongest.
+- How each rank chooses. The deckhand's and the navigator's orders, and the round that the admiral plays out, are compared with plain versions that make their moves in a real race. Each rank wins most of six races against the one below, with salvage and without. Those races are the main check on what it charges for delay, and on the admiral's being the strongest.
+- That without salvage each rank plays as it did before, by a recorded race for each.
 - That the rival plays at the chosen rank, and that Hint sets the admiral's order, in positions where no two ranks would agree.
 - The logbook, on generated races: a refused or forged move counts for nothing, on the page too, the log accounts for every loss, and Undo goes back one of a person's turns.
 - That the helm's and the log's sentences give the planks and crates that a pull takes, and say if the ship sinks.
+- That what the helm shows of a haul and its loss is what happens, and that the chart and the log give the heaps, the hauls and what's swept away. The heaps are also compared with a plain grid, on generated races.
+- That a race keeps its salvage setting, and that an earlier save has none.
 - Whether a ship will miss the tide, and a blockade's spots in order, against a search of every course on an empty sea, for every round, spot and heading. If more than three spots serve, other ships can still take them all without a warning.
 - That a whole race which an earlier page saved replays to the same hulls and score.
 - All that the page draws and says, and its keys, saving, and use in two tabs, one of which may be out of date. The animations aren't tested, except for when the beams flare, and that the chart's words show without them.
@@ -99,12 +111,12 @@ It's all in site/src.
 
 | Part | Files |
 |-|-|
-| The rules | chain, hull, shipyard, sea, ship, game, blockade, logbook |
+| The rules | chain, hull, shipyard, stowage, sea, drift, ship, game, blockade, account, logbook |
 | Lemmas about a hull that has lost nails | wear |
 | The opponent | damage, opponent |
 | Shapes and sentences | lofting, plotting, words |
 | The page's state | race, draft, commands |
-| The chart | chart, scenery, mountain, diagram, targets, wreckage |
+| The chart | chart, scenery, mountain, diagram, heaps, targets, wreckage |
 | The rest of the page | app, helm, fleet, reports, help, new_race |
 
 It uses Stet's look, icons, dialog, shortcuts and storage. These parts might have fitted, and were left:
