@@ -17,16 +17,25 @@ Pick a ship, pick a ring on the chart, choose a heading, and give the order. A r
 ## Salvage
 
 - **Adrift.** At each pull, the crates on fallen planks go into the water at their ship's spot, even if she sinks. Then every crate in the water drifts three rays on and one lane out, or stays in the outer lane. Those carried past ray 18 are swept away for good.
-- **Heaps.** Crates at one spot make one heap, which belongs to nobody, blocks no spot, shelters nobody and never scores. The chart shows its count, and where it will drift next.
+- **Heaps.** Crates at one spot make one heap, which belongs to nobody, blocks no spot, shelters nobody and never scores. The chart shows its count and, until the race is over, where it will drift next.
 - **Hauling.** A ship whose order ends at a heap hauls at once, even if she only holds her spot. Passing over a heap hauls nothing, nor does one drifting onto her. She puts one crate on each spare plank, and the rest stay adrift. Planks fill starboard inner, starboard outer, port inner and then port outer, each from stern to bow.
 - **A hauled crate is cargo like any other.** It falls with its plank, even in that round, can be hauled again, and scores for the side that lands it.
 - **Rivals.** Every rank, and so Hint, counts a haul as a gain if the order keeps her in time, and otherwise doesn't.
 - **The account.** The log lists each haul, and what each pull swept away. The outcome says what each side sailed with, hauled, lost overboard and left at sea.
 - **Choosing it.** New race has a Salvage switch, which starts on. A first visit has salvage, as does the race that replaces an unreadable save. Undo, a reload and Race again keep the race's setting. Without salvage, fallen crates sink at once, and the page says "No salvage". A race that was saved before there was salvage has none.
 
+## The spare nail
+
+- **One a race.** Each person's fleet has one spare nail, with salvage or without, and shows "Spare nail in hand" until it's used. The computer has none, and Hint never drives one.
+- **Driving it** puts back the last nail that the mountain drew from that ship, where it was, joining the same two timbers. It's part of her order, and costs no speed. The mountain can draw it again like any other nail, even in that round.
+- **The switch.** "Drive the spare nail" is at the helm, and starts off for each order. It's disabled until a ring at sea is picked, for a ship from which the mountain has drawn no nail, and once her side's spare is used. Picking another ring at sea leaves it as it is. Picking the harbor or another ship turns it off, and so does Hint. While it's on, the pictures of her and every heading's loss show her with the nail back.
+- **It brings back no plank.** If a plank fell when her last nail was drawn, that nail has only one of its timbers left. The switch is then disabled too, and the helm says why.
+- **The log** says who drove it, before any haul of that order. Its count of nails drawn doesn't go down.
+- **Saves.** A race that was saved before there were spare nails replays as it did, with the spares in hand. A saved order that drives a nail which the rules don't allow is dropped whole, like any other that's refused.
+
 ## An open question
 
-The ticket has the Salvage switch on "whenever the dialog opens", and also has Race again keep the race's setting. But Race again opens that same dialog. For now, the switch starts on after New race, and at the finished race's setting after Race again. Should Race again skip the dialog instead?
+What should the spare nail do for a ship whose last nail took a plank with it? The ticket has the nail join "the same two timbers", and doesn't list this among the times that the switch is disabled. But one of those timbers has gone, and a ship must always have just the planks that her nails chain to her keel. For now she can't drive it, and her fleet keeps its spare. It could instead put back the latest of her nails whose timbers are both aboard, or bring the planks back empty.
 
 ## What was decided where the brief is silent
 
@@ -36,6 +45,7 @@ The ticket has the Salvage switch on "whenever the dialog opens", and also has R
 - If an order leaves a ship in time, but unable to land on her next move, the helm counts the spots where she could end the next round and, at her best heading, still be in time. It counts as on an empty sea, with her own spot if holding it would serve. If there are three or fewer, it names them. That never stops an order.
 - The deckhand never gives a ship with crates an order that the helm would call too slow, if she has an allowed order that lands her or keeps her in time. Crates that the order would haul count as hers. The navigator, the admiral and Hint may give up a cargo, to block or to make room.
 - While an order is a draft, the chart shows the heap as she'd leave it. "She has no spare plank for the crates here." is said at any heap, even a heap of one.
+- Race again opens the New race dialog, with the Salvage switch at the finished race's setting. The owner has decided that this is right.
 - A crate counts in the account each time that it's hauled or lost. Crates that are still adrift when the race ends stay on the chart.
 - The mountain draws exactly one nail from a ship. A nail between two planks that fall sinks with them, and isn't counted as drawn.
 - Nearness is measured to the mountain's middle on the chart. That's far outside the helm's picture, which only points to it with arrows.
