@@ -27,6 +27,7 @@ view Page() {
       game={draft.preview}
       selected={draft.ship_id}
       is_pulling={race.game.is_pull_due()}
+      is_over={race.game.is_over()}
       nails_drawn={race.strikes.size}
     >
       <g><Targets/></g>

@@ -9,12 +9,13 @@ import ./scenery { Sea, Town }
 import ./sea { Spot, all_spots }
 import ./ship { Ship }
 
-// `game` may include an order that's only a draft, so it can't say whether the mountain is pulling.
-// `children` are drawn over the sea, in the chart's own units.
+// `game` may include an order that's only a draft, so it can't say whether the mountain is pulling,
+// or whether the race is over. `children` are drawn over the sea, in the chart's own units.
 pub view Chart(
   game: Game,
   selected: ShipId?,
   is_pulling: Bool,
+  is_over: Bool,
   nails_drawn: Int,
   children: view(),
 ) {
@@ -30,13 +31,15 @@ pub view Chart(
     <Mountain nails={nails_drawn}/>
     <Town/>
     <DriftArrow/>
-    for spot in heaped key (spot.ray, spot.lane) { <Wake spot={spot} crates={game.heap(spot)}/> }
+    for spot in heaped key (spot.ray, spot.lane) {
+      <Wake spot={spot} crates={game.heap(spot)} will_drift={not is_over}/>
+    }
     for id, ship in game.ships key id {
       <Vessel ship={ship} threat={game.forecast(id)} is_selected={selected == id}/>
     }
     children()
     for spot in heaped key (spot.ray, spot.lane) {
-      <HeapCount spot={spot} crates={game.heap(spot)}/>
+      <HeapCount spot={spot} crates={game.heap(spot)} will_drift={not is_over}/>
     }
   </svg>
 }

@@ -5,18 +5,22 @@ import ./sea { Spot }
 import ./words { heap_label }
 
 // This is drawn under the ships.
-pub view Wake(spot: Spot, crates: Int) {
+pub view Wake(spot: Spot, crates: Int, will_drift: Bool) {
   <g class="wake" aria-hidden="true">
-    if drifted(spot) is some(next) {
-      <path class="current" d={drift_path(spot, next)} marker-end="url(#drift-arrow)"/>
-      <circle class="next" r="74" transform={moved_to(plot_spot(next))}/>
-    } else {
-      (from, to) = (plot_spot(spot), swept_to(spot))
-      <line class="current swept" x1={from.x()} y1={from.y()} x2={to.x()} y2={to.y()}/>
-      <path class="cross" d="M-24 -24L24 24M24 -24L-24 24" transform={moved_to(to)}/>
-    }
+    if will_drift { <Current spot={spot}/> }
     <g transform={moved_to(plot_spot(spot))}><Pile crates={crates}/></g>
   </g>
+}
+
+view Current(spot: Spot) {
+  if drifted(spot) is some(next) {
+    <path class="current" d={drift_path(spot, next)} marker-end="url(#drift-arrow)"/>
+    <circle class="next" r="74" transform={moved_to(plot_spot(next))}/>
+  } else {
+    (from, to) = (plot_spot(spot), swept_to(spot))
+    <line class="current swept" x1={from.x()} y1={from.y()} x2={to.x()} y2={to.y()}/>
+    <path class="cross" d="M-24 -24L24 24M24 -24L-24 24" transform={moved_to(to)}/>
+  }
 }
 
 pub view DriftArrow() {
@@ -44,11 +48,11 @@ pub view Pile(crates: Int) {
 }
 
 // This is drawn over the ships and the rings, and to one side, so that neither hides the other.
-pub view HeapCount(spot: Spot, crates: Int) {
+pub view HeapCount(spot: Spot, crates: Int, will_drift: Bool) {
   <g
     class="heap"
     role="img"
-    aria-label={heap_label(spot, crates)}
+    aria-label={heap_label(spot, crates, will_drift)}
     transform={moved_to(plot_count(spot))}
   >
     <Tally crates={crates}/>

@@ -41,3 +41,35 @@ test "on a phone, the count of a heap that's under a ship can be read, beside he
   tab.click("Take the helm of Roc")
   expect text_of(tab, ".helm h2") == "Roc baghlah, 4 crates"
 }
+
+// It's round 7. Whale has yet to land, and is the last ship at sea.
+fn last_ship_out() -> Logbook {
+  after_orders(
+    three_heaps(),
+    "Roc 10 inner, Minnow 9 middle, Hoopoe 9 inner, Dolphin 8 middle, Falcon 8 inner, "
+      + "Whale 7 inner, Minnow 12 middle, Roc 14 inner, Dolphin 11 middle, Hoopoe 13 inner, "
+      + "Whale 11 inner, Falcon 12 inner, Roc 18 inner, Minnow 15 middle, Hoopoe 17 inner, "
+      + "Dolphin 14 middle, Falcon 15 inner, Whale 14 inner, Minnow harbor, Roc harbor, "
+      + "Dolphin 17 middle, Hoopoe harbor, Whale 15 middle, Falcon harbor, Dolphin harbor",
+  )
+}
+
+test "a heap shows its fate until the race is over, and not just until the last order is drafted" {
+  tab = resume(last_ship_out())
+  tab.click("Land at the harbor")
+  expect tab.count(css(".wake .cross")) == 1
+  expect tab.is_visible(role(:img, "1 crate adrift at ray 18 outer, to be swept away next"))
+
+  tab.click("Give the order")
+  expect tab.count(css(".wake .current, .wake .cross")) == 0 and tab.count(css(".wake .cargo")) == 1
+  expect tab.is_visible(role(:img, "1 crate adrift at ray 18 outer"))
+}
+
+test "no heap has an arrow once the harbor has closed" {
+  (rounds, has_arrows) = each((4, true), (5, false))
+  tab = resume(holding_for(three_heaps(), rounds))
+  expect tab.count(css(".heap")) > 0
+  expect [".wake .current", ".wake .next", ".heap[aria-label*=next]"].all(
+    it => (tab.count(css(it)) > 0) == has_arrows
+  )
+}

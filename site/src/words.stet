@@ -43,14 +43,16 @@ pub fn haul_offer(game: Game, id: ShipId, goal: Goal) -> Text? {
   "She hauls {share}{crates(heap)} aboard."
 }
 
-pub fn heap_label(spot: Spot, count: Int) -> Text {
+pub fn heap_label(spot: Spot, count: Int, will_drift: Bool) -> Text {
+  heap = "{crates(count)} adrift at {place(spot)}"
+  if not will_drift { return heap }
   fate = if drifted(spot) is some(next) {
     "drifting next to {place(next)}"
   } else {
     "to be swept away next"
   }
 
-  "{crates(count)} adrift at {place(spot)}, {fate}"
+  "{heap}, {fate}"
 }
 
 fn place(spot: Spot) -> Text { "ray {spot.ray} {spot.lane.name}" }
