@@ -15,7 +15,9 @@ pub const ship_count = 6
 
 pub type ShipId = Int where 0 <= it < ship_count
 
-pub data Order { ship: ShipId, goal: Goal, heading: Heading }
+// An order that was saved before there were spare nails doesn't mention them, so `drives_spare` has
+// to default to false.
+pub data Order { ship: ShipId, goal: Goal, heading: Heading, drives_spare: Bool = false }
 pub Order is Json
 
 pub type Game {
@@ -28,6 +30,8 @@ pub type Game {
   adrift: List<Spot> = [],
   // How many crates have been swept away, or have sunk in a race without salvage.
   pub readonly gone: Int = 0,
+  // The sides that have a spare nail in hand.
+  spare_nails: List<Side> = [:saffron],
 }
   claim @ships.size == ship_count
   // The logbook and the page take it that a ship's number gives her side.
@@ -59,7 +63,8 @@ pub type Game {
     build(ship.design).crates() + ship.hauled - ship.lost == ship.hull.crates()
   }
 
-pub fn Game.new(has_salvage: Bool = false) -> Game {
+// Saffron is always a person's fleet. Pearl is too if there's a friend, and else the computer's.
+pub fn Game.new(has_salvage: Bool = false, has_friend: Bool = false) -> Game {
   claim result.has_salvage == has_salvage and result.adrift.is_empty() and result.gone == 0
   claim result.round == 1 and result.turn() == :saffron
   claim every side: Side { result.landed(side) == 0 }
@@ -75,8 +80,11 @@ pub fn Game.new(has_salvage: Bool = false) -> Game {
       launch(:pearl, :sambuk), launch(:pearl, :dhow), launch(:pearl, :baghlah),
     ],
     has_salvage,
+    spare_nails: if has_friend { [:saffron, :pearl] } else { [:saffron] },
   }
 }
+
+pub fn Game.has_spare_nail(self, side: Side) -> Bool { @spare_nails.has(side) }
 
 // How many crates are adrift at a spot.
 pub fn Game.heap(self, spot: Spot) -> Int { @adrift.count(it => it == spot) }
@@ -178,6 +186,11 @@ pub fn Game.haul(self, id: ShipId, goal: Goal) -> Int {
   if @ships[id].has_sailed { 0 } else { min(@heap(spot), spare_planks(@ships[id].hull)) }
 }
 
+// Whether a ship could drive her side's spare nail, if she were ordered to this goal.
+pub fn Game.may_drive_spare(self, id: ShipId, goal: Goal) -> Bool {
+  goal is :spot(_) and @has_spare_nail(@ships[id].side) and @ships[id].can_be_mended()
+}
+
 // Returns false, and changes nothing, if the order isn't allowed.
 pub fn Game.give(edit self, order: Order) -> Bool {
   claim result == (old self).allows(order.ship, order.goal)
@@ -234,10 +247,13 @@ pub fn Game.give(edit self, order: Order) -> Bool {
   }
 
   if not @allows(order.ship, order.goal) { return false }
-  crates = @haul(order.ship, order.goal)
+  if order.drives_spare and not @may_drive_spare(order.ship, order.goal) { return false }
+  (side, crates) = (@ships[order.ship].side, @haul(order.ship, order.goal))
+  ship = if order.drives_spare { @ships[order.ship].mended() } else { @ships[order.ship] }
+  if order.drives_spare { @spare_nails.retain(it => it != side) }
   if order.goal is :spot(spot) { @adrift = left_adrift(@adrift, spot, crates) }
-  @ships[order.ship] = @ships[order.ship].laden_from(crates).sailed_to(order.goal, order.heading)
-  @next = @ships[order.ship].side.other()
+  @ships[order.ship] = ship.laden_from(crates).sailed_to(order.goal, order.heading)
+  @next = side.other()
   true
 }
 
@@ -454,6 +470,7 @@ fn Game.after_pull(self, id: ShipId) -> Ship {
   var ship = Ship { ..@ships[id], has_sailed: false }
   if @forecast(id) is some(loss) {
     ship.lost += loss.crates()
+    ship.last_drawn = loss.nail
     ship.hull = loss.left
   }
 

@@ -1,5 +1,5 @@
 // A hull is a keel, with planks nailed to it and to each other. This is how it comes apart.
-import ./chain { Nail, Point, Timber, held_timbers, is_chained }
+import ./chain { Nail, Point, Timber, held_timbers, is_chained, keel }
 
 // A strake is a row of planks from stern to bow. Port is the negative side.
 pub table Strake  | side: Int | is_outer: Bool | turn_to_fill: Int {
@@ -21,6 +21,10 @@ pub data Loss { nail: Nail, fallen: List<Plank>, left: Hull }
 pub fn crates_on(planks: [Plank]) -> Int { planks.sum(plank => Int(plank.crates)) }
 
 pub fn Hull.crates(self) -> Int { crates_on(@planks) }
+
+pub fn Hull.has_timber(self, timber: Timber) -> Bool {
+  timber == keel or @planks.any(plank => plank.id == timber)
+}
 
 pub fn Loss.crates(self) -> Int { crates_on(@fallen) }
 

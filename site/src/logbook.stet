@@ -44,7 +44,8 @@ pub fn Logbook.undo(edit self) {
 }
 
 pub fn Logbook.replay(self) -> Replay {
-  var replay = Replay { game: Game(has_salvage: @has_salvage), entries: [] }
+  start = Game(has_salvage: @has_salvage, has_friend: @is_person(:pearl))
+  var replay = Replay { game: start, entries: [] }
   for move in @moves { _ = replay.play(move) }
   replay
 }

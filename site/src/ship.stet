@@ -1,4 +1,5 @@
 // One ship: whose it is, where it lies and where it could sail.
+import ./chain { Nail }
 import ./hull { Hull, Loss }
 import ./sea { Goal, Heading, Lane, Spot, can_shift, finish, mountain_from, reach }
 import ./shipyard { Design, build }
@@ -26,6 +27,8 @@ pub data Ship {
   // The crates that she has hauled aboard in this race, and those that she has lost overboard.
   hauled: Int = 0,
   lost: Int = 0,
+  // The last nail that the mountain drew from her, unless it has been put back.
+  last_drawn: Nail? = none,
 }
 
 pub fn launch(side: Side, design: Design) -> Ship {
@@ -106,6 +109,19 @@ pub fn Ship.laden_from(self, heap: Int) -> Ship {
 
   laden = stowed(@hull, heap)
   Ship { ..self, hauled: @hauled + laden.crates() - @hull.crates(), hull: laden }
+}
+
+// A nail has to join the same two timbers again, so it can't go back if one of them fell with it.
+pub fn Ship.can_be_mended(self) -> Bool {
+  @last_drawn is some(nail) and @hull.has_timber(nail.from) and @hull.has_timber(nail.to)
+}
+
+// The ship with her last nail put back.
+pub fn Ship.mended(self) -> Ship {
+  require @can_be_mended()
+
+  nail = @last_drawn else panic("she has lost no nail")
+  Ship { ..self, hull: Hull { ..@hull, nails: @hull.nails + [nail] }, last_drawn: none }
 }
 
 // What the mountain would take, if the ship were first on its ray in this lane.
