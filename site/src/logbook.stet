@@ -19,6 +19,7 @@ pub data Strike { round: Int, ship: Ship, loss: Loss }
 // A line of the log.
 pub type Entry =
   | strike(Strike)
+  | spare(round: Int, ship: Ship)
   | haul(round: Int, ship: Text, crates: Int)
   | sweep(round: Int, crates: Int)
 
@@ -74,6 +75,7 @@ fn Replay.play(edit self, move: Move) -> Bool {
 fn Replay.give(edit self, order: Order) -> Bool {
   crates = @game.haul(order.ship, order.goal)
   if not @game.give(order) { return false }
+  if order.drives_spare { @entries.push(:spare(@game.round, @game.ships[order.ship])) }
   if crates > 0 {
     @entries.push(:haul(@game.round, @game.ships[order.ship].name(), crates))
   }

@@ -1,11 +1,12 @@
 import json
 import test_tabs { BrowserTab, open_tab }
 import ./account { account_of }
-import ./game { heaps, spot }
+import ./game { ShipId, heaps, spot }
 import ./opponent { choose_order }
-import ./sea { Heading, all_spots }
-import ./steps { after_orders, holding_for, three_heaps }
+import ./sea { Goal, Heading, all_spots }
+import ./steps { after_orders, holding_for, three_heaps, three_nails_drawn }
 import ./stowage { filled }
+import ./words { log_line }
 
 // A step is an order that's allowed, a pull whether it's due or not, or any order at all.
 type Step = sail(u8) | pull | forge(Order)
@@ -192,4 +193,64 @@ test "each side's account agrees with the log, and every crate that fell is acco
 
   swept = replay.entries.sum(it => if it is :sweep(_, crates) { crates } else { 0 })
   expect unaccounted == swept + all_spots.sum(it => replay.game.heap(it))
+}
+
+fn nails(book: Logbook) -> List<Int> { book.replay().game.ships.map(it => Int(it.hull.nails.size)) }
+
+fn spares(book: Logbook) -> List<Side> {
+  Side.all.filter(side => book.replay().game.has_spare_nail(side))
+}
+
+test "the spare nail saves Roc's crates, and the mountain draws it again" {
+  book = after_orders(
+    three_nails_drawn(),
+    "Minnow 6 middle, Roc 6 inner spare, Dolphin 5 inner, Hoopoe 5 middle, Whale 4 middle, Falcon 4 inner",
+  )
+  replay = book.replay()
+  expect nails(book)[2] == 13 and replay.game.ships[2].hull.crates() == 7
+  expect heaps(replay.game) == "2 at 7 middle, 2 at 8 middle" and replay.strikes().size == 6
+  expect spares(book) == [:pearl] and read_logbook(json.encode(book)) == book
+}
+
+test "a sheltered ship keeps the nail that she has put back, with salvage or without" {
+  book = after_orders(
+    Logbook { ..three_nails_drawn(), has_salvage: each(true, false) },
+    "Minnow 6 inner, Roc 5 inner, Dolphin 5 middle spare, Hoopoe 4 middle, Whale 3 inner, Falcon 4 inner",
+  )
+  expect book.replay().game.round == 3 and nails(book)[4] == 11 and spares(book) == [:saffron]
+}
+
+test "the spare nail is logged before the same order's haul" {
+  // Dolphin's two crates drift to ray 8, and Roc, who is sheltered, keeps her planks.
+  book = after_orders(
+    three_nails_drawn(),
+    "Dolphin 5 inner, Roc 5 middle, Minnow 3 middle, Hoopoe 2 middle, Whale 1 middle, "
+      + "Falcon 1 inner, Roc 8 middle spare",
+  )
+  expect book.replay().entries.map(log_line).reversed()[..2]
+    == ["Round 3: Roc hauled 2 crates aboard.", "Round 3: Roc drove the spare nail."]
+}
+
+// The saved text of a race, with an order added by hand that drives the spare nail.
+fn edited(book: Logbook, ship: ShipId, goal: Goal) -> Text {
+  order = Order { ship, goal, heading: :ahead, drives_spare: true }
+  json.encode(Logbook { ..book, moves: book.moves + [Move.order(order)] })
+}
+
+test "a save that has Pearl drive a spare nail puts it back only if she's a friend" {
+  book = three_nails_drawn(rival: each(none, some(Rank.deckhand), :navigator, :admiral))
+  read = read_logbook(edited(book, 4, spot(5, :inner))) else panic("it can't be read")
+  expect if book.rival is none { nails(read)[4] == 11 } else { read == book }
+  expect spares(read) == [:saffron]
+}
+
+test "a save that has a side drive a second spare nail puts none back" {
+  book = after_orders(three_nails_drawn(), "Minnow 6 middle, Roc 6 inner spare, Dolphin 5 inner")
+  expect book.replay().game.allows(1, spot(4, :inner))
+  expect read_logbook(edited(book, 1, spot(4, :inner))) == book
+}
+
+test "a race that was saved before there were spare nails has them in hand" {
+  expect spares(saved_race()) == [:saffron]
+  expect spares(Logbook { ..saved_race(), rival: none }) == [:saffron, :pearl]
 }

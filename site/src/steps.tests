@@ -3,6 +3,7 @@ import json
 import test_tabs { BrowserTab, css, open_tab, wait }
 import ./game { Order, ShipId, spot }
 import ./logbook { Logbook }
+import ./opponent { Rank }
 import ./sea { Goal, Heading, Lane, Ray }
 
 pub fn card(name: Str) -> Text { css("li[data-ship={name}] button") }
@@ -52,12 +53,14 @@ pub fn roc_after(course: [Goal], heading: Heading = :ahead) -> Logbook {
 
 pub fn inner_lane(rays: [Ray]) -> List<Goal> { rays.map(ray => spot(ray, :inner)) }
 
-// Gives orders such as "Roc 3 inner, Minnow 3 middle half_in", with a pull whenever one is due.
+// Gives orders such as "Roc 3 inner, Minnow 3 middle half_in", with a pull whenever one is due. One
+// that ends in "spare" drives the spare nail.
 pub fn after_orders(take book: Logbook, orders: Str) -> Logbook {
   for text in orders.split(',') {
     order = read_order(book, text) else panic("that's no order")
-    if not book.replay().game.allows(order.ship, order.goal) { panic("the order was refused") }
+    count = book.moves.size
     book.record(:order(order))
+    if book.moves.size == count { panic("the order was refused") }
     book.record(:pull)
   }
 
@@ -65,7 +68,7 @@ pub fn after_orders(take book: Logbook, orders: Str) -> Logbook {
 }
 
 fn read_order(book: Logbook, text: Str) -> Order? {
-  parts = text.words().list()
+  parts = text.words().list().filter(word => word != "spare")
   id = try book.replay().game.ships.find_where(it => it.name() == parts[0])
   goal = if parts[1] == "harbor" {
     Goal.harbor
@@ -73,15 +76,23 @@ fn read_order(book: Logbook, text: Str) -> Order? {
     spot(Ray(try parts[1].to_int()), try Lane.from_name(parts[2]))
   }
 
-  Order { ship: ShipId(id), goal, heading: try Heading.from_name(parts.get(3) else "ahead") }
+  heading = try Heading.from_name(parts.get(3) else "ahead")
+  Order { ship: ShipId(id), goal, heading, drives_spare: text.ends_with(" spare") }
+}
+
+// It's round 2. Roc, Falcon and Dolphin have each lost a nail, and no plank.
+pub fn three_nails_drawn(rival: Rank? = none) -> Logbook {
+  after_orders(
+    Logbook { rival, has_salvage: true },
+    "Roc 3 inner, Minnow 3 middle, Hoopoe 2 middle, Dolphin 2 inner, Falcon 1 inner, Whale 1 middle",
+  )
 }
 
 // It's round 3, and the middle lane has heaps of 2, 2 and 3 at rays 7, 8 and 9.
 pub fn three_heaps() -> Logbook {
   after_orders(
-    Logbook { rival: none, has_salvage: true },
-    "Roc 3 inner, Minnow 3 middle, Hoopoe 2 middle, Dolphin 2 inner, Falcon 1 inner, Whale 1 middle, "
-      + "Minnow 6 middle, Roc 6 inner, Dolphin 5 inner, Hoopoe 5 middle, Whale 4 middle, Falcon 4 inner",
+    three_nails_drawn(),
+    "Minnow 6 middle, Roc 6 inner, Dolphin 5 inner, Hoopoe 5 middle, Whale 4 middle, Falcon 4 inner",
   )
 }
 
