@@ -5,7 +5,13 @@ import ./race
 import ./sea { Goal, Heading }
 
 // A draft only counts in the position that it was begun in, so it can never outlive its turn.
-data Draft { position: Game, ship: ShipId, goal: Goal? = none, heading: Heading = :ahead }
+data Draft {
+  position: Game,
+  ship: ShipId,
+  goal: Goal? = none,
+  heading: Heading = :ahead,
+  drives_spare: Bool = false,
+}
 
 var latest: Draft? = none
 
@@ -15,6 +21,11 @@ live current = if @latest?.position == race.game and race.awaits_person { @lates
 pub live ship_id = @current?.ship
 pub live goal: Goal? = @current?.goal
 pub live heading = @current?.heading else Heading.ahead
+pub live drives_spare = @current?.drives_spare else false
+
+pub live may_drive_spare =
+  @ship_id is some(id) and @goal is some(picked) and race.game.may_drive_spare(id, picked)
+
 pub live goals: List<Goal> = if @ship_id is some(id) { race.game.goals(id) } else { [] }
 
 // The race as it would stand if the order were given.
@@ -33,7 +44,7 @@ fn fresh() -> Draft? {
 }
 
 fn order() -> Order? {
-  Order { ship: try @ship_id, goal: try @goal, heading: @heading }
+  Order { ship: try @ship_id, goal: try @goal, heading: @heading, drives_spare: @drives_spare }
 }
 
 fn with_order(take position: Game, given: Order?) -> Game {
@@ -45,10 +56,17 @@ pub fn pick_ship(id: ShipId) {
   if @ship_id != id and race.game.may_sail(id) { @latest = Draft { position: race.game, ship: id } }
 }
 
-pub fn pick_goal(picked: Goal) { @latest = Draft { ..(@current else return), goal: picked } }
+pub fn pick_goal(picked: Goal) {
+  keeps_spare_on = @drives_spare and picked != :harbor
+  @latest = Draft { ..(@current else return), goal: picked, drives_spare: keeps_spare_on }
+}
 
 pub fn pick_heading(picked: Heading) {
   @latest = Draft { ..(@current else return), heading: picked }
+}
+
+pub fn switch_spare(is_on: Bool) {
+  @latest = Draft { ..(@current else return), drives_spare: is_on and @may_drive_spare }
 }
 
 pub fn step_ship() {

@@ -3,6 +3,7 @@
 header { display: flex; justify-content: space-between; align-items: baseline; gap: 0.5rem }
 h2 { margin: 0; font: bold 1.15rem var(--font-heading); color: var(--timber) }
 h2 small { font: 0.8rem var(--font-sans); color: var(--faint) }
+.spare { margin: 0; font-size: 0.76rem; color: var(--calm) }
 .score { margin: 0; font-size: 0.8rem; color: var(--faint) }
 .score b { font: bold 1.25rem var(--font-heading); color: var(--timber) }
 
@@ -14,3 +15,9 @@ li button:enabled:hover, li button[aria-pressed="true"] { background: #22395e }
 li svg { width: 100%; height: clamp(3rem, 12vh - 2.7rem, 5.5rem) }
 li small { font-size: 0.76rem; color: var(--faint) }
 li.at-risk small { color: var(--peril) }
+
+/* A phone hasn't room for the spare nail between the name and the score. */
+@media (max-width: 30rem) {
+  header:has(.spare) { flex-wrap: wrap; row-gap: 0 }
+  .spare { order: 1; width: 100% }
+}

@@ -14,6 +14,7 @@ pub view Fleet(game: Game, side: Side, captain: Str) {
   >
     <header>
       <h2>{side.label} " " <small>{captain}</small></h2>
+      if game.has_spare_nail(side) { <p class="spare">"Spare nail in hand"</p> }
       <p class="score"><b>{game.landed(side)}</b> " landed · {game.at_stake(side)} to come"</p>
     </header>
     <ul>
@@ -25,7 +26,8 @@ pub view Fleet(game: Game, side: Side, captain: Str) {
 }
 
 view ShipCard(game: Game, id: ShipId) {
-  ship = game.ships[id]
+  is_being_mended = draft.ship_id == id and draft.drives_spare
+  ship = if is_being_mended { game.ships[id].mended() } else { game.ships[id] }
   threat = game.forecast(id)
   nails = ship.hull.nails.size.with_noun("nail", "nails")
 

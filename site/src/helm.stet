@@ -45,6 +45,7 @@ pub view Helm(id: ShipId) {
         <p class="blockade">{warning}</p>
       }
     </div>
+    <SpareSwitch id={id}/>
     <div class="headings" role="group" aria-label="Heading">
       for heading in Heading.all { <HeadingButton ship={Ship { ..ship, heading }}/> }
     </div>
@@ -52,6 +53,33 @@ pub view Helm(id: ShipId) {
       "Give the order"
     </button>
   </section>
+}
+
+view SpareSwitch(id: ShipId) {
+  ship = race.game.ships[id]
+  has_lost_timber = draft.ship_id == id
+    and race.game.has_spare_nail(ship.side)
+    and ship.last_drawn is not none
+    and not ship.can_be_mended()
+
+  <div class="spare-switch">
+    <label>
+      <input
+        type="checkbox"
+        role="switch"
+        aria-describedby="spare-hint"
+        disabled={not draft.may_drive_spare}
+        checked={draft.drives_spare}
+        on.change={draft.switch_spare(checked)}
+      />
+      "Drive the spare nail"
+    </label>
+    <small id="spare-hint">
+      if has_lost_timber {
+        "The last nail drawn took a plank with it, so it can't go back."
+      }
+    </small>
+  </div>
 }
 
 // The ship as the mountain sees it. The mountain is far above, where the arrows would meet.
