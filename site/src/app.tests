@@ -57,6 +57,16 @@ test "the rules teach salvage, with a picture whose heap is the crates that fall
   expect text_of(tab, ".fine-print li").contains("Hauled crates fill the starboard inner planks")
 }
 
+test "the rules teach the spare nail, with a picture in which it saves two crates" {
+  tab = open_tab("/")
+  tab.click("Rules")
+  expect [".before .nail", ".after .nail", ".before .doomed .crate", ".after .doomed .crate"].map(
+    it => tab.count(css(".spare-nail {it}"))
+  ) == [10, 11, 2, 0]
+  expect text_of(tab, ".spare-nail figcaption")
+    .contains("put back the last nail that the mountain drew")
+}
+
 test "the page fits a phone, and a spot on the chart can be pressed" {
   set_time_limit(120s)
   tab = open_tab("/")

@@ -8,12 +8,13 @@ figcaption { margin-top: 0.4rem; font-size: 0.88rem; color: var(--ink) }
 figcaption b { color: var(--gold) }
 .pull { stroke: #ffd0b8; stroke-width: 3; stroke-dasharray: 7 8 }
 
-.salvage { grid-column: 1 / -1; display: grid; grid-template-columns: repeat(auto-fit, minmax(13rem, 1fr)); align-items: center; gap: 0 1rem }
-.salvage p { margin: 0 0 0.4rem }
+.wide { grid-column: 1 / -1; display: grid; grid-template-columns: repeat(auto-fit, minmax(13rem, 1fr)); align-items: center; gap: 0 1rem }
+.wide p { margin: 0 0 0.4rem }
 .ray, .current, .course { fill: none; stroke-width: 8; stroke-linecap: round }
 .ray { stroke: var(--gold); stroke-width: 4; stroke-dasharray: 3 15 }
 .current { stroke: var(--drift); stroke-dasharray: 20 24 }
 .course { stroke: var(--ink) }
+.spare-nail .course { stroke-width: 5 }
 .arrow { fill: var(--drift) }
 
 .fine-print { display: flex; flex-wrap: wrap; gap: 1rem 2rem; margin-top: 1rem; padding-top: 1rem; border-top: 1px solid var(--rule); font-size: 0.88rem }

@@ -51,13 +51,14 @@ view Lessons() {
       <Exposed ship={Ship { ..falcon, hull: falcon.loss_in(:inner).left }}/>
     </Lesson>
     <SalvageLesson spilling={Ship { ..falcon, hull: falcon.loss_in(:inner).left }}/>
+    <SpareNailLesson whole={falcon}/>
   </div>
 }
 
 view SalvageLesson(spilling: Ship) {
   crates = spilling.loss_in(:inner).crates()
 
-  <figure class="salvage">
+  <figure class="wide salvage">
     <svg viewBox="-140 -115 1040 500" aria-hidden="true">
       for ray in 1..=rays_adrift { <path class="ray" d="M{ray * 250} -115V385"/> }
       <Exposed ship={spilling}/>
@@ -77,6 +78,28 @@ view SalvageLesson(spilling: Ship) {
       <p>
         "End an order at a heap, or hold your spot there, to haul one crate onto each spare plank. "
         "It's then cargo like any other, and falls if its plank does."
+      </p>
+    </figcaption>
+  </figure>
+}
+
+// Once her one lost nail is back, she's whole again.
+view SpareNailLesson(whole: Ship) {
+  <figure class="wide spare-nail">
+    <svg viewBox="-140 -115 640 230" aria-hidden="true">
+      <g class="before"><Exposed ship={Ship { ..whole, hull: whole.loss_in(:inner).left }}/></g>
+      <path class="course" d="M140 0H225M205 -16L225 0L205 16"/>
+      <g class="after" transform="translate(360 0)"><Exposed ship={whole}/></g>
+    </svg>
+    <figcaption>
+      <p>
+        <b>"The spare nail. "</b>
+        "Each person's fleet has one a race, and the computer has none. "
+        "Pick a ring at sea and switch on Drive the spare nail, to put back the last nail that the mountain drew from her."
+      </p>
+      <p>
+        "It costs no speed, and can be drawn again like any other. "
+        "It can't go back if a plank fell with it."
       </p>
     </figcaption>
   </figure>
