@@ -79,6 +79,34 @@ pub proof fn chains_cross_nails(nails: [Nail]) {
   prove leads_to(nails, Chain { timbers: [keel] }, keel)
 }
 
+// A new nail between two timbers that are held already holds nothing more.
+pub proof fn brace_holds_nothing(nails: [Nail], brace: Nail, end: Timber) {
+  require is_chained(nails, brace.from) and is_chained(nails, brace.to)
+  claim is_chained(nails + [brace], end) == is_chained(nails, end)
+
+  chains_cross_nails(nails)
+  wreckage_holds_nothing(nails, nails + [brace], end)
+  prove every chain: Chain {
+    if leads_to(nails + [brace], chain, end) { is_chained(nails, end) }
+  } by {
+    chain_stays_held(nails, nails + [brace], chain, end)
+  }
+}
+
+// If no nail leads out of the timbers that are held, no chain does.
+proof fn chain_stays_held(nails: [Nail], more: [Nail], chain: Chain, end: Timber) {
+  require every nail in more { is_chained(nails, nail.from) == is_chained(nails, nail.to) }
+  require leads_to(more, chain, end)
+  claim is_chained(nails, end)
+  decreases chain.timbers.size
+
+  chains_cross_nails(nails)
+  last = chain.timbers.size - 1
+  if last > 0 {
+    chain_stays_held(nails, more, Chain { timbers: chain.timbers[..last] }, chain.timbers[last - 1])
+  }
+}
+
 // A chain never uses a nail that's only in fallen planks.
 pub proof fn wreckage_holds_nothing(nails: [Nail], kept: [Nail], end: Timber) {
   require every nail in nails {

@@ -1,5 +1,6 @@
 // The race: whose turn it is, which orders are allowed, and what the mountain does after a round.
 import json { Json }
+import ./chain
 import ./drift { carried_on, drifted, left_adrift }
 import ./hull { Loss }
 import ./sea { Goal, Heading, Spot, all_goals, orders_to_harbor }
@@ -49,6 +50,10 @@ pub type Game {
   }
   // Of the planks that a ship was built with, she has just those that are chained to her keel.
   claim every ship in @ships { is_remnant(ship.hull, ship.design) }
+  // A spare nail can only go where she was built with one.
+  claim every ship in @ships {
+    if ship.last_drawn is some(nail) { build(ship.design).nails.has(nail) }
+  }
   // A ship in port hasn't turned, so there are more spots within her reach than ships to take them.
   claim every ship in @ships {
     if ship.place == :in_port { ship.heading == :ahead }
@@ -68,6 +73,8 @@ pub fn Game.new(has_salvage: Bool = false, has_friend: Bool = false) -> Game {
   claim result.has_salvage == has_salvage and result.adrift.is_empty() and result.gone == 0
   claim result.round == 1 and result.turn() == :saffron
   claim every side: Side { result.landed(side) == 0 }
+  claim result.has_spare_nail(:saffron) and result.has_spare_nail(:pearl) == has_friend
+  claim every ship in result.ships { ship.last_drawn is none }
 
   // Neither side starts ahead: each ship is whole and in port.
   claim every ship in result.ships {
@@ -188,12 +195,22 @@ pub fn Game.haul(self, id: ShipId, goal: Goal) -> Int {
 
 // Whether a ship could drive her side's spare nail, if she were ordered to this goal.
 pub fn Game.may_drive_spare(self, id: ShipId, goal: Goal) -> Bool {
+  spec timbers = [chain.keel] + @ships[id].hull.planks.map(plank => plank.id)
+  claim result
+    == (goal != :harbor
+      and @has_spare_nail(@ships[id].side)
+      and @ships[id].last_drawn is some(nail)
+      and timbers.has(nail.from)
+      and timbers.has(nail.to))
+
   goal is :spot(_) and @has_spare_nail(@ships[id].side) and @ships[id].can_be_mended()
 }
 
 // Returns false, and changes nothing, if the order isn't allowed.
 pub fn Game.give(edit self, order: Order) -> Bool {
-  claim result == (old self).allows(order.ship, order.goal)
+  claim result
+    == ((old self).allows(order.ship, order.goal)
+      and (not order.drives_spare or (old self).may_drive_spare(order.ship, order.goal)))
   claim if not result { identical(self, old self) }
   claim @round == old @round
 
@@ -205,10 +222,11 @@ pub fn Game.give(edit self, order: Order) -> Bool {
   // She goes where she was sent, and lies as she was told to.
   spec sent = (old @ships)[order.ship]
   spec taken = (old self).haul(order.ship, order.goal)
+  spec readied = if result and order.drives_spare { sent.mended() } else { sent }
   claim if result {
     match order.goal {
       :spot(spot) => @ships[order.ship] == Ship {
-        ..sent.laden_from(taken),
+        ..readied.laden_from(taken),
         place: :at_sea(spot),
         heading: order.heading,
         has_sailed: true,
@@ -231,9 +249,21 @@ pub fn Game.give(edit self, order: Order) -> Bool {
     @landed(side) == (old self).landed(side) + if has_scored { sent.hull.crates() } else { 0 }
   }
 
-  // Sailing changes her hull only by what she hauls, and changes no other ship.
-  claim if result { @ships[order.ship].hull == stowed(sent.hull, taken) }
+  // Sailing changes her hull only by the spare nail and what she hauls, and changes no other ship.
+  claim if result { @ships[order.ship].hull == stowed(readied.hull, taken) }
   claim every id, ship in old @ships { id == order.ship or @ships[id] == ship }
+
+  // No ship gains a nail unless it's paid for with her own side's spare, which is then gone.
+  claim if @ships[order.ship].hull.nails != sent.hull.nails {
+    (old self).has_spare_nail(sent.side)
+      and not @has_spare_nail(sent.side)
+      and @ships[order.ship].hull.nails.size == sent.hull.nails.size + 1
+  }
+
+  claim every side: Side {
+    is_used = result and order.drives_spare and side == sent.side
+    @has_spare_nail(side) == ((old self).has_spare_nail(side) and not is_used)
+  }
 
   // What she hauls comes from the heap where she stops, and from no other.
   claim @has_salvage == old @has_salvage and @gone == old @gone
@@ -384,6 +414,18 @@ pub fn Game.pull(edit self) -> Bool {
       @ships[id].hull == ((old self).forecast(id)?.left else ship.hull)
     }
   }
+
+  // A ship remembers the last nail that she lost, and no side gains or loses a spare.
+  claim every id, ship in old @ships {
+    @ships[id].last_drawn
+      == if result and (old self).forecast(id) is some(loss) {
+        some(loss.nail)
+      } else {
+        ship.last_drawn
+      }
+  }
+
+  claim @spare_nails == old @spare_nails
 
   // With salvage, every crate in the water drifts, whether it has just fallen or not.
   claim @has_salvage == old @has_salvage

@@ -44,7 +44,21 @@ pub fn Logbook.undo(edit self) {
   @moves.truncate(@moves.find_last_where(move => @is_by_person(move)) else return)
 }
 
+spec fn spares_driven(entries: [Entry], side: Side) -> Int {
+  entries.count(entry => entry is :spare(_, ship) and ship.side == side)
+}
+
+// A side's spare nails, whether they're in hand or have been driven.
+spec fn spares_of(replay: Replay, side: Side) -> Int {
+  spares_driven(replay.entries, side) + if replay.game.has_spare_nail(side) { 1 } else { 0 }
+}
+
 pub fn Logbook.replay(self) -> Replay {
+  // Whatever the moves are, a person's fleet has one spare nail in all, and the computer's has
+  // none.
+  claim spares_of(result, :saffron) == 1
+  claim spares_of(result, :pearl) == if @rival is none { 1 } else { 0 }
+
   start = Game(has_salvage: @has_salvage, has_friend: @is_person(:pearl))
   var replay = Replay { game: start, entries: [] }
   for move in @moves { _ = replay.play(move) }
@@ -69,6 +83,8 @@ pub fn read_logbook(text: Str) -> Logbook? {
 }
 
 fn Replay.play(edit self, move: Move) -> Bool {
+  claim every side: Side { spares_of(self, side) == spares_of(old self, side) }
+
   if move is :order(order) { @give(order) } else { @pull() }
 }
 

@@ -16,7 +16,8 @@ pub Rank is Json
 // Any plan may find its spot taken, so each ray that's left to sail counts as a little damage.
 const ray_worth = 25
 
-// An order, with the damage that its ship faces if it's left exposed and if it's sheltered.
+// An order, with the damage that its ship faces if it's left exposed and if it's sheltered. It
+// never drives a spare nail, since the computer has none, and Hint leaves a person's alone.
 data Choice {
   order: Order,
   side: Side,
@@ -27,12 +28,15 @@ data Choice {
   prize: Int = 0,
   // Another ship that lies at the goal, and so has to sail first.
   occupant: ShipId? = none,
-}
+} where not order.drives_spare
 
 // Chooses for the side whose turn it is. The seed only decides between orders that are equally
 // good.
 pub fn choose_order(game: Game, rank: Rank, seed: Int) -> Order? {
-  claim if result is some(order) { game.allows(order.ship, order.goal) }
+  claim if result is some(order) {
+    game.allows(order.ship, order.goal) and not order.drives_spare
+  }
+
   claim (result is none) == (game.turn() is none)
 
   // A deckhand only makes a laden ship too slow if every order that she's allowed would. The
@@ -197,6 +201,8 @@ fn other_ship_at(game: Game, goal: Goal, id: ShipId) -> ShipId? {
 }
 
 fn weigh(game: Game, order: Order, rank: Rank, edit lookout: Lookout) -> Choice {
+  require not order.drives_spare
+
   // She's judged as the race would load her, with each hauled crate on its plank.
   spec crates = game.haul(order.ship, order.goal)
   spec ship = game.ships[order.ship].laden_from(crates)

@@ -119,6 +119,17 @@ pub fn Ship.can_be_mended(self) -> Bool {
 // The ship with her last nail put back.
 pub fn Ship.mended(self) -> Ship {
   require @can_be_mended()
+  claim @last_drawn is some(drawn) and result.hull.nails == @hull.nails + [drawn]
+  claim result.hull.planks == @hull.planks
+  claim if is_remnant(@hull, @design)
+      and @last_drawn is some(drawn)
+      and build(@design).nails.has(drawn) {
+    is_remnant(result.hull, @design)
+  } by {
+    if @last_drawn is some(drawn) {
+      wear.mending_leaves_remnant(@hull, @design, drawn, result.hull)
+    }
+  }
 
   nail = @last_drawn else panic("she has lost no nail")
   Ship { ..self, hull: Hull { ..@hull, nails: @hull.nails + [nail] }, last_drawn: none }
@@ -130,6 +141,7 @@ pub fn Ship.loss_in(self, lane: Lane) -> Loss {
 
   // The race's claims are worded with this function, so this ties them to the hull's.
   claim result == @hull.pulled_toward(mountain_from(lane, @heading))
+  claim if is_remnant(@hull, @design) { build(@design).nails.has(result.nail) }
   claim if is_remnant(@hull, @design) { is_remnant(result.left, @design) } by {
     wear.pull_leaves_remnant(@hull, @design, mountain_from(lane, @heading))
   }

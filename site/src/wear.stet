@@ -48,6 +48,27 @@ pub proof fn pull_leaves_remnant(boat: Hull, design: Design, mountain: Point) {
   )
 }
 
+// A nail can go back between two timbers that are aboard, as it then chains no plank that has gone.
+pub proof fn mending_leaves_remnant(boat: Hull, design: Design, nail: Nail, mended: Hull) {
+  require is_remnant(boat, design) and build(design).nails.has(nail)
+  require boat.has_timber(nail.from) and boat.has_timber(nail.to)
+  require mended.planks == boat.planks and mended.nails == boat.nails + [nail]
+  claim is_remnant(mended, design)
+
+  chain.chains_cross_nails(boat.nails)
+  prove every timber: Timber {
+    is_chained(mended.nails, timber) == is_chained(boat.nails, timber)
+  } by {
+    chain.brace_holds_nothing(boat.nails, nail, timber)
+  }
+
+  filter_same(
+    build(design).planks.map(bare),
+    plank => is_chained(boat.nails, plank.id),
+    plank => is_chained(mended.nails, plank.id),
+  )
+}
+
 // So `damage.cargo_outweighs_planks` covers every pull that a race can make.
 pub proof fn few_planks_fall(boat: Hull, design: Design, mountain: Point) {
   require is_remnant(boat, design) and not boat.nails.is_empty()
