@@ -85,7 +85,6 @@ pub proof fn brace_holds_nothing(nails: [Nail], brace: Nail, end: Timber) {
   claim is_chained(nails + [brace], end) == is_chained(nails, end)
 
   chains_cross_nails(nails)
-  wreckage_holds_nothing(nails, nails + [brace], end)
   prove every chain: Chain {
     if leads_to(nails + [brace], chain, end) { is_chained(nails, end) }
   } by {
@@ -100,7 +99,6 @@ proof fn chain_stays_held(nails: [Nail], more: [Nail], chain: Chain, end: Timber
   claim is_chained(nails, end)
   decreases chain.timbers.size
 
-  chains_cross_nails(nails)
   last = chain.timbers.size - 1
   if last > 0 {
     chain_stays_held(nails, more, Chain { timbers: chain.timbers[..last] }, chain.timbers[last - 1])
