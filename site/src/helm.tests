@@ -1,11 +1,11 @@
 import test_tabs { BrowserTab, css, open_tab, role, wait }
 import ./game { spot }
-import ./logbook { Logbook }
+import ./logbook { Logbook, read_logbook }
 import ./opponent { Rank }
 import ./sea { Lane, mountain_from }
 import ./steps {
-  after_orders, card, inner_lane, race_a_friend, resume, roc_after, sail, sail_first_round, text_of,
-  three_heaps, three_nails_drawn, turn,
+  after_orders, card, holding_for, inner_lane, race_a_friend, resume, roc_after, sail,
+  sail_first_round, text_of, three_heaps, three_nails_drawn, turn,
 }
 
 with test_tabs
@@ -384,10 +384,17 @@ test "each side has its own spare, and the pull takes what the helm showed" {
   expect text_of(tab, ".heap") == "2 | 2" and tab.is_visible("The mountain has drawn 6 nails")
 }
 
+// It's round 3. Roc has lost a nail to port, and then the foremost on her keel.
+fn roc_pulled_twice() -> Logbook {
+  after_orders(
+    three_nails_drawn(),
+    "Minnow 6 middle, Roc 6 inner hard_in, Dolphin 5 inner, Hoopoe 5 middle, Whale 4 middle, Falcon 4 inner",
+  )
+}
+
 test "of two nails that she has lost, the switch puts back the later" {
   set_time_limit(120s)
-  orders = "Minnow 6 middle, Roc 6 inner hard_in, Dolphin 5 inner, Hoopoe 5 middle, Whale 4 middle, Falcon 4 inner"
-  tab = resume(after_orders(three_nails_drawn(), orders))
+  tab = resume(roc_pulled_twice())
   expect nails_of(tab, "Roc") == 12 and tab.count(css("li[data-ship=Roc] .plank")) == 10
   tab.click(card("Roc"))
   tab.click("Ray 8, inner lane")
@@ -397,6 +404,28 @@ test "of two nails that she has lost, the switch puts back the later" {
   ) == [1, 0]
   expect tab.count(css(".close-up .nail")) == 13
   expect text_of(tab, "[data-heading=ahead] .toll") == "Lose 3 crates"
+}
+
+test "at each heading, what the helm shows with the spare nail is what the pull then takes" {
+  set_time_limit(120s)
+  (tab, heading) = (resume(roc_pulled_twice()), each(Heading.all))
+  tab.click(card("Roc"))
+  tab.click("Ray 8, inner lane")
+  tab.click(spare)
+  cost = text_of(tab, "[data-heading={heading.name}] .toll")
+  turn(tab, heading)
+  red = tab.attribute(css(".close-up .nail.doomed"), "transform")
+  kept = [".plank:not(.doomed)", ".plank:not(.doomed) .crate"].map(
+    it => Int(tab.count(css(".close-up {it}")))
+  )
+  tab.click("Give the order")
+
+  saved = read_logbook(tab.stored(:local, "logbook") else "") else panic("it can't be read")
+  strikes = holding_for(saved, 1).replay().strikes()
+  struck = strikes.last_where(it => it.ship.name() == "Roc") else panic("she wasn't pulled")
+  expect struck.round == 3 and cost == "Lose {toll(struck.loss)}"
+  expect red == "translate({struck.loss.nail.at.x} {struck.loss.nail.at.y})"
+  expect kept == [struck.loss.left.planks.size, struck.loss.left.crates()]
 }
 
 test "the helm says why a nail that took a plank with it can't go back" {

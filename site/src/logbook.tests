@@ -1,6 +1,7 @@
 import json
 import test_tabs { BrowserTab, open_tab }
 import ./account { account_of }
+import ./chain { Nail }
 import ./game { ShipId, heaps, spot }
 import ./opponent { choose_order }
 import ./sea { Goal, Heading, all_spots }
@@ -17,7 +18,9 @@ fn move_for(race: Game, step: Step) -> Move {
       ready = race.ready_ships()
       id = ready[pick % ready.size]
       goals = race.goals(id)
-      :order(Order { ship: id, goal: goals[pick % goals.size], heading: Heading.all[pick % 5] })
+      goal = goals[pick % goals.size]
+      drives_spare = pick % 7 > 3 and race.may_drive_spare(id, goal)
+      :order(Order { ship: id, goal, heading: Heading.all[pick % 5], drives_spare })
     }
     :forge(order) => :order(order)
     else => :pull
@@ -87,10 +90,16 @@ test "the log accounts for all that each ship has lost, at one nail a ray a roun
     == replay.strikes().size
   for id, launched in Game().ships {
     var left = copy launched.hull
-    for strike in replay.strikes().filter(it => it.ship.name() == launched.name()) {
-      expect strike.ship.hull == left and left.nails.has(strike.loss.nail)
-      left = strike.loss.left
-      expect not left.nails.has(strike.loss.nail)
+    var drawn = List<Nail>()
+    for entry in replay.entries {
+      if entry is :strike(strike) and strike.ship.name() == launched.name() {
+        expect strike.ship.hull == left and left.nails.has(strike.loss.nail)
+        left = copy strike.loss.left
+        expect not left.nails.has(strike.loss.nail)
+        drawn.push(strike.loss.nail)
+      } else if entry is :spare(_, mended) and mended.name() == launched.name() {
+        left.nails.push(drawn.pop() else panic("she had lost no nail"))
+      }
     }
 
     expect replay.game.ships[id].hull == left
@@ -98,7 +107,7 @@ test "the log accounts for all that each ship has lost, at one nail a ray a roun
 }
 
 test "each Undo goes back by just one of a person's turns" (picks: List<u8>, rival: Rank?) {
-  var book = whole_race(picks, rival), replay = Logbook {}.replay(), turns = List<Int>()
+  var book = whole_race(picks, rival), replay = Logbook { rival }.replay(), turns = List<Int>()
   for count, move in book.moves {
     if replay.game.turn() == :saffron or (replay.game.turn() == :pearl and rival is none) {
       turns.push(count)
