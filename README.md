@@ -10,7 +10,7 @@ It's written in Stet, whose pages are experimental. It has only been tried in Ch
 
 ## How to play
 
-Pick a ship, pick a ring on the chart, choose a heading, and give the order. A ring with a shield is behind another ship, and is safe for the round. Anywhere else, the helm marks in red the nail that would go and the planks that would fall with it. The inner lane is the fastest and has no shelter. Turning offers a different nail, and slows the next move. A purple number is a heap of crates, which a ship hauls aboard by stopping there.
+Pick a ship, pick a ring on the chart, choose a heading, and give the order. A ring with a shield is behind another ship, and is safe for the round. Anywhere else, the helm marks in red the nail that would go and the planks that would fall with it. The inner lane is the fastest and has no shelter. Turning offers a different nail, and slows the next move. A purple number is a heap of crates, which a ship hauls aboard by stopping there. Once a race, **Drive the spare nail** puts back the last nail that a ship lost.
 
 **Rules** has the details and the keys. **New race** offers three computer rivals, or a friend at the same screen. **Hint** sets the helm as the strongest rival would, and **Undo** takes back your last order. The race is saved in the browser.
 
@@ -28,9 +28,9 @@ Pick a ship, pick a ring on the chart, choose a heading, and give the order. A r
 
 - **One a race.** Each person's fleet has one spare nail, with salvage or without, and shows "Spare nail in hand" until it's used. The computer has none, and Hint never drives one.
 - **Driving it** puts back the last nail that the mountain drew from that ship, where it was, joining the same two timbers. It's part of her order, and costs no speed. The mountain can draw it again like any other nail, even in that round.
-- **The switch.** "Drive the spare nail" is at the helm, and starts off for each order. It's disabled until a ring at sea is picked, for a ship from which the mountain has drawn no nail, and once her side's spare is used. Picking another ring at sea leaves it as it is. Picking the harbor or another ship turns it off, and so does Hint. While it's on, the pictures of her and every heading's loss show her with the nail back.
+- **The switch.** "Drive the spare nail" is at the helm, and starts off for each order. It's disabled until a ring at sea is picked, for a ship from which the mountain has drawn no nail, and once her side's spare is used. Picking another ring at sea leaves it as it is. Picking the harbor or another ship turns it off, and so does Hint. While it's on, the pictures of her and every heading's loss show her with the nail back. That includes her card, though her fleet keeps its spare until the order is given.
 - **It brings back no plank.** If a plank fell when her last nail was drawn, that nail has only one of its timbers left. The switch is then disabled too, and the helm says why.
-- **The log** says who drove it, before any haul of that order. Its count of nails drawn doesn't go down.
+- **The log** says who drove it, before any haul of that order, which is below it, as the newest line is first. Its count of nails drawn doesn't go down.
 - **Saves.** A race that was saved before there were spare nails replays as it did, with the spares in hand. A saved order that drives a nail which the rules don't allow is dropped whole, like any other that's refused.
 
 ## An open question
@@ -61,7 +61,7 @@ These hold in every position, for calls that return. Nothing is proved about pan
 
 **The mountain**
 
-- **The mountain draws a nail only from the first ship on a ray, and exactly one a round.** None of that ship's nails is nearer to the mountain, and any other that she loses is in two fallen planks. A pull leaves every other hull alone. It happens only once all ships have sailed, and can't happen twice in a row. Sailing changes a hull only by the crates that she hauls. The mountain lies off the side that her heading turns to it, at her lane's distance. Measuring from there to a nail is only tested. (`Game.pull`, `Game.give`, `Hull.nearest_nail`, `mountain_from`)
+- **The mountain draws a nail only from the first ship on a ray, and exactly one a round.** None of that ship's nails is nearer to the mountain, and any other that she loses is in two fallen planks. A pull leaves every other hull alone. It happens only once all ships have sailed, and can't happen twice in a row. Sailing changes a hull only by the crates that she hauls, and by the spare nail. The mountain lies off the side that her heading turns to it, at her lane's distance. Measuring from there to a nail is only tested. (`Game.pull`, `Game.give`, `Hull.nearest_nail`, `mountain_from`)
 - **A plank falls when no nailed chain joins it to the keel, and only then.** From her launch on, a ship has just those of her planks that the nails still aboard hold. A crate is only lost from a hull on a plank that fell. (`Game`, `Hull.pulled_toward`, `held_timbers`)
 - **A ship sinks when she has no nails, and only then.** A pull moves no ship otherwise. (`Game`, `Game.pull`)
 - A spot counts as sheltered just when a ship that has already sailed is nearer the mountain on the same ray. A ship at sea that has sailed is forecast a loss just when her spot isn't sheltered. Once all ships have sailed, the forecast for each hull is what the pull then does to it. (`Game.shield`, `Game.forecast`, `Game.pull`)
@@ -70,7 +70,7 @@ These hold in every position, for calls that return. Nothing is proved about pan
 
 - The two fleets start alike, whole and in port. (`Game`, `Game.new`)
 - **Turning slows the next move,** by as much as Rules says. A ship at sea keeps the heading that she was given through the pull. (`reach`, `Game.give`, `Game.pull`)
-- An order is accepted just when it's that side's turn, the ship has yet to sail this round, and the goal is free and within her reach. She shifts at most one lane, never against her bow, and holds her spot or gains a ray. No two ships share a spot. (`Game`, `Game.allows`, `Ship.can_reach`, `can_shift`)
+- An order is accepted just when it's that side's turn, the ship has yet to sail this round, the goal is free and within her reach, and she may drive the spare nail if she's told to. She shifts at most one lane, never against her bow, and holds her spot or gains a ray. No two ships share a spot. (`Game`, `Game.allows`, `Ship.can_reach`, `can_shift`)
 - The sides take turns while both have a ship to sail, and take turns to open a round. A ship whose turn it is always has somewhere to go. (`Game.give`, `Game.pull`, `Game.goals`)
 - The race ends after round 7, or once every ship has landed or sunk. A score starts at 0, and changes only when a ship lands in time, by the crates that are aboard. A side wins just when the race is over and its score is the greater. Adding up a hull's crates is only tested. (`Game.is_over`, `Game.give`, `Game.pull`, `Game.winner`)
 - **A blockade's spots are just those that would keep a ship in time next round.** They're listed just when she has sailed, is in time, can't land next, and has three or fewer. Whether a ship is in time, the list's order, and the helm's showing it are only tested. (`spots_at_risk`, `spots_in_time`)
@@ -83,13 +83,19 @@ These hold in every position, for calls that return. Nothing is proved about pan
 - An order hauls from the heap where it ends, and from no other, as many crates as that heap and her spare planks allow. A pull hauls nothing. (`Game.give`, `Game.haul`, `Game.pull`)
 - **Hauling adds and removes no nail or plank.** It puts one crate on a spare plank, passes over none that fills earlier, and moves no other crate. (`stowed`, `Game.give`)
 
+**The spare nail**
+
+- **A person's fleet drives at most one spare nail in a race, and the computer's drives none,** whatever moves a saved race lists. A person's is either in hand or in the log, and no order changes a ship's nails without using up her own side's. (`Logbook.replay`, `Game.new`, `Game.give`, `Game.pull`)
+- A ship may drive it just when she's bound for a spot at sea, her side has it in hand, the mountain has drawn a nail from her, and both timbers of the last that it drew are aboard. That this last condition means that no plank fell with it is only tested. (`Game.may_drive_spare`, `Game.give`, `Game.pull`)
+- **It puts back the last nail that was drawn from her,** and changes no other nail, plank or crate, nor where she can sail. She still has just the planks that her nails hold. (`Ship.mended`, `Game.give`, `Game`)
+
 **The opponent**
 
 - **Its measure of damage is the planks that would detach, and the crates on them.** In one pull, a crate outweighs all of a ship's planks. (`damage`, `cargo_outweighs_planks`, `few_planks_fall`)
 - **It prices exposure by what the race would take** in that lane and at that heading, with each crate that she has hauled, or would haul there, on its plank. A navigator or an admiral adds whatever more the hull that's left can expect to lose later. What it remembers of that search never changes an answer. The odds that it assumes for later rounds are guesses, and how it chooses among the orders that it has priced is only tested. (`weigh`, `Lookout`, `Lookout.damage_ahead`)
 - Every rank credits an order with the crates that it hauls, just when it keeps her in time. That the credit outweighs the risk to those crates, and that a late haul never makes an order look better, are only tested. (`weigh`)
 - **The deckhand only makes a ship with crates too slow if every order that she's allowed would.** That counts the crates that she'd haul. It goes by the helm's own measure of too slow, which is only tested. (`choose_order`)
-- It finds an order whenever it's someone's turn, and the race accepts that order. (`choose_order`)
+- It finds an order whenever it's someone's turn, and the race accepts that order. It never drives a spare nail. (`choose_order`)
 - Hint never asks any rank but the admiral. This relies on Stet's experimental model of a page, and setting the helm from the answer is only tested. (`suggest`)
 
 **The saved race**
@@ -105,6 +111,7 @@ These hold in every position, for calls that return. Nothing is proved about pan
 - The logbook, on generated races: a refused or forged move counts for nothing, on the page too, the log accounts for every loss, and Undo goes back one of a person's turns.
 - That the helm's and the log's sentences give the planks and crates that a pull takes, and say if the ship sinks.
 - That what the helm shows of a haul and its loss is what happens, and that the chart and the log give the heaps, the hauls and what's swept away. The heaps are also compared with a plain grid, on generated races.
+- **That what the helm shows of an order with the spare nail is what happens,** at each heading in one position. The helm draws the race as that same order would leave it. Also when the switch is enabled and when it turns off, and that an earlier save has its spares in hand. On generated races, a mended ship's nails are compared with those that she had before her last pull.
 - That a race keeps its salvage setting, and that an earlier save has none.
 - Whether a ship will miss the tide, and a blockade's spots in order, against a search of every course on an empty sea, for every round, spot and heading. If more than three spots serve, other ships can still take them all without a warning.
 - That a whole race which an earlier page saved replays to the same hulls and score.
@@ -122,7 +129,7 @@ It's all in site/src.
 | Part | Files |
 |-|-|
 | The rules | chain, hull, shipyard, stowage, sea, drift, ship, game, blockade, account, logbook |
-| Lemmas about a hull that has lost nails | wear |
+| Lemmas about a hull that has lost nails, or had one put back | wear |
 | The opponent | damage, opponent |
 | Shapes and sentences | lofting, plotting, words |
 | The page's state | race, draft, commands |
