@@ -57,14 +57,18 @@ What should the spare nail do for a ship whose last nail took a plank with it? T
 
 ## What's proved
 
-These hold in every position, for calls that return. Nothing is proved about panics, or about how long a call takes.
+These rules are proved for every position. They share some gaps:
+
+- The proofs are about the race, and not the screen. That the page passes on your order, reads a save rightly and shows what the race says is only tested.
+- Two sums that the rules rely on are only tested: how many crates a hull has aboard, and whether a ship is *in time*, which means that on an empty sea she could still land by round 7. Otherwise she's *too slow*.
+- Nothing is proved about panics, or about how long anything takes.
 
 **The mountain**
 
-- **The mountain draws a nail only from the first ship on a ray, and exactly one a round.** None of that ship's nails is nearer to the mountain, and any other that she loses is in two fallen planks. A pull leaves every other hull alone. It happens only once all ships have sailed, and can't happen twice in a row. Sailing changes a hull only by the crates that she hauls, and by the spare nail. The mountain lies off the side that her heading turns to it, at her lane's distance. Measuring from there to a nail is only tested. (`Game.pull`, `Game.give`, `Hull.nearest_nail`, `mountain_from`)
+- **The mountain draws a nail only from the first ship on a ray, and exactly one a round.** It draws the one that's nearest to it. Any other nail that she loses was between two planks that fell. A pull leaves every other hull alone. It happens only once all ships have sailed, and can't happen twice in a row. Sailing changes a hull only by the crates that she hauls, and by the spare nail. The mountain lies off the side that her heading turns to it, at her lane's distance. Measuring from there to a nail is only tested. (`Game.pull`, `Game.give`, `Hull.nearest_nail`, `mountain_from`)
 - **A plank falls when no nailed chain joins it to the keel, and only then.** From her launch on, a ship has just those of her planks that the nails still aboard hold. A crate is only lost from a hull on a plank that fell. (`Game`, `Hull.pulled_toward`, `held_timbers`)
 - **A ship sinks when she has no nails, and only then.** A pull moves no ship otherwise. (`Game`, `Game.pull`)
-- A spot counts as sheltered just when a ship that has already sailed is nearer the mountain on the same ray. A ship at sea that has sailed is forecast a loss just when her spot isn't sheltered. Once all ships have sailed, the forecast for each hull is what the pull then does to it. (`Game.shield`, `Game.forecast`, `Game.pull`)
+- A spot is sheltered just when a ship that has already sailed is nearer the mountain on the same ray. A ship that has sailed to any other spot is at risk. Once all ships have sailed, the pull takes just what each one risks. (`Game.shield`, `Game.forecast`, `Game.pull`)
 
 **The race**
 
@@ -72,8 +76,8 @@ These hold in every position, for calls that return. Nothing is proved about pan
 - **Turning slows the next move,** by as much as Rules says. A ship at sea keeps the heading that she was given through the pull. (`reach`, `Game.give`, `Game.pull`)
 - An order is accepted just when it's that side's turn, the ship has yet to sail this round, the goal is free and within her reach, and she may drive the spare nail if she's told to. She shifts at most one lane, never against her bow, and holds her spot or gains a ray. No two ships share a spot. (`Game`, `Game.allows`, `Ship.can_reach`, `can_shift`)
 - The sides take turns while both have a ship to sail, and take turns to open a round. A ship whose turn it is always has somewhere to go. (`Game.give`, `Game.pull`, `Game.goals`)
-- The race ends after round 7, or once every ship has landed or sunk. A score starts at 0, and changes only when a ship lands in time, by the crates that are aboard. A side wins just when the race is over and its score is the greater. Adding up a hull's crates is only tested. (`Game.is_over`, `Game.give`, `Game.pull`, `Game.winner`)
-- **A blockade's spots are just those that would keep a ship in time next round.** They're listed just when she has sailed, is in time, can't land next, and has three or fewer. Whether a ship is in time, the list's order, and the helm's showing it are only tested. (`spots_at_risk`, `spots_in_time`)
+- The race ends after round 7, or once every ship has landed or sunk. A score starts at 0, and changes only when a ship lands in time, by the crates that are aboard. A side wins just when the race is over and its score is the greater. (`Game.is_over`, `Game.give`, `Game.pull`, `Game.winner`)
+- **A warning of a blockade names just the spots that would keep a ship in time next round.** There's one just when she has sailed, is in time, can't land next, and has three or fewer such spots. The order that they're named in is only tested. (`spots_at_risk`, `spots_in_time`)
 
 **Salvage**
 
@@ -85,22 +89,25 @@ These hold in every position, for calls that return. Nothing is proved about pan
 
 **The spare nail**
 
-- **A person's fleet drives at most one spare nail in a race, and the computer's drives none,** whatever moves a saved race lists. A person's is either in hand or in the log, and no order changes a ship's nails without using up her own side's. (`Logbook.replay`, `Game.new`, `Game.give`, `Game.pull`)
-- A ship may drive it just when she's bound for a spot at sea, her side has it in hand, the mountain has drawn a nail from her, and both timbers of the last that it drew are aboard. That this last condition means that no plank fell with it is only tested. (`Game.may_drive_spare`, `Game.give`, `Game.pull`)
+- **A person's fleet drives at most one spare nail in a race, and the computer's drives none,** whatever moves a saved race lists. A person's spare is either in hand or in the log. No order changes a ship's nails without using up her side's spare. (`Logbook.replay`, `Game.new`, `Game.give`, `Game.pull`)
 - **It puts back the last nail that was drawn from her,** and changes no other nail, plank or crate, nor where she can sail. She still has just the planks that her nails hold. (`Ship.mended`, `Game.give`, `Game`)
+- A ship may drive it just when she's bound for a spot at sea, her side has it in hand, and both timbers of her last drawn nail are aboard. That they're aboard just when no plank fell with the nail is only tested. (`Game.may_drive_spare`, `Game.give`)
+- Those two rules go by the ship's record of her last drawn nail. It's proved that each pull keeps that record right, but not that her orders leave it alone. No test tries that after a haul. (`Game.pull`)
 
 **The opponent**
 
+What's proved is mostly how it prices an order. How it chooses by those prices is only tested, so nothing proves that the navigator, the admiral or Hint gives a good order, or keeps a cargo in time.
+
 - **Its measure of damage is the planks that would detach, and the crates on them.** In one pull, a crate outweighs all of a ship's planks. (`damage`, `cargo_outweighs_planks`, `few_planks_fall`)
-- **It prices exposure by what the race would take** in that lane and at that heading, with each crate that she has hauled, or would haul there, on its plank. A navigator or an admiral adds whatever more the hull that's left can expect to lose later. What it remembers of that search never changes an answer. The odds that it assumes for later rounds are guesses, and how it chooses among the orders that it has priced is only tested. (`weigh`, `Lookout`, `Lookout.damage_ahead`)
+- **It prices a spot without shelter by what the mountain would really take there,** at that heading, counting any crates that she'd haul. The navigator and the admiral add what the weaker hull can expect to lose later, by odds that are guesses. Reusing its earlier sums never changes a price. (`weigh`, `Lookout`, `Lookout.damage_ahead`)
 - Every rank credits an order with the crates that it hauls, just when it keeps her in time. That the credit outweighs the risk to those crates, and that a late haul never makes an order look better, are only tested. (`weigh`)
-- **The deckhand only makes a ship with crates too slow if every order that she's allowed would.** That counts the crates that she'd haul. It goes by the helm's own measure of too slow, which is only tested. (`choose_order`)
+- **The deckhand only makes a ship with crates too slow if every order that she's allowed would.** That counts the crates that she'd haul. (`choose_order`)
 - It finds an order whenever it's someone's turn, and the race accepts that order. It never drives a spare nail. (`choose_order`)
 - Hint never asks any rank but the admiral. This relies on Stet's experimental model of a page, and setting the helm from the answer is only tested. (`suggest`)
 
 **The saved race**
 
-- The page saves only through one function. That it refuses to change a race which the tab hasn't seen is only tested. (app.stet, `change_as_seen`)
+- Every save goes through one check, which is there to stop an out-of-date tab from saving over a newer race. That the check works is only tested. (app.stet, `change_as_seen`)
 
 ## What's only tested
 
