@@ -33,7 +33,7 @@ fn moves_until(side: Side, suits: fn(Game) -> Bool) -> List<Move> {
   panic("no turn suited")
 }
 
-fn saved_order(tab: BrowserTab, index: Int) -> Order? {
+pub fn saved_order(tab: BrowserTab, index: Int) -> Order? {
   book = try json.try_decode<Logbook>(try tab.stored(:local, "logbook"))
   if book.moves.get(index) is some(:order(given)) { given } else { none }
 }

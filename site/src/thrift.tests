@@ -1,0 +1,39 @@
+import test_tabs
+import ./draft { saved_order }
+import ./game { Order, spot }
+import ./logbook { Logbook }
+import ./opponent { choose_order }
+import ./steps { after_orders, resume }
+
+fn friends_after(rounds: [Str]) -> Logbook {
+  after_orders(Logbook { rival: none }, rounds.join(", "))
+}
+
+// The order that Hint sets on the page, and the admiral's as its ties fall in twenty ways.
+fn advice(book: Logbook) -> List<Order> {
+  (tab, position) = (resume(book), book.replay().game)
+  tab.click("Hint")
+  tab.click("Give the order")
+  orders = [saved_order(tab, book.moves.size)]
+    + List.filled_by(20, seed => choose_order(position, :admiral, seed))
+  orders.map(order => order else panic("no order was given"))
+}
+
+// It's round 6, and Whale has 7 crates at ray 14 middle.
+fn whale_a_move_from_home() -> Logbook {
+  friends_after([
+    "Roc 4 inner, Minnow 3 inner, Falcon 3 middle, Dolphin 2 middle half_in, Hoopoe 2 outer, Whale 2 inner",
+    "Minnow 7 inner half_out, Hoopoe 5 middle, Whale 6 inner half_out, Falcon 6 middle, Dolphin 5 inner half_in, Roc 7 middle",
+    "Roc 11 inner half_out, Whale 9 inner half_out, Falcon 10 inner half_in, Minnow 8 middle, Hoopoe 7 middle, Dolphin 8 inner half_in",
+    "Whale 11 middle, Falcon 13 inner half_in, Minnow 12 inner half_out, Roc 14 inner half_out, Dolphin 11 inner half_in, Hoopoe 10 inner half_out",
+    "Falcon 16 inner half_in, Dolphin 13 inner half_in, Hoopoe 12 middle half_in, Whale 14 middle, Roc 17 inner hard_in, Minnow 14 inner half_out",
+    "Dolphin 15 inner, Falcon 18 inner half_in",
+  ])
+}
+
+test "Whale is only sent to ray 17 middle hard in, which keeps all her crates" with test_tabs {
+  set_time_limit(120s)
+  for order in advice(whale_a_move_from_home()) {
+    if order.ship == 5 and order.goal == spot(17, :middle) { expect order.heading == :hard_in }
+  }
+}
