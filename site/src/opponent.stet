@@ -6,6 +6,7 @@ import ./game { Game, Order, ShipId, has_somewhere_to_go, ship_count }
 import ./sea { Goal, Heading, all_goals, best_reach, finish, mountain_from }
 import ./ship { Side }
 import ./stowage { stowed }
+import ./thrift { crates_kept }
 
 // A deckhand sees only the next pull on one ship, and whether she'd miss the tide. A navigator
 // looks all the way home, and minds whom it shelters. An admiral also plays out the rest of the
@@ -47,6 +48,13 @@ pub fn choose_order(game: Game, rank: Rank, seed: Int) -> Order? {
       and order.goal is :spot(to)
       and game.is_too_late(to, order.heading) {
     is_past_saving(game, order.ship)
+  }
+
+  // In round 6, an admiral's heading keeps as many crates as any other at that spot.
+  claim if rank == :admiral and game.round == 6 and result is some(order) {
+    every heading: Heading {
+      crates_kept(game, order) >= crates_kept(game, Order { ..order, heading })
+    }
   }
 
   var lookout = Lookout(), made = List<Choice>(), open = List<Choice>()

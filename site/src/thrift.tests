@@ -3,7 +3,8 @@ import ./draft { saved_order }
 import ./game { Order, spot }
 import ./logbook { Logbook }
 import ./opponent { choose_order }
-import ./steps { after_orders, resume }
+import ./sea { Heading }
+import ./steps { after_orders, card, resume, text_of }
 
 fn friends_after(rounds: [Str]) -> Logbook {
   after_orders(Logbook { rival: none }, rounds.join(", "))
@@ -29,6 +30,20 @@ fn whale_a_move_from_home() -> Logbook {
     "Falcon 16 inner half_in, Dolphin 13 inner half_in, Hoopoe 12 middle half_in, Whale 14 middle, Roc 17 inner hard_in, Minnow 14 inner half_out",
     "Dolphin 15 inner, Falcon 18 inner half_in",
   ])
+}
+
+test "an order keeps the crates that the helm shows her left with" with test_tabs {
+  book = whale_a_move_from_home()
+  orders = Heading.all.map(heading => Order { ship: 5, goal: spot(17, :middle), heading })
+  expect orders.map(order => crates_kept(book.replay().game, order)) == [7, 4, 4, 6, 0]
+
+  tab = resume(book)
+  tab.click(card("Whale"))
+  tab.click("Ray 17, middle lane")
+  expect text_of(tab, ".helm h2") == "Whale baghlah, 7 crates"
+  expect text_of(tab, ".headings .toll")
+    == "Lose a nail | Lose 3 crates | Lose 3 crates | Lose 1 crate | Lose 2 crates"
+  expect text_of(tab, ".headings button:has(.late) b") == "Hard out"
 }
 
 test "Whale is only sent to ray 17 middle hard in, which keeps all her crates" with test_tabs {
