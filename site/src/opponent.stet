@@ -6,7 +6,7 @@ import ./game { Game, Order, ShipId, has_somewhere_to_go, ship_count }
 import ./sea { Goal, Heading, all_goals, best_reach, finish, mountain_from }
 import ./ship { Side }
 import ./stowage { stowed }
-import ./thrift { crates_kept }
+import ./thrift { is_thrifty, thrifty_orders }
 
 // A deckhand sees only the next pull on one ship, and whether she'd miss the tide. A navigator
 // looks all the way home, and minds whom it shelters. An admiral also plays out the rest of the
@@ -50,12 +50,8 @@ pub fn choose_order(game: Game, rank: Rank, seed: Int) -> Order? {
     is_past_saving(game, order.ship)
   }
 
-  // In round 6, an admiral's heading keeps as many crates as any other at that spot.
-  claim if rank == :admiral and game.round == 6 and result is some(order) {
-    every heading: Heading {
-      crates_kept(game, order) >= crates_kept(game, Order { ..order, heading })
-    }
-  }
+  // An admiral wastes no crates, however the seed breaks a tie.
+  claim if rank == :admiral and result is some(order) { is_thrifty(game, order) }
 
   var lookout = Lookout(), made = List<Choice>(), open = List<Choice>()
   for id, ship in game.ships {
@@ -95,7 +91,12 @@ pub fn choose_order(game: Game, rank: Rank, seed: Int) -> Order? {
     has_somewhere_to_go(game, id)
   }
 
-  considered = if rank == :deckhand { minding_the_tide(game, allowed) } else { allowed }
+  considered = match rank {
+    :deckhand => minding_the_tide(game, allowed)
+    :navigator => allowed
+    :admiral => minding_the_cargo(game, allowed)
+  }
+
   best = considered.max_by(choice => match rank {
     :deckhand => own_gain(made, choice)
     :navigator => gain(made, choice)
@@ -158,6 +159,28 @@ fn minding_the_tide(game: Game, allowed: [Choice]) -> List<Choice> {
       or not is_too_slow(game, choice.order)
       or not timely.any(it => it.order.ship == choice.order.ship)
   )
+}
+
+// Leaves out each choice that wastes crates. The round that an admiral plays out is only a guess,
+// in which such a choice can come out as well as any, or better.
+fn minding_the_cargo(game: Game, allowed: [Choice]) -> List<Choice> {
+  proved require every id: ShipId {
+    every goal in all_goals {
+      if game.allows(id, goal) { sends(allowed, id, goal) }
+    }
+  }
+
+  claim if game.turn() is not none { not result.is_empty() }
+  claim every kept in result { allowed.has(kept) and is_thrifty(game, kept.order) }
+
+  thrifty = thrifty_orders(game)
+  proof if thrifty.first() is some(order) {
+    prove all_goals.has(order.goal)
+    prove sends_at(allowed, order.ship, order.goal, order.heading)
+    prove any it in allowed { it.order == order }
+  }
+
+  allowed.filter(choice => thrifty.has(choice.order))
 }
 
 fn is_laden(game: Game, order: Order) -> Bool {

@@ -1,5 +1,9 @@
 // The ways of losing crates that do a side no good, which the admiral and Hint never take.
-import ./game { Game, Order }
+import ./game { Game, Order, ShipId, last_round }
+import ./sea { Goal, Heading }
+
+// After this round's pull, all that's left for a ship to do is to land.
+const last_round_at_sea = last_round - 1
 
 // The crates that the helm shows her left with after any haul and the pull, or none if it calls her
 // too slow. Like the helm, this asks the race as the order would leave it.
@@ -8,4 +12,43 @@ pub fn crates_kept(game: Game, order: Order) -> Int {
   var after = copy game
   if not after.give(order) { panic("that order isn't allowed") }
   (after.forecast(order.ship)?.left else after.ships[order.ship].hull).crates()
+}
+
+// In round 6, her heading keeps as many crates as any other at that spot.
+pub spec fn is_thrifty(game: Game, order: Order) -> Bool {
+  every heading: Heading {
+    if game.round == 6 {
+      crates_kept(game, order) >= crates_kept(game, Order { ..order, heading })
+    }
+  }
+}
+
+// The orders that the race allows, less those that waste crates.
+pub fn thrifty_orders(game: Game) -> List<Order> {
+  claim result.is_empty() == (game.turn() is none)
+  claim every order in result {
+    game.allows(order.ship, order.goal) and not order.drives_spare
+  }
+
+  claim every order in result { is_thrifty(game, order) }
+
+  var orders = List<Order>()
+  for ship in game.ready_ships() {
+    for goal in game.goals(ship) { orders.append(thrifty_orders_to(game, ship, goal)) }
+  }
+
+  orders
+}
+
+// She takes the same spot at any heading, so none blocks or shelters more than another.
+fn thrifty_orders_to(game: Game, ship: ShipId, goal: Goal) -> List<Order> {
+  claim not result.is_empty()
+  claim every order in result {
+    order == Order { ship, goal, heading: order.heading } and is_thrifty(game, order)
+  }
+
+  orders = Heading.all.map(heading => Order { ship, goal, heading })
+  kept = orders.map(order => crates_kept(game, order))
+  most = kept.max() else panic("there are five headings")
+  orders.filter(order => game.round != last_round_at_sea or kept[Int(order.heading)] == most)
 }
