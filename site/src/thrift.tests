@@ -52,3 +52,25 @@ test "Whale is only sent to ray 17 middle hard in, which keeps all her crates" w
     if order.ship == 5 and order.goal == spot(17, :middle) { expect order.heading == :hard_in }
   }
 }
+
+// Round 6 is about to open, and Whale could land 7 crates from ray 15 middle.
+fn whale_at_the_harbor_mouth() -> Logbook {
+  friends_after([
+    "Hoopoe 4 inner, Minnow 3 inner, Falcon 3 middle, Dolphin 2 middle, Roc 2 inner, Whale 2 outer",
+    "Minnow 6 middle, Falcon 7 inner half_in, Dolphin 6 inner half_in, Hoopoe 8 inner half_out, Whale 5 middle, Roc 5 inner half_out",
+    "Falcon 10 inner half_in, Whale 9 inner, Hoopoe 11 inner half_out, Minnow 9 middle, Roc 8 inner half_out, Dolphin 7 inner half_in",
+    "Whale 13 inner half_out, Hoopoe 12 middle, Minnow 12 inner half_out, Roc 11 inner hard_in, Dolphin 9 inner half_in, Falcon 10 inner half_in",
+    "Hoopoe 16 inner half_out, Whale 15 middle, Falcon 13 inner half_in, Minnow 15 inner half_out, Roc 12 inner, Dolphin 11 inner",
+  ])
+}
+
+test "Whale isn't kept from landing at a spot where she blocks and shelters nobody" with test_tabs {
+  set_time_limit(120s)
+  for order in advice(whale_at_the_harbor_mouth()) {
+    if order.ship == 5 {
+      expect not [spot(16, :middle), spot(16, :outer), spot(17, :outer)].has(order.goal)
+    }
+
+    if order.ship == 3 and order.goal == spot(16, :middle) { expect order.heading == :half_in }
+  }
+}
