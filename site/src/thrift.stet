@@ -1,6 +1,6 @@
 // The ways of losing crates that do a side no good, which the admiral and Hint never take.
 import ./game { Game, Order, ShipId, last_round }
-import ./sea { Goal, Heading }
+import ./sea { Goal, Heading, Lane, Spot }
 
 // After this round's pull, all that's left for a ship to do is to land.
 const last_round_at_sea = last_round - 1
@@ -14,11 +14,47 @@ pub fn crates_kept(game: Game, order: Order) -> Int {
   (after.forecast(order.ship)?.left else after.ships[order.ship].hull).crates()
 }
 
-// In round 6, her heading keeps as many crates as any other at that spot.
 pub spec fn is_thrifty(game: Game, order: Order) -> Bool {
+  turns_well(game, order) and lands_if_she_should(game, order)
+}
+
+// In round 6, her heading keeps as many crates as any other at that spot.
+spec fn turns_well(game: Game, order: Order) -> Bool {
   every heading: Heading {
     if game.round == 6 {
       crates_kept(game, order) >= crates_kept(game, Order { ..order, heading })
+    }
+  }
+}
+
+// A ship that could land only stays out in round 6 if she loses nothing by it, or may block a rival
+// or shelter a friend. In round 7 she only stays out if she's empty.
+spec fn lands_if_she_should(game: Game, order: Order) -> Bool {
+  ship = game.ships[order.ship]
+  :spot(at) = order.goal else return true
+  if game.round < 6 or not ship.can_reach(:harbor) { return true }
+  if game.round == 7 { return ship.hull.crates() == 0 }
+  crates_kept(game, order) >= ship.hull.crates()
+    or is_in_rivals_reach(game, order.ship, at)
+    or is_before_friend(game, order.ship, at)
+}
+
+spec fn is_in_rivals_reach(game: Game, id: ShipId, at: Spot) -> Bool {
+  any rival in game.ships {
+    rival.side != game.ships[id].side and not rival.has_sailed and rival.can_reach(:spot(at))
+  }
+}
+
+spec fn is_before_friend(game: Game, id: ShipId, at: Spot) -> Bool {
+  any other, friend in game.ships {
+    other != id and friend.side == game.ships[id].side and any lane: Lane {
+      behind = Spot { ray: at.ray, lane }
+      lane.radius > at.lane.radius
+        and if friend.has_sailed {
+          friend.place == :at_sea(behind)
+        } else {
+          friend.can_reach(:spot(behind))
+        }
     }
   }
 }
