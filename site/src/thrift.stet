@@ -1,6 +1,7 @@
 // The ways of losing crates that do a side no good, which the admiral and Hint never take.
 import ./game { Game, Order, ShipId, last_round }
 import ./sea { Goal, Heading, Lane, Spot }
+import ./ship { Ship }
 
 // After this round's pull, all that's left for a ship to do is to land.
 const last_round_at_sea = last_round - 1
@@ -71,20 +72,70 @@ pub fn thrifty_orders(game: Game) -> List<Order> {
   var orders = List<Order>()
   for ship in game.ready_ships() {
     for goal in game.goals(ship) { orders.append(thrifty_orders_to(game, ship, goal)) }
+
+    // If she can land, that's one order for her. If she can't, there's one to each of her goals.
+    prove not orders.is_empty() by { cases game.allows(ship, :harbor) }
   }
 
   orders
 }
 
-// She takes the same spot at any heading, so none blocks or shelters more than another.
 fn thrifty_orders_to(game: Game, ship: ShipId, goal: Goal) -> List<Order> {
-  claim not result.is_empty()
+  require game.allows(ship, goal)
+  claim if goal == :harbor or not game.ships[ship].can_reach(:harbor) { not result.is_empty() }
   claim every order in result {
     order == Order { ship, goal, heading: order.heading } and is_thrifty(game, order)
+  }
+
+  well_turned(game, ship, goal).filter(order => not does_better_to_land(game, order))
+}
+
+// She takes the same spot at any heading, so none blocks or shelters more than another.
+fn well_turned(game: Game, ship: ShipId, goal: Goal) -> List<Order> {
+  claim not result.is_empty()
+  claim every order in result {
+    order == Order { ship, goal, heading: order.heading } and turns_well(game, order)
   }
 
   orders = Heading.all.map(heading => Order { ship, goal, heading })
   kept = orders.map(order => crates_kept(game, order))
   most = kept.max() else panic("there are five headings")
   orders.filter(order => game.round != last_round_at_sea or kept[Int(order.heading)] == most)
+}
+
+fn does_better_to_land(game: Game, order: Order) -> Bool {
+  require game.allows(order.ship, order.goal)
+  claim result == not lands_if_she_should(game, order)
+
+  ship = game.ships[order.ship]
+  :spot(spot) = order.goal else return false
+  if game.round < last_round_at_sea or not ship.can_reach(:harbor) { return false }
+  if game.round == last_round { return ship.hull.crates() > 0 }
+  crates_kept(game, order) < ship.hull.crates()
+    and not could_block_or_shelter(game, order.ship, spot)
+}
+
+fn could_block_or_shelter(game: Game, id: ShipId, spot: Spot) -> Bool {
+  require game.allows(id, :spot(spot))
+  claim result == (is_in_rivals_reach(game, id, spot) or is_before_friend(game, id, spot))
+
+  for other, ship in game.ships {
+    if ship.side != game.ships[id].side {
+      if may_end_round_at(ship, spot) { return true }
+    } else if other != id and may_end_round_behind(ship, spot) {
+      return true
+    }
+  }
+
+  false
+}
+
+fn may_end_round_at(ship: Ship, spot: Spot) -> Bool {
+  if ship.has_sailed { ship.spot() == spot } else { ship.can_reach(:spot(spot)) }
+}
+
+fn may_end_round_behind(ship: Ship, spot: Spot) -> Bool {
+  Lane.all.any(
+    lane => lane.radius > spot.lane.radius and may_end_round_at(ship, Spot { ..spot, lane })
+  )
 }

@@ -1,23 +1,28 @@
 import test_tabs
 import ./draft { saved_order }
-import ./game { Order, spot }
+import ./game { arranged, at, spot, with_hull, with_ship }
 import ./logbook { Logbook }
 import ./opponent { choose_order }
-import ./sea { Heading }
+import ./ship { Place }
 import ./steps { after_orders, card, resume, text_of }
 
 fn friends_after(rounds: [Str]) -> Logbook {
   after_orders(Logbook { rival: none }, rounds.join(", "))
 }
 
-// The order that Hint sets on the page, and the admiral's as its ties fall in twenty ways.
+// The order that Hint sets on the page, the admiral's as its ties fall in twenty ways, and all
+// those that it picks from.
 fn advice(book: Logbook) -> List<Order> {
   (tab, position) = (resume(book), book.replay().game)
   tab.click("Hint")
   tab.click("Give the order")
   orders = [saved_order(tab, book.moves.size)]
     + List.filled_by(20, seed => choose_order(position, :admiral, seed))
-  orders.map(order => order else panic("no order was given"))
+  orders.map(order => order else panic("no order was given")) + thrifty_orders(position)
+}
+
+fn headings_to(orders: [Order], ship: ShipId, goal: Goal) -> List<Heading> {
+  Heading.all.filter(heading => orders.has(Order { ship, goal, heading }))
 }
 
 // It's round 6, and Whale has 7 crates at ray 14 middle.
@@ -48,9 +53,7 @@ test "an order keeps the crates that the helm shows her left with" with test_tab
 
 test "Whale is only sent to ray 17 middle hard in, which keeps all her crates" with test_tabs {
   set_time_limit(120s)
-  for order in advice(whale_a_move_from_home()) {
-    if order.ship == 5 and order.goal == spot(17, :middle) { expect order.heading == :hard_in }
-  }
+  expect headings_to(advice(whale_a_move_from_home()), 5, spot(17, :middle)) == [:hard_in]
 }
 
 // Round 6 is about to open, and Whale could land 7 crates from ray 15 middle.
@@ -66,11 +69,75 @@ fn whale_at_the_harbor_mouth() -> Logbook {
 
 test "Whale isn't kept from landing at a spot where she blocks and shelters nobody" with test_tabs {
   set_time_limit(120s)
-  for order in advice(whale_at_the_harbor_mouth()) {
-    if order.ship == 5 {
-      expect not [spot(16, :middle), spot(16, :outer), spot(17, :outer)].has(order.goal)
+  orders = advice(whale_at_the_harbor_mouth())
+  for goal in [spot(16, :middle), spot(16, :outer), spot(17, :outer)] {
+    expect headings_to(orders, 5, goal).is_empty()
+  }
+
+  expect not headings_to(orders, 5, :harbor).is_empty()
+  expect headings_to(orders, 3, spot(16, :middle)) == [:half_in]
+}
+
+// Roc has Whale's hull and spot from the race above, and at ray 16 middle she'd lose 3 crates of 7.
+// One other ship is at sea.
+fn may_stay_out(other: ShipId, place: Place, has_sailed: Bool) -> Bool {
+  var places = List.filled(6, Place.landed)
+  places[2] = at(15, :middle)
+  places[other] = place
+  start = arranged(places, waiting: if has_sailed { [2] } else { [2, other] }, round: 6)
+  game = with_hull(start, 2, whale_at_the_harbor_mouth().replay().game.ships[5].hull)
+  thrifty_orders(game).has(Order { ship: 2, goal: spot(16, :middle), heading: :ahead })
+}
+
+test "a ship that could land may stay out in shelter, or to block a rival" {
+  rival: ShipId = 3
+  expect may_stay_out(rival, at(16, :inner), true)
+  expect may_stay_out(rival, at(13, :middle), false)
+  expect not may_stay_out(rival, at(13, :middle), true)
+  expect not may_stay_out(rival, at(12, :middle), false)
+  expect not may_stay_out(rival, at(16, :outer), true)
+}
+
+test "a ship that could land may stay out to shelter a friend, but not to block one" {
+  friend: ShipId = 0
+  expect may_stay_out(friend, at(16, :outer), true)
+  expect may_stay_out(friend, at(14, :outer), false)
+  expect not may_stay_out(friend, at(14, :outer), true)
+  expect not may_stay_out(friend, at(13, :outer), false)
+  expect not may_stay_out(friend, at(13, :inner), false)
+}
+
+// The crates that an order in round 6 would bring home, if each ship that has yet to sail left the
+// sea. The race itself makes the pull.
+fn sure_to_land(take game: Game, order: Order) -> Int {
+  if not game.give(order) { panic("the order was refused") }
+  for id, ship in copy game.ships {
+    if ship.awaits_order() { game = with_ship(game, id, ship.sailed_to(:harbor, :ahead)) }
+  }
+
+  _ = game.pull()
+  ship = game.ships[order.ship]
+  if ship.place == :landed or ship.can_reach(:harbor) { ship.hull.crates() } else { 0 }
+}
+
+test "an admiral's ship lands all that any heading at her spot in round 6 was sure to bring home" {
+  set_time_limit(120s)
+  var game = Game(has_salvage: each(false, true)), owed = List.filled(6, 0)
+  seed = each(0..20)
+  while choose_order(game, if game.round < 5 { :deckhand } else { :admiral }, seed) is some(order) {
+    if game.round == 6 {
+      turned = Heading.all.map(heading => Order { ..order, heading })
+      sure = turned.map(it => sure_to_land(game, it))
+      expect turned.map(it => crates_kept(game, it)) == sure
+      owed[order.ship] = sure.max() else 0
     }
 
-    if order.ship == 3 and order.goal == spot(16, :middle) { expect order.heading == :half_in }
+    expect game.give(order)
+    _ = game.pull()
+  }
+
+  expect owed.sum() > 0
+  for id, ship in game.ships {
+    expect owed[id] == 0 or (ship.place == :landed and ship.hull.crates() >= owed[id])
   }
 }
