@@ -141,3 +141,26 @@ test "an admiral's ship lands all that any heading at her spot in round 6 was su
     expect owed[id] == 0 or (ship.place == :landed and ship.hull.crates() >= owed[id])
   }
 }
+
+test "Dolphin is only sent to ray 15 middle ahead, the one heading that's in time" with test_tabs {
+  set_time_limit(120s)
+  book = friends_after([
+    "Roc 4 inner, Whale 3 middle, Hoopoe 3 inner, Minnow 2 inner half_in, Falcon 1 outer, Dolphin 2 middle",
+    "Whale 7 inner, Roc 6 middle half_out, Minnow 5 inner, Falcon 4 middle, Dolphin 5 middle, Hoopoe 4 inner half_in",
+    "Hoopoe 4 inner half_out, Whale 11 inner, Falcon 7 inner, Minnow 7 middle, Roc 8 middle hard_in, Dolphin 9 inner",
+    "Dolphin 12 middle, Roc 10 inner half_out, Whale 14 inner half_in, Falcon 11 inner, Minnow 10 middle, Hoopoe 7 inner",
+    "Falcon 13 middle, Whale 16 inner, Hoopoe 11 inner, Dolphin 14 outer, Roc 13 inner half_out, Minnow 14 inner half_out",
+  ])
+  expect headings_to(advice(book), 4, spot(15, :middle)) == [:ahead]
+}
+
+test "in round 5, Falcon isn't turned hard out at ray 13 middle, which is too slow" with test_tabs {
+  set_time_limit(120s)
+  book = friends_after([
+    "Hoopoe 3 middle, Whale 2 outer, Roc 2 middle, Minnow 4 inner half_in, Falcon 3 inner, Dolphin 2 inner",
+    "Minnow 5 inner half_in, Hoopoe 6 inner half_in, Whale 5 middle, Falcon 7 inner, Dolphin 3 middle, Roc 4 outer half_out",
+    "Falcon 10 inner half_out, Minnow 5 inner, Hoopoe 7 inner, Dolphin 5 outer, Roc 4 outer, Whale 8 inner",
+    "Minnow 9 inner, Hoopoe 10 middle, Whale 11 inner half_out, Falcon 12 inner, Dolphin 7 outer, Roc 6 outer",
+  ])
+  expect headings_to(advice(book), 1, spot(13, :middle)) == [:hard_in, :half_in, :ahead, :half_out]
+}
