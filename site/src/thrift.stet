@@ -19,12 +19,14 @@ pub spec fn is_thrifty(game: Game, order: Order) -> Bool {
   turns_well(game, order) and lands_if_she_should(game, order)
 }
 
-// In round 6, her heading keeps as many crates as any other at that spot.
+// In round 6, her heading keeps as many crates as any other at that spot. In any round, it's only
+// too slow if no other keeps a crate.
 spec fn turns_well(game: Game, order: Order) -> Bool {
+  is_too_slow = order.goal is :spot(at) and game.is_too_late(at, order.heading)
   every heading: Heading {
-    if game.round == 6 {
-      crates_kept(game, order) >= crates_kept(game, Order { ..order, heading })
-    }
+    otherwise = crates_kept(game, Order { ..order, heading })
+    (game.round != 6 or crates_kept(game, order) >= otherwise)
+      and not (is_too_slow and otherwise > 0)
   }
 }
 
