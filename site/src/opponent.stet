@@ -6,7 +6,7 @@ import ./game { Game, Order, ShipId, has_somewhere_to_go, ship_count }
 import ./sea { Goal, Heading, all_goals, best_reach, finish, mountain_from }
 import ./ship { Side }
 import ./stowage { stowed }
-import ./thrift { is_thrifty, thrifty_orders }
+import ./thrift { is_thrifty, is_too_slow, thrifty_orders }
 
 // A deckhand sees only the next pull on one ship, and whether she'd miss the tide. A navigator
 // looks all the way home, and minds whom it shelters. An admiral also plays out the rest of the
@@ -185,10 +185,6 @@ fn minding_the_cargo(game: Game, allowed: [Choice]) -> List<Choice> {
 
 fn is_laden(game: Game, order: Order) -> Bool {
   game.ships[order.ship].hull.crates() > 0 or game.haul(order.ship, order.goal) > 0
-}
-
-fn is_too_slow(game: Game, order: Order) -> Bool {
-  order.goal is :spot(spot) and game.is_too_late(spot, order.heading)
 }
 
 // Whether the choices send a ship to this goal at each heading.

@@ -6,10 +6,14 @@ import ./ship { Ship }
 // After this round's pull, all that's left for a ship to do is to land.
 const last_round_at_sea = last_round - 1
 
+pub fn is_too_slow(game: Game, order: Order) -> Bool {
+  order.goal is :spot(spot) and game.is_too_late(spot, order.heading)
+}
+
 // The crates that the helm shows her left with after any haul and the pull, or none if it calls her
 // too slow. Like the helm, this asks the race as the order would leave it.
 pub fn crates_kept(game: Game, order: Order) -> Int {
-  if order.goal is :spot(spot) and game.is_too_late(spot, order.heading) { return 0 }
+  if is_too_slow(game, order) { return 0 }
   var after = copy game
   if not after.give(order) { panic("that order isn't allowed") }
   (after.forecast(order.ship)?.left else after.ships[order.ship].hull).crates()
@@ -22,11 +26,10 @@ pub spec fn is_thrifty(game: Game, order: Order) -> Bool {
 // In round 6, her heading keeps as many crates as any other at that spot. In any round, it's only
 // too slow if no other keeps a crate.
 spec fn turns_well(game: Game, order: Order) -> Bool {
-  is_too_slow = order.goal is :spot(at) and game.is_too_late(at, order.heading)
+  is_late = order.goal is :spot(at) and game.is_too_late(at, order.heading)
   every heading: Heading {
     otherwise = crates_kept(game, Order { ..order, heading })
-    (game.round != 6 or crates_kept(game, order) >= otherwise)
-      and not (is_too_slow and otherwise > 0)
+    (game.round != 6 or crates_kept(game, order) >= otherwise) and not (is_late and otherwise > 0)
   }
 }
 
@@ -102,7 +105,12 @@ fn well_turned(game: Game, ship: ShipId, goal: Goal) -> List<Order> {
   orders = Heading.all.map(heading => Order { ship, goal, heading })
   kept = orders.map(order => crates_kept(game, order))
   most = kept.max() else panic("there are five headings")
-  orders.filter(order => game.round != last_round_at_sea or kept[Int(order.heading)] == most)
+
+  // Until her last pull, a heading that keeps fewer crates now may save more later.
+  may_pay_later = game.round < last_round_at_sea
+  orders.filter(
+    order => kept[Int(order.heading)] == most or (may_pay_later and not is_too_slow(game, order))
+  )
 }
 
 fn does_better_to_land(game: Game, order: Order) -> Bool {
