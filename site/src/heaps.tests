@@ -1,6 +1,8 @@
-import test_tabs { css, role }
+import test_tabs { BrowserTab, css, role }
+import ./draft { saved_order }
+import ./game { Order, spot }
 import ./logbook { Logbook }
-import ./steps { after_orders, holding_for, resume, text_of, three_heaps }
+import ./steps { after_orders, card, holding_for, resume, text_of, three_heaps }
 
 with test_tabs
 
@@ -72,4 +74,44 @@ test "no heap has an arrow once the harbor has closed" {
   expect [".wake .current", ".wake .next", ".heap[aria-label*=next]"].all(
     it => (tab.count(css(it)) > 0) == has_arrows
   )
+}
+
+// Presses the middle of a heap's number, whatever it is that the browser finds there.
+fn press_number(tab: BrowserTab, at: Spot, by_touch: Bool) {
+  middle = plot_count(at)
+  if by_touch {
+    tab.finger_down(css(".chart"), middle.x(), middle.y())
+    tab.finger_up()
+  } else {
+    tab.point_at(css(".chart"), middle.x(), middle.y())
+    tab.pointer_down()
+    tab.pointer_up()
+  }
+}
+
+test "a click or a tap on a heap's number drafts her to the heap, and gives no order" {
+  set_time_limit(120s)
+  (tab, by_touch) = (resume(three_heaps()), each(false, true))
+  if by_touch { tab.resize(390, 800) }
+  saved = tab.stored(:local, "logbook")
+  tab.click(card("Roc"))
+  tab.click("Ray 10, inner lane")
+  press_number(tab, Spot { ray: 9, lane: :middle }, by_touch)
+  expect text_of(tab, ".haul") == "She hauls 3 crates aboard."
+  expect tab.stored(:local, "logbook") == saved
+
+  tab.press("g")
+  expect saved_order(tab, three_heaps().moves.size)
+    == Order { ship: 2, goal: spot(9, :middle), heading: :ahead }
+}
+
+test "a heap's number does nothing if the ship at the helm has no ring there" {
+  set_time_limit(120s)
+  tab = resume(three_heaps())
+  tab.click(card("Falcon"))
+  tab.click("Ray 8, inner lane")
+  press_number(tab, Spot { ray: 9, lane: :middle }, each(false, true))
+  tab.click("Give the order")
+  expect saved_order(tab, three_heaps().moves.size)
+    == Order { ship: 1, goal: spot(8, :inner), heading: :ahead }
 }
