@@ -1,8 +1,10 @@
 import test_tabs { BrowserTab, css, role }
 import ./draft { saved_order }
-import ./game { Order, spot }
+import ./game { Order, ShipId, spot }
 import ./logbook { Logbook }
-import ./steps { after_orders, card, holding_for, resume, text_of, three_heaps }
+import ./sea { all_spots }
+import ./steps { after_orders, card, holding_for, resume, text_of, three_heaps, turn }
+import ./words { goal_label }
 
 with test_tabs
 
@@ -23,16 +25,18 @@ test "the chart marks the heaps that the next pull will sweep away" {
   expect tab.is_visible(role(:img, "2 crates adrift at ray 16 outer, to be swept away next"))
 }
 
-test "on a phone, the count of a heap that's under a ship can be read, beside her" {
-  set_time_limit(120s)
-
-  // Falcon's two crates fall at ray 4, and drift onto Roc.
-  book = after_orders(
+// It's round 3. Falcon's two crates fell at ray 4, and have drifted onto Roc.
+fn roc_under_a_heap() -> Logbook {
+  after_orders(
     Logbook { rival: none, has_salvage: true },
     "Roc 4 inner, Minnow 3 middle, Hoopoe 2 middle, Dolphin 2 inner, Falcon 1 inner, Whale 1 middle, "
       + "Minnow 6 middle, Roc 7 middle, Dolphin 5 inner, Hoopoe 5 middle, Whale 4 middle, Falcon 4 inner",
   )
-  tab = resume(book)
+}
+
+test "on a phone, the count of a heap that's under a ship can be read, beside her" {
+  set_time_limit(120s)
+  tab = resume(roc_under_a_heap())
   tab.resize(360, 740)
   count = tab.bounding_box(css(".heap[aria-label^='2 crates adrift at ray 7 middle'] text"))
   keel = tab.bounding_box(css(".vessel[data-ship=Roc] .keel"))
@@ -76,17 +80,20 @@ test "no heap has an arrow once the harbor has closed" {
   )
 }
 
-// Presses the middle of a heap's number, whatever it is that the browser finds there.
-fn press_number(tab: BrowserTab, at: Spot, by_touch: Bool) {
-  middle = plot_count(at)
+// Presses a point of the chart, whatever it is that the browser finds there.
+fn press_at(tab: BrowserTab, x: F64, y: F64, by_touch: Bool = false) {
   if by_touch {
-    tab.finger_down(css(".chart"), middle.x(), middle.y())
+    tab.finger_down(css(".chart"), x, y)
     tab.finger_up()
   } else {
-    tab.point_at(css(".chart"), middle.x(), middle.y())
+    tab.point_at(css(".chart"), x, y)
     tab.pointer_down()
     tab.pointer_up()
   }
+}
+
+fn press_number(tab: BrowserTab, at: Spot, by_touch: Bool) {
+  press_at(tab, plot_count(at).x(), plot_count(at).y(), by_touch: by_touch)
 }
 
 test "a click or a tap on a heap's number drafts her to the heap, and gives no order" {
@@ -114,4 +121,41 @@ test "a heap's number does nothing if the ship at the helm has no ring there" {
   tab.click("Give the order")
   expect saved_order(tab, three_heaps().moves.size)
     == Order { ship: 1, goal: spot(8, :inner), heading: :ahead }
+}
+
+// All that the page says, with the place and heading of the ship that's at the helm.
+fn drafted(tab: BrowserTab) -> (Text, Text?) {
+  (tab.screen(), tab.attribute(css(".vessel.selected"), "style"))
+}
+
+test "each part of each heap's number does just what her ring there does, or else nothing" {
+  set_time_limit(120s)
+  (book, id) = (each(three_heaps(), roc_under_a_heap()), ShipId(each(0..3)))
+  (tab, position) = (resume(book), book.replay().game)
+  start = goal_label(position, position.goals(id).last() else panic("she can't sail"))
+  tab.click(card(position.ships[id].name()))
+  tab.click(start)
+  turn(tab, :half_out)
+  if tab.is_enabled("Drive the spare nail") { tab.click("Drive the spare nail") }
+
+  for heap in all_spots.filter(it => position.heap(it) > 0) {
+    tab.click(start)
+    if position.allows(id, :spot(heap)) { tab.click(goal_label(position, :spot(heap))) }
+    (by_ring, middle) = (drafted(tab), plot_count(heap))
+    for (right, down) in [(0.0, 0.0), (45.0, 0.0), (-45.0, 0.0), (0.0, 45.0), (0.0, -45.0)] {
+      tab.click(start)
+      press_at(tab, middle.x() + right, middle.y() + down)
+      expect drafted(tab) == by_ring
+    }
+  }
+}
+
+test "a heap's number is no stop for the Tab key" {
+  tab = resume(three_heaps())
+  tab.click(card("Roc"))
+  tab.focus(css(".target:last-of-type"))
+  tab.press("tab")
+  expect tab.count(css(".heap")) == 3 and tab.count(css(".chart :focus")) == 0
+  tab.press("shift+tab")
+  expect tab.is_focused(css(".target:last-of-type"))
 }
