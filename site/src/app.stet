@@ -26,9 +26,11 @@ view Page() {
     <Chart
       game={draft.preview}
       selected={draft.ship_id}
+      rings={draft.goals}
       is_pulling={race.game.is_pull_due()}
       is_over={race.game.is_over()}
       nails_drawn={race.strikes.size}
+      on.pick={draft.pick_goal(value)}
     >
       <g><Targets/></g>
       for strike in race.fresh_strikes key strike.ship.name() { <Wreckage strike={strike}/> }

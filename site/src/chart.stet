@@ -6,18 +6,21 @@ import ./hull { Loss }
 import ./mountain { Mountain }
 import ./plotting { plot_ship, plot_spot, rim_radius, wedge }
 import ./scenery { Sea, Town }
-import ./sea { Spot, all_spots }
+import ./sea { Goal, Spot, all_spots }
 import ./ship { Ship }
 
 // `game` may include an order that's only a draft, so it can't say whether the mountain is pulling,
 // or whether the race is over. `children` are drawn over the sea, in the chart's own units.
+// `on.pick` hears a press on the number of a heap that's at one of the `rings`.
 pub view Chart(
   game: Game,
   selected: ShipId?,
+  rings: [Goal],
   is_pulling: Bool,
   is_over: Bool,
   nails_drawn: Int,
   children: view(),
+  on.pick: Goal,
 ) {
   heaped = all_spots.filter(spot => game.heap(spot) > 0)
 
@@ -39,7 +42,13 @@ pub view Chart(
     }
     children()
     for spot in heaped key (spot.ray, spot.lane) {
-      <HeapCount spot={spot} crates={game.heap(spot)} will_drift={not is_over}/>
+      <HeapCount
+        spot={spot}
+        crates={game.heap(spot)}
+        will_drift={not is_over}
+        has_ring={rings.has(:spot(spot))}
+        on.pick={on.pick(:spot(spot))}
+      />
     }
   </svg>
 }

@@ -1,4 +1,5 @@
-.wake, .heap { pointer-events: none }
+.wake { pointer-events: none }
+.heap.ringed { cursor: pointer }
 .current, .next, .cross { fill: none; stroke: var(--drift); stroke-width: 11; stroke-linecap: round }
 .current { stroke-dasharray: 20 24 }
 .next { stroke-width: 7; stroke-dasharray: 2 17 }

@@ -48,14 +48,18 @@ pub view Pile(crates: Int) {
 }
 
 // This is drawn over the ships and the rings, and to one side, so that neither hides the other.
-pub view HeapCount(spot: Spot, crates: Int, will_drift: Bool) {
+// Pressing it picks the ring at its spot, if there's one. The keys reach that ring itself.
+pub view HeapCount(spot: Spot, crates: Int, will_drift: Bool, has_ring: Bool, on.pick) {
   <g
     class="heap"
+    class.ringed={has_ring}
     role="img"
     aria-label={heap_label(spot, crates, will_drift)}
     transform={moved_to(plot_count(spot))}
   >
-    <Tally crates={crates}/>
+    <g role="presentation" on.click={if has_ring { on.pick() }}>
+      <Tally crates={crates}/>
+    </g>
   </g>
 }
 
