@@ -265,6 +265,16 @@ pub fn Game.give(edit self, order: Order) -> Bool {
     @has_spare_nail(side) == ((old self).has_spare_nail(side) and not is_used)
   }
 
+  // Only driving the spare nail changes which nail a ship could put back. A haul doesn't.
+  claim every id, ship in old @ships {
+    if result and order.drives_spare and id == order.ship {
+      @ships[id].last_drawn is none
+    } else {
+      @ships[id].last_drawn == ship.last_drawn
+        and @ships[id].can_be_mended() == ship.can_be_mended()
+    }
+  }
+
   // What she hauls comes from the heap where she stops, and from no other.
   claim @has_salvage == old @has_salvage and @gone == old @gone
   claim if result {

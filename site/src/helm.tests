@@ -428,6 +428,24 @@ test "at each heading, what the helm shows with the spare nail is what the pull 
   expect kept == [struck.loss.left.planks.size, struck.loss.left.crates()]
 }
 
+test "a ship that has hauled can still put back the nail that she lost before" {
+  set_time_limit(120s)
+  book = after_orders(
+    three_nails_drawn(),
+    "Minnow 6 inner, Roc 6 middle, Dolphin 5 inner, Hoopoe 5 middle, Whale 4 middle, Falcon 4 inner, "
+      + "Falcon 8 inner, Minnow 10 inner, Roc 8 middle, Dolphin 9 inner, Hoopoe 7 middle, Whale 7 inner, "
+      + "Minnow 13 inner",
+  )
+  tab = resume(book)
+  tab.click(card("Roc"))
+  tab.click("Ray 12, inner lane")
+  expect book.replay().game.ships[2].hauled == 2
+  expect text_of(tab, ".helm h2") == "Roc baghlah, 9 crates" and nails_of(tab, "Roc") == 13
+  expect tab.is_enabled(spare)
+  tab.click(spare)
+  expect nails_of(tab, "Roc") == 14 and tab.count(css(".toll", text: "Lose a nail")) == 5
+}
+
 test "the helm says why a nail that took a plank with it can't go back" {
   tab = resume(three_heaps())
   expect text_of(tab, ".helm h2").starts_with("Hoopoe") and text_of(tab, "#spare-hint") == ""
