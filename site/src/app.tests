@@ -49,6 +49,17 @@ test "the rules explain blockades, and the nails that sink with their planks" {
   expect rules.contains("draws exactly one nail") and rules.contains("isn't counted as drawn")
 }
 
+test "the rules say when the admiral and Hint may give up crates, and when they never do" {
+  tab = open_tab("/")
+  tab.click("Rules")
+  rules = text_of(tab, ".fine-print li")
+  expect rules.contains("spot: to block, to make room, or so as not to shelter a rival")
+  expect rules.contains("never pick a heading that's too slow if another there keeps a crate")
+  expect rules.contains("in round 6 they pick one that keeps the most")
+  expect rules.contains("In round 6, they only keep a ship from landing if")
+  expect rules.contains("In round 7, they land every ship with crates that can land")
+}
+
 test "the rules teach salvage, with a picture whose heap is the crates that fall" {
   tab = open_tab("/")
   tab.click("Rules")

@@ -8,6 +8,7 @@ import ./game { last_round }
 import ./heaps { Pile, Tally }
 import ./sea { Lane, ray_count }
 import ./ship { Ship, launch }
+import ./thrift { last_round_at_sea }
 
 pub view Help(on.close) {
   <dialog.Dialog class="help" aria-label="How to play" on.close={on.close()}>
@@ -139,6 +140,14 @@ view SailingRules() {
     <li>
       "A spot holds one ship, so a rival can make a ship miss the tide by taking the spots she needs. "
       "The admiral, and so Hint, may stay at sea to do that."
+    </li>
+    <li>
+      "The admiral and Hint may give up a cargo by their choice of spot: to block, to make room, or so as not to shelter a rival. "
+      "They never pick a heading that's too slow if another there keeps a crate, and in round {last_round_at_sea} they pick one that keeps the most."
+    </li>
+    <li>
+      "In round {last_round_at_sea}, they only keep a ship from landing if she loses no crates by it, or may block a rival or shelter a friend. "
+      "In round {last_round}, they land every ship with crates that can land."
     </li>
     <li>
       "The mountain draws exactly one nail from each ship that it pulls. "

@@ -4,7 +4,7 @@ import ./sea { Goal, Heading, Lane, Spot }
 import ./ship { Ship }
 
 // After this round's pull, all that's left for a ship to do is to land.
-const last_round_at_sea = last_round - 1
+pub const last_round_at_sea = last_round - 1
 
 pub fn is_too_slow(game: Game, order: Order) -> Bool {
   order.goal is :spot(spot) and game.is_too_late(spot, order.heading)
