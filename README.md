@@ -17,7 +17,7 @@ Pick a ship, pick a ring on the chart, choose a heading, and give the order. A r
 ## Salvage
 
 - **Adrift.** At each pull, the crates on fallen planks go into the water at their ship's spot, even if she sinks. Then every crate in the water drifts three rays on and one lane out, or stays in the outer lane. Those carried past ray 18 are swept away for good.
-- **Heaps.** Crates at one spot make one heap, which belongs to nobody, blocks no spot, shelters nobody and never scores. The chart shows its count and, until the race is over, where it will drift next.
+- **Heaps.** Crates at one spot make one heap, which belongs to nobody, blocks no spot, shelters nobody and never scores. The chart shows its count and, until the race is over, where it will drift next. A click or tap on the count picks the ring at that spot, and does nothing if the ship at the helm has none there. It's no stop for the Tab key.
 - **Hauling.** A ship whose order ends at a heap hauls at once, even if she only holds her spot. Passing over a heap hauls nothing, nor does one drifting onto her. She puts one crate on each spare plank, and the rest stay adrift. Planks fill starboard inner, starboard outer, port inner and then port outer, each from stern to bow.
 - **A hauled crate is cargo like any other.** It falls with its plank, even in that round, can be hauled again, and scores for the side that lands it.
 - **Rivals.** Every rank, and so Hint, counts a haul as a gain if the order keeps her in time, and otherwise doesn't.
@@ -33,9 +33,17 @@ Pick a ship, pick a ring on the chart, choose a heading, and give the order. A r
 - **The log** says who drove it, before any haul of that order, which is below it, as the newest line is first. Its count of nails drawn doesn't go down.
 - **Saves.** A race that was saved before there were spare nails replays as it did, with the spares in hand. A saved order that drives a nail which the rules don't allow is dropped whole, like any other that's refused.
 
-## An open question
+## The admiral and Hint
 
-What should the spare nail do for a ship whose last nail took a plank with it? The ticket has the nail join "the same two timbers", and doesn't list this among the times that the switch is disabled. But one of those timbers has gone, and a ship must always have just the planks that her nails chain to her keel. For now she can't drive it, and her fleet keeps its spare. It could instead put back the latest of her nails whose timbers are both aboard, or bring the planks back empty.
+The crates that an order *keeps* are those that the helm shows her left with, after any haul and the pull, or none if it calls her too slow. Shelter counts only behind a ship that has already sailed.
+
+- **In any round,** they never give a heading that's too slow where another at that spot keeps a crate.
+- **In round 6,** they give a heading that keeps as many crates as any other at that spot. They keep at sea a ship that could land only if one of these is so:
+  - The order keeps at least as many crates as she has now.
+  - That spot is within reach of a rival that has yet to sail.
+  - A friend has sailed to a spot behind her on that ray, or has yet to sail and has one within reach.
+- **In round 7,** they land any ship with crates that can land.
+- **They may still give up a cargo by their choice of spot:** to block, to make room, or so as not to shelter a rival.
 
 ## What was decided where the brief is silent
 
@@ -43,9 +51,11 @@ What should the spare nail do for a ship whose last nail took a plank with it? T
 - The sides give orders in turn, a ship at a time, and take turns to open a round. A ship shelters friends as well as rivals.
 - A spot holds one ship, so a rival can make a ship miss the tide by taking the spots that she needs. The admiral, and so Hint, may stay at sea to do that.
 - If an order leaves a ship in time, but unable to land on her next move, the helm counts the spots where she could end the next round and, at her best heading, still be in time. It counts as on an empty sea, with her own spot if holding it would serve. If there are three or fewer, it names them. That never stops an order.
-- The deckhand never gives a ship with crates an order that the helm would call too slow, if she has an allowed order that lands her or keeps her in time. Crates that the order would haul count as hers. The navigator, the admiral and Hint may give up a cargo, to block or to make room.
+- The deckhand never gives a ship with crates an order that the helm would call too slow, if she has an allowed order that lands her or keeps her in time. Crates that the order would haul count as hers. The navigator may give up a cargo, and isn't held to the admiral's rules above.
 - While an order is a draft, the chart shows the heap as she'd leave it. "She has no spare plank for the crates here." is said at any heap, even a heap of one.
 - Race again opens the New race dialog, with the Salvage switch at the finished race's setting. The owner has decided that this is right.
+- The owner has also decided that the spare nail is rightly refused when a plank fell with the last nail, that it has no key, and that the rivals don't plan for it.
+- A spot is within a ship's reach if she could get there on an empty sea, even if another ship has it. Her own spot counts, since she can hold it.
 - A crate counts in the account each time that it's hauled or lost. Crates that are still adrift when the race ends stay on the chart.
 - The mountain draws exactly one nail from a ship. A nail between two planks that fall sinks with them, and isn't counted as drawn.
 - Nearness is measured to the mountain's middle on the chart. That's far outside the helm's picture, which only points to it with arrows.
@@ -92,16 +102,17 @@ These rules are proved for every position. They share some gaps:
 - **A person's fleet drives at most one spare nail in a race, and the computer's drives none,** whatever moves a saved race lists. A person's spare is either in hand or in the log. No order changes a ship's nails without using up her side's spare. (`Logbook.replay`, `Game.new`, `Game.give`, `Game.pull`)
 - **It puts back the last nail that was drawn from her,** and changes no other nail, plank or crate, nor where she can sail. She still has just the planks that her nails hold. (`Ship.mended`, `Game.give`, `Game`)
 - A ship may drive it just when she's bound for a spot at sea, her side has it in hand, and both timbers of her last drawn nail are aboard. That they're aboard just when no plank fell with the nail is only tested. (`Game.may_drive_spare`, `Game.give`)
-- Those two rules go by the ship's record of her last drawn nail. It's proved that each pull keeps that record right, but not that her orders leave it alone. No test tries that after a haul. (`Game.pull`)
+- **Only a pull, or driving the spare nail, changes which nail a ship could put back.** A pull that draws a nail from her makes it that one. Any other order, with a haul or without, leaves her last drawn nail as it was, and whether both its timbers are aboard. (`Game.pull`, `Game.give`)
 
 **The opponent**
 
-What's proved is mostly how it prices an order. How it chooses by those prices is only tested, so nothing proves that the navigator, the admiral or Hint gives a good order, or keeps a cargo in time.
+What's proved is how it prices an order, and which orders it never gives. How it chooses among the rest is only tested, so nothing proves that the navigator, the admiral or Hint picks a good spot.
 
 - **Its measure of damage is the planks that would detach, and the crates on them.** In one pull, a crate outweighs all of a ship's planks. (`damage`, `cargo_outweighs_planks`, `few_planks_fall`)
 - **It prices a spot without shelter by what the mountain would really take there,** at that heading, counting any crates that she'd haul. The navigator and the admiral add what the weaker hull can expect to lose later, by odds that are guesses. Reusing its earlier sums never changes a price. (`weigh`, `Lookout`, `Lookout.damage_ahead`)
 - Every rank credits an order with the crates that it hauls, just when it keeps her in time. That the credit outweighs the risk to those crates, and that a late haul never makes an order look better, are only tested. (`weigh`)
 - **The deckhand only makes a ship with crates too slow if every order that she's allowed would.** That counts the crates that she'd haul. (`choose_order`)
+- **The admiral keeps to the rules for headings and landing that are given above, however a tie between orders falls.** The crates that an order keeps are counted by giving it in a copy of the race. That this count is what the helm shows, and what she then lands, is only tested. So is that the admiral is still free to stay out and block or shelter. (`choose_order`, `is_thrifty`)
 - It finds an order whenever it's someone's turn, and the race accepts that order. It never drives a spare nail. (`choose_order`)
 - Hint never asks any rank but the admiral. This relies on Stet's experimental model of a page, and setting the helm from the answer is only tested. (`suggest`)
 
@@ -115,10 +126,12 @@ What's proved is mostly how it prices an order. How it chooses by those prices i
 - How each rank chooses. The deckhand's and the navigator's orders, and the round that the admiral plays out, are compared with plain versions that make their moves in a real race. Each rank wins most of six races against the one below, with salvage and without. Those races are the main check on what it charges for delay, and on the admiral's being the strongest.
 - That without salvage each rank plays as it did before, by a recorded race for each.
 - That the rival plays at the chosen rank, and that Hint sets the admiral's order, in positions where no two ranks would agree.
+- That in races which the admiral finishes, each ship lands all that any heading at her spot in round 6 was sure to bring home.
 - The logbook, on generated races: a refused or forged move counts for nothing, on the page too, the log accounts for every loss, and Undo goes back one of a person's turns.
 - That the helm's and the log's sentences give the planks and crates that a pull takes, and say if the ship sinks.
 - That what the helm shows of a haul and its loss is what happens, and that the chart and the log give the heaps, the hauls and what's swept away. The heaps are also compared with a plain grid, on generated races.
 - **That what the helm shows of an order with the spare nail is what happens,** at each heading in one position. The helm draws the race as that same order would leave it. Also when the switch is enabled and when it turns off, and that an earlier save has its spares in hand. On generated races, a mended ship's nails are compared with those that she had before her last pull.
+- That a press on any part of a heap's count does just what one on its ring does, or nothing if there's no ring.
 - That a race keeps its salvage setting, and that an earlier save has none.
 - Whether a ship will miss the tide, and a blockade's spots in order, against a search of every course on an empty sea, for every round, spot and heading. If more than three spots serve, other ships can still take them all without a warning.
 - That a whole race which an earlier page saved replays to the same hulls and score.
@@ -137,7 +150,7 @@ It's all in site/src.
 |-|-|
 | The rules | chain, hull, shipyard, stowage, sea, drift, ship, game, blockade, account, logbook |
 | Lemmas about a hull that has lost nails, or had one put back | wear |
-| The opponent | damage, opponent |
+| The opponent | damage, thrift, opponent |
 | Shapes and sentences | lofting, plotting, words |
 | The page's state | race, draft, commands |
 | The chart | chart, scenery, mountain, diagram, heaps, targets, wreckage |
