@@ -1,7 +1,8 @@
 import json
 import test_tabs { css, open_tab }
-import ./logbook { Logbook, whole_race }
-import ./steps { dash_to_the_end, resume, sail, text_of }
+import ./helpers/races { whole_race }
+import ./helpers/steps { dash_to_the_end, resume, sail, text_of }
+import ./logbook { Logbook }
 
 with test_tabs
 

@@ -1,7 +1,8 @@
 import json
 import test_tabs { css }
-import ./logbook { Logbook, saved_race }
-import ./steps { race_a_friend, sail_all_but_dolphin }
+import ./helpers/races { saved_race }
+import ./helpers/steps { race_a_friend, sail_all_but_dolphin }
+import ./logbook { Logbook }
 
 with test_tabs
 

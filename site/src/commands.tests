@@ -1,5 +1,5 @@
 import test_tabs { css }
-import ./steps { race_a_friend, sail, text_of }
+import ./helpers/steps { race_a_friend, sail, text_of }
 
 with test_tabs
 

@@ -1,9 +1,9 @@
 import json
-import test_tabs { BrowserTab, wait }
+import test_tabs { wait }
+import ./helpers/steps { resume, saved_order }
 import ./logbook { Logbook, Move }
 import ./opponent { Rank }
 import ./ship { Side }
-import ./steps { resume }
 
 with test_tabs
 
@@ -31,11 +31,6 @@ fn moves_until(side: Side, suits: fn(Game) -> Bool) -> List<Move> {
   }
 
   panic("no turn suited")
-}
-
-pub fn saved_order(tab: BrowserTab, index: Int) -> Order? {
-  book = try json.try_decode<Logbook>(try tab.stored(:local, "logbook"))
-  if book.moves.get(index) is some(:order(given)) { given } else { none }
 }
 
 test "the rival gives an order of its own rank's, which no other rank would" {

@@ -1,9 +1,9 @@
 import test_tabs { BrowserTab, css, role }
-import ./draft { saved_order }
 import ./game { Order, ShipId, spot }
+import ./helpers/races { after_orders, holding_for, three_heaps, three_ships_nearly_home }
+import ./helpers/steps { card, resume, saved_order, text_of, turn }
 import ./logbook { Logbook }
 import ./sea { all_spots }
-import ./steps { after_orders, card, holding_for, resume, text_of, three_heaps, turn }
 import ./words { goal_label }
 
 with test_tabs
@@ -51,11 +51,8 @@ test "on a phone, the count of a heap that's under a ship can be read, beside he
 // It's round 7. Whale has yet to land, and is the last ship at sea.
 fn last_ship_out() -> Logbook {
   after_orders(
-    three_heaps(),
-    "Roc 10 inner, Minnow 9 middle, Hoopoe 9 inner, Dolphin 8 middle, Falcon 8 inner, "
-      + "Whale 7 inner, Minnow 12 middle, Roc 14 inner, Dolphin 11 middle, Hoopoe 13 inner, "
-      + "Whale 11 inner, Falcon 12 inner, Roc 18 inner, Minnow 15 middle, Hoopoe 17 inner, "
-      + "Dolphin 14 middle, Falcon 15 inner, Whale 14 inner, Minnow harbor, Roc harbor, "
+    three_ships_nearly_home(),
+    "Dolphin 14 middle, Falcon 15 inner, Whale 14 inner, Minnow harbor, Roc harbor, "
       + "Dolphin 17 middle, Hoopoe harbor, Whale 15 middle, Falcon harbor, Dolphin harbor",
   )
 }

@@ -1,12 +1,14 @@
 import test_tabs { BrowserTab, css, open_tab, role, wait }
 import ./game { spot }
+import ./helpers/races {
+  after_orders, holding_for, inner_lane, roc_after, three_heaps, three_nails_drawn,
+}
+import ./helpers/steps {
+  card, race_a_friend, resume, sail, sail_first_round, text_of, turn, yet_to_sail,
+}
 import ./logbook { Logbook, read_logbook }
 import ./opponent { Rank }
 import ./sea { Lane, mountain_from }
-import ./steps {
-  after_orders, card, holding_for, inner_lane, race_a_friend, resume, roc_after, sail,
-  sail_first_round, text_of, three_heaps, three_nails_drawn, turn,
-}
 
 with test_tabs
 
@@ -59,7 +61,7 @@ test "an order is given once, and the computer answers it" {
   expect tab.count(css(".target")) == 0 and tab.is_disabled(card("Whale"))
   wait(10s)
   expect text_of(tab, ".prompt") == "Your order"
-  expect tab.count(css(".fleet small", text: "Yet to sail")) == 4
+  expect yet_to_sail(tab) == 4
   expect tab.is_disabled(card("Hoopoe")) and not tab.is_disabled(card("Roc"))
 }
 
@@ -170,7 +172,7 @@ test "an order can be given by the keys alone, but not in the computer's turn" {
   expect style.contains("rotate(-81deg) translateY(660px) rotate(-45deg)")
 
   for key in keys[..] + ["h", "g"] { tab.press(key) }
-  expect tab.count(css(".fleet small", text: "Yet to sail")) == 5
+  expect yet_to_sail(tab) == 5
 }
 
 test "a hint sets the helm, and leaves the order to be given" {

@@ -3,9 +3,12 @@ import test_tabs { BrowserTab, open_tab }
 import ./account { account_of }
 import ./chain { Nail }
 import ./game { ShipId, heaps, spot }
+import ./helpers/races {
+  after_orders, holding_for, picked_order, saved_race, three_heaps, three_nails_drawn,
+  two_heaps_hauled, whole_race,
+}
 import ./opponent { choose_order }
-import ./sea { Goal, Heading, all_spots }
-import ./steps { after_orders, holding_for, three_heaps, three_nails_drawn }
+import ./sea { Goal, all_spots }
 import ./stowage { filled }
 import ./words { log_line }
 
@@ -14,14 +17,7 @@ type Step = sail(u8) | pull | forge(Order)
 
 fn move_for(race: Game, step: Step) -> Move {
   match step {
-    :sail(pick) if race.turn() is not none => {
-      ready = race.ready_ships()
-      id = ready[pick % ready.size]
-      goals = race.goals(id)
-      goal = goals[pick % goals.size]
-      drives_spare = pick % 7 > 3 and race.may_drive_spare(id, goal)
-      :order(Order { ship: id, goal, heading: Heading.all[pick % 5], drives_spare })
-    }
+    :sail(pick) if race.turn() is not none => :order(picked_order(race, pick))
     :forge(order) => :order(order)
     else => :pull
   }
@@ -71,17 +67,6 @@ test "the page treats a saved race just as it would without its refused moves" (
   expect screens(tab, forged) == screens(tab, kept)
 }
 
-pub fn whole_race(picks: [u8], rival: Rank?) -> Logbook {
-  var book = Logbook { rival }, replay = book.replay()
-  while not replay.game.is_over() {
-    move = move_for(replay.game, :sail(picks.get(book.moves.size) else 0))
-    if not replay.play(move) { panic("the move was refused") }
-    book.moves.push(move)
-  }
-
-  book
-}
-
 test "the log accounts for all that each ship has lost, at one nail a ray a round" (
   picks: List<u8>,
 ) {
@@ -123,13 +108,6 @@ test "each Undo goes back by just one of a person's turns" (picks: List<u8>, riv
   }
 }
 
-// This was sailed against a deckhand that didn't mind the tide.
-const saved_text: [u8] = embed "golden/saved_race.json"
-
-pub fn saved_race() -> Logbook {
-  read_logbook(saved_text.utf8_lossy()) else panic("it can't be read")
-}
-
 test "a race that an earlier page saved replays to the same hulls and score" {
   book = saved_race()
   race = book.replay().game
@@ -152,8 +130,7 @@ test "the same moves leave heaps with salvage, and none in a save from before it
 test "Minnow and Dolphin haul two of the heaps, and the one that they pass drifts on" {
   book = after_orders(three_heaps(), "Roc 10 inner, Minnow 9 middle")
   expect filled(book.replay().game.ships[3].hull, :sambuk) == [4, 5, 6]
-  race = after_orders(book, "Hoopoe 9 inner, Dolphin 8 middle, Falcon 8 inner, Whale 7 inner")
-    .replay().game
+  race = two_heaps_hauled().replay().game
   expect race.ships.map(it => it.hauled) == [0, 0, 0, 3, 2, 0]
   expect heaps(race) == "2 at 10 outer" and Side.all.map(side => race.at_stake(side)) == [10, 18]
 }

@@ -1,8 +1,8 @@
 import json
 import test_tabs { BrowserTab, css, open_tab, wait }
 import ./game { Order }
-import ./logbook { saved_race }
-import ./steps { card, race_a_friend, resume, sail, sail_first_round, text_of, three_heaps }
+import ./helpers/races { saved_race, three_heaps }
+import ./helpers/steps { card, race_a_friend, resume, sail, sail_first_round, text_of, yet_to_sail }
 
 with test_tabs
 
@@ -11,8 +11,6 @@ const names: List<Text> = ["Hoopoe", "Falcon", "Roc", "Minnow", "Dolphin", "Whal
 fn on_chart(tab: BrowserTab, part: Str) -> List<Int> {
   names.map(name => Int(tab.count(css(".vessel[data-ship={name}] {part}"))))
 }
-
-fn yet_to_sail(tab: BrowserTab) -> Int { tab.count(css(".fleet small", text: "Yet to sail")) }
 
 test "the mountain takes just what the page forecast, and only once" {
   set_time_limit(120s)

@@ -1,8 +1,9 @@
 import test_tabs { BrowserTab, css, wait }
-import ./steps {
-  after_orders, card, holding_for, inner_lane, race_a_friend, resume, roc_after, sail,
-  sail_first_round, text_of, three_heaps,
+import ./helpers/races {
+  after_orders, holding_for, inner_lane, roc_after, three_heaps, three_ships_nearly_home,
+  two_heaps_hauled,
 }
+import ./helpers/steps { card, race_a_friend, resume, sail, sail_first_round, text_of }
 
 with test_tabs
 
@@ -64,9 +65,7 @@ test "the nails that sink with their planks aren't counted as drawn" {
 }
 
 test "the log lists each haul in its place, and still counts only nails" {
-  orders =
-    "Roc 10 inner, Minnow 9 middle, Hoopoe 9 inner, Dolphin 8 middle, Falcon 8 inner, Whale 7 inner"
-  tab = resume(after_orders(three_heaps(), orders))
+  tab = resume(two_heaps_hauled())
   tab.click("The mountain has drawn 10 nails")
   lines = tab.texts(css(".strikes li"))
   expect lines.size == 12 and tab.count(css(".caught")) == 10
@@ -85,11 +84,8 @@ test "the log has one line for all the heaps that a pull sweeps away" {
 test "the outcome accounts for what each side hauled, lost and left at sea" {
   set_time_limit(120s)
   book = after_orders(
-    three_heaps(),
-    "Roc 10 inner, Minnow 9 middle, Hoopoe 9 inner, Dolphin 8 middle, Falcon 8 inner, "
-      + "Whale 7 inner, Minnow 12 middle, Roc 14 inner, Dolphin 11 middle, Hoopoe 13 inner, "
-      + "Whale 11 inner, Falcon 12 inner, Roc 18 inner, Minnow 15 middle, Hoopoe 17 inner, "
-      + "Dolphin 11 middle, Falcon 15 inner, Whale 11 inner, Minnow harbor, Roc harbor, "
+    three_ships_nearly_home(),
+    "Dolphin 11 middle, Falcon 15 inner, Whale 11 inner, Minnow harbor, Roc harbor, "
       + "Dolphin 11 middle, Hoopoe harbor, Whale 11 inner, Falcon harbor",
   )
   tab = resume(holding_for(book, 1))

@@ -1,14 +1,10 @@
 import test_tabs
-import ./draft { saved_order }
 import ./game { arranged, at, spot, with_hull, with_ship }
+import ./helpers/races { friends_after, whale_at_the_harbor_mouth }
+import ./helpers/steps { card, resume, saved_order, text_of }
 import ./logbook { Logbook }
 import ./opponent { choose_order }
 import ./ship { Place }
-import ./steps { after_orders, card, resume, text_of }
-
-fn friends_after(rounds: [Str]) -> Logbook {
-  after_orders(Logbook { rival: none }, rounds.join(", "))
-}
 
 // The order that Hint sets on the page, the admiral's as its ties fall in twenty ways, and all
 // those that it picks from.
@@ -56,17 +52,6 @@ test "Whale is only sent to ray 17 middle hard in, which keeps all her crates" w
   expect headings_to(advice(whale_a_move_from_home()), 5, spot(17, :middle)) == [:hard_in]
 }
 
-// Round 6 is about to open, and Whale could land 7 crates from ray 15 middle.
-fn whale_at_the_harbor_mouth() -> Logbook {
-  friends_after([
-    "Hoopoe 4 inner, Minnow 3 inner, Falcon 3 middle, Dolphin 2 middle, Roc 2 inner, Whale 2 outer",
-    "Minnow 6 middle, Falcon 7 inner half_in, Dolphin 6 inner half_in, Hoopoe 8 inner half_out, Whale 5 middle, Roc 5 inner half_out",
-    "Falcon 10 inner half_in, Whale 9 inner, Hoopoe 11 inner half_out, Minnow 9 middle, Roc 8 inner half_out, Dolphin 7 inner half_in",
-    "Whale 13 inner half_out, Hoopoe 12 middle, Minnow 12 inner half_out, Roc 11 inner hard_in, Dolphin 9 inner half_in, Falcon 10 inner half_in",
-    "Hoopoe 16 inner half_out, Whale 15 middle, Falcon 13 inner half_in, Minnow 15 inner half_out, Roc 12 inner, Dolphin 11 inner",
-  ])
-}
-
 test "Whale isn't kept from landing at a spot where she blocks and shelters nobody" with test_tabs {
   set_time_limit(120s)
   orders = advice(whale_at_the_harbor_mouth())
@@ -78,8 +63,8 @@ test "Whale isn't kept from landing at a spot where she blocks and shelters nobo
   expect headings_to(orders, 3, spot(16, :middle)) == [:half_in]
 }
 
-// Roc has Whale's hull and spot from the race above, and at ray 16 middle she'd lose 3 crates of 7.
-// One other ship is at sea.
+// Roc has the hull and spot of Whale at the harbor mouth, and at ray 16 middle she'd lose 3 crates
+// of 7. One other ship is at sea.
 fn may_stay_out(other: ShipId, place: Place, has_sailed: Bool) -> Bool {
   var places = List.filled(6, Place.landed)
   places[2] = at(15, :middle)
