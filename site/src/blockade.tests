@@ -1,4 +1,4 @@
-import ./game { arranged, with_ship }
+import ./helpers/positions { arranged, with_ship }
 import ./sea { Lane, Ray }
 import ./ship { launch }
 

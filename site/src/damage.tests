@@ -1,17 +1,7 @@
 import ./chain { Nail, Point, keel }
-import ./shipyard { Design, build }
+import ./helpers/positions { worn }
+import ./shipyard { Design }
 import ./stowage { stowed }
-
-// A hull after a pull in the inner lane at each of these headings, or until her nails run out.
-pub fn worn(design: Design, headings: [Heading]) -> Hull {
-  var left = build(design)
-  for heading in headings {
-    if left.nails.is_empty() { break }
-    left = left.pulled_toward(mountain_from(:inner, heading)).left
-  }
-
-  left
-}
 
 // A slow version of the lookout, which remembers nothing. It counts a pull's damage as what's
 // missing from the hull afterward.

@@ -1,48 +1,27 @@
 import random
 import ./chain { Nail, Point, held_timbers, keel }
-import ./damage { worn }
+import ./helpers/positions {
+  alone, arranged, at, filled, heaps, spot, with_heap, with_hull, with_salvage, with_ship, worn,
+}
 import ./hull { Hull }
-import ./sea { Lane, Ray, all_spots }
+import ./sea { Lane, all_spots }
 import ./ship { Place }
-import ./stowage { filled }
 
-pub fn spot(ray: Ray, lane: Lane) -> Goal { :spot(Spot { ray, lane }) }
-
-pub fn at(ray: Ray, lane: Lane) -> Place { :at_sea(Spot { ray, lane }) }
-
-// A race whose ships are in these places, and have all sailed except for those that are `waiting`.
-pub fn arranged(places: [Place], waiting: [Int] = [], round: Int = 1) -> Game {
-  var ships = copy Game().ships
-  for id, place in places {
-    ships[id].place = place
-    ships[id].has_sailed = not waiting.has(id)
-    if place is :sunk(_) { ships[id].hull = Hull { planks: [], nails: [] } }
+// Only this module's tests can write a Game's fields, so helpers/positions.tests builds on this.
+pub fn altered(
+  game: Game,
+  ships: List<Ship>? = none,
+  round: Int? = none,
+  has_salvage: Bool? = none,
+  more_adrift: List<Spot> = [],
+) -> Game {
+  Game {
+    ..game,
+    ships: ships else game.ships,
+    round: round else game.round,
+    has_salvage: has_salvage else game.has_salvage,
+    adrift: game.adrift + more_adrift,
   }
-
-  Game { ships, round }
-}
-
-pub fn with_ship(game: Game, id: ShipId, boat: Ship) -> Game {
-  var ships = copy game.ships
-  ships[id] = boat
-  Game { ..game, ships }
-}
-
-pub fn with_hull(game: Game, id: ShipId, fitted: Hull) -> Game {
-  with_ship(game, id, Ship { ..game.ships[id], hull: fitted })
-}
-
-pub fn with_salvage(game: Game) -> Game { Game { ..game, has_salvage: true } }
-
-pub fn with_heap(game: Game, ray: Ray, lane: Lane, crates: Int) -> Game {
-  Game { ..with_salvage(game), adrift: game.adrift + List.filled(crates, Spot { ray, lane }) }
-}
-
-pub fn heaps(game: Game) -> Text {
-  all_spots
-    .filter(it => game.heap(it) > 0)
-    .map(it => "{game.heap(it)} at {it.ray} {it.lane.name}")
-    .join(", ")
 }
 
 // Hoopoe is left with only her first few nails, and the planks that they hold.
@@ -100,7 +79,7 @@ test "a turned ship can shift lanes with her bow, but not against it" {
     (Heading.half_in, [spot(6, :inner), spot(6, :middle)]),
     (Heading.half_out, [spot(6, :middle), spot(6, :outer)]),
   )
-  var game = arranged([at(5, :middle), :landed, :landed, :landed, :landed, :landed], waiting: [0])
+  var game = alone(0, at(5, :middle))
   expect game.give(Order { ship: 0, goal: spot(5, :middle), heading }) and game.pull()
   expect game.goals(0).filter(goal => goal is :spot(to) and to.ray == 6) == goals
 }
@@ -141,7 +120,7 @@ test "a ship that loses its last nail sinks, but still shelters the one behind i
 
 test "a first ship that has lost every crate stays afloat until her last nail goes" {
   // Her two nails hold just one spare plank to her keel.
-  var game = with_nails(arranged([at(2, :inner), :landed, :landed, :landed, :landed, :landed]), 2)
+  var game = with_nails(alone(0, at(2, :inner), has_sailed: true), 2)
   expect game.pull()
   expect game.ships[0].hull.crates() == 0 and game.ships[0].place == at(2, :inner)
   expect game.give(Order { ship: 0, goal: spot(3, :inner), heading: :ahead }) and game.pull()
@@ -151,7 +130,7 @@ test "a first ship that has lost every crate stays afloat until her last nail go
 test "a turn slows the move after the pull, and only that one" {
   (heading, furthest) =
     each((Heading.hard_in, 7), (:half_in, 8), (:ahead, 9), (:half_out, 8), (:hard_out, 7))
-  var game = arranged([at(1, :inner), :landed, :landed, :landed, :landed, :landed], waiting: [0])
+  var game = alone(0, at(1, :inner))
   expect game.give(Order { ship: 0, goal: spot(5, :inner), heading }) and game.pull()
   expect game.allows(0, spot(furthest, :inner)) and not game.allows(0, spot(furthest + 1, :inner))
   expect game.give(Order { ship: 0, goal: spot(6, :inner), heading: :ahead }) and game.pull()
@@ -195,8 +174,7 @@ test "the count of orders to the harbor agrees with a search of every course" {
 
 // Hoopoe is alone at sea, and the next pull takes two of her crates.
 fn about_to_spill(place: Place) -> Game {
-  game = arranged([place, :landed, :landed, :landed, :landed, :landed])
-  with_hull(game, 0, worn(:sambuk, [:ahead]))
+  with_hull(alone(0, place, has_sailed: true), 0, worn(:sambuk, [:ahead]))
 }
 
 test "crates drift in the pull that they fall in, unless there's no salvage" {
@@ -229,13 +207,6 @@ test "a heap blocks no spot, shelters nobody and isn't anyone's cargo" {
   expect Side.all.map(side => game.at_stake(side) + game.landed(side)) == [15, 15]
 }
 
-// This ship is alone at sea, at ray 5 in the middle lane, and has yet to sail.
-fn alone(id: ShipId) -> Game {
-  arranged(List.filled_by(6, i => if i == id { at(5, :middle) } else { Place.landed }), waiting: [
-    id,
-  ])
-}
-
 test "a ship hauls where she stops or holds, and not where she passes" {
   (ray, aboard, left) = each(
     (5, 4, "2 at 6 middle, 7 at 8 middle"),
@@ -243,13 +214,18 @@ test "a ship hauls where she stops or holds, and not where she passes" {
     (7, 3, "1 at 5 middle, 2 at 6 middle, 7 at 8 middle"),
     (8, 8, "1 at 5 middle, 2 at 6 middle, 2 at 8 middle"),
   )
-  var game = with_heap(with_heap(with_heap(alone(0), 5, :middle, 1), 6, :middle, 2), 8, :middle, 7)
+  var game = with_heap(
+    with_heap(with_heap(alone(0, at(5, :middle)), 5, :middle, 1), 6, :middle, 2),
+    8,
+    :middle,
+    7,
+  )
   expect game.give(Order { ship: 0, goal: spot(ray, :middle), heading: :ahead })
   expect game.ships[0].hull.crates() == aboard and heaps(game) == left
 }
 
 test "a heap that drifts onto a ship isn't hauled until she's told to hold her spot" {
-  var game = with_heap(alone(0), 2, :inner, 2)
+  var game = with_heap(alone(0, at(5, :middle)), 2, :inner, 2)
   hold = Order { ship: 0, goal: spot(5, :middle), heading: :ahead }
   expect game.give(hold) and game.pull()
   expect game.ships[0].hull.crates() == 3 and heaps(game) == "2 at 5 middle"
@@ -257,7 +233,8 @@ test "a heap that drifts onto a ship isn't hauled until she's told to hold her s
 }
 
 test "a hauled crate falls with its plank in the same round, and can be hauled again" {
-  var game = with_heap(with_hull(alone(1), 1, worn(:dhow, [:half_out])), 7, :middle, 2)
+  var game =
+    with_heap(with_hull(alone(1, at(5, :middle)), 1, worn(:dhow, [:half_out])), 7, :middle, 2)
   expect game.give(Order { ship: 1, goal: spot(7, :middle), heading: :half_out })
   expect filled(game.ships[1].hull, :dhow) == [4, 6]
   expect game.pull() and game.ships[1].hull.crates() == 6 and heaps(game) == "1 at 10 outer"
@@ -267,7 +244,7 @@ test "a hauled crate falls with its plank in the same round, and can be hauled a
   expect game.ships[3].hull.crates() == 4 and heaps(game) == ""
 }
 
-// Salvage as the ticket words it, on a grid of rays and lanes that runs on past the harbor.
+// A slow model of salvage, on a grid of rays and lanes that runs on past the harbor.
 test "all through a race, the heaps and cargoes agree with a plain grid" (seed: u16) {
   var game = Game(has_salvage: true), rng = random.new(seed), grid = [[0; 3]; 22], swept = 0
   while not game.is_over() {
@@ -315,7 +292,7 @@ fn with_spare(ship: ShipId, goal: Goal) -> Order {
 
 // This ship is alone at sea, and has held her spot through a pull at each of these headings.
 fn pulled_at(id: ShipId, headings: [Heading]) -> Game {
-  var game = Game { ..alone(id), spare_nails: [:saffron, :pearl] }
+  var game = Game { ..alone(id, at(5, :middle)), spare_nails: [:saffron, :pearl] }
   for heading in headings {
     if not game.give(Order { ship: id, goal: spot(5, :middle), heading }) or not game.pull() {
       panic("she can't hold her spot")
@@ -360,7 +337,7 @@ test "a nail that took a plank with it can't go back, but a later one can" {
   expect (game.ships[2].hull.planks.size, game.ships[2].hull.nails.size) == (9, 12)
 }
 
-// The spare nail as the ticket words it: she has the nails that she had before her last pull.
+// A slow model of the spare nail, which gives a ship the nails that she had before her last pull.
 test "all through a race, a spare nail undoes a ship's last pull, if that took no plank" (
   seed: u16,
   has_friend: Bool,

@@ -1,5 +1,6 @@
 import test_tabs { BrowserTab, css, role }
-import ./game { Order, ShipId, spot }
+import ./game { Order, ShipId }
+import ./helpers/positions { spot }
 import ./helpers/races { after_orders, holding_for, three_heaps, three_ships_nearly_home }
 import ./helpers/steps { card, resume, saved_order, text_of, turn }
 import ./logbook { Logbook }

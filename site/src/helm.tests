@@ -1,5 +1,5 @@
 import test_tabs { BrowserTab, css, open_tab, role, wait }
-import ./game { spot }
+import ./helpers/positions { spot }
 import ./helpers/races {
   after_orders, holding_for, inner_lane, roc_after, three_heaps, three_nails_drawn,
 }

@@ -2,14 +2,14 @@ import json
 import test_tabs { BrowserTab, open_tab }
 import ./account { account_of }
 import ./chain { Nail }
-import ./game { ShipId, heaps, spot }
+import ./game { ShipId }
+import ./helpers/positions { filled, heaps, spot }
 import ./helpers/races {
   after_orders, holding_for, picked_order, saved_race, three_heaps, three_nails_drawn,
   two_heaps_hauled, whole_race,
 }
 import ./opponent { choose_order }
 import ./sea { Goal, all_spots }
-import ./stowage { filled }
 import ./words { log_line }
 
 // A step is an order that's allowed, a pull whether it's due or not, or any order at all.

@@ -1,5 +1,8 @@
-import ./damage { aboard, plain_damage_ahead, worn }
-import ./game { arranged, at, last_round, spot, with_heap, with_hull, with_ship }
+import ./damage { aboard, plain_damage_ahead }
+import ./game { last_round }
+import ./helpers/positions {
+  alone, arranged, at, spot, with_empty_ship, with_heap, with_hull, with_ship, worn,
+}
 import ./sea { Lane, Ray }
 import ./ship { Place }
 
@@ -58,7 +61,7 @@ test "without salvage, each rank gives the orders that it always has" {
 }
 
 test "a ship that's alone turns so that no cargo detaches" {
-  var game = arranged([:landed, at(12, :inner), :landed, :landed, :landed, :landed])
+  var game = alone(1, at(12, :inner), has_sailed: true)
   expect game.pull()
   expect game.ships[1].loss_in(:inner).crates() == 2
   expect game.give(choose_order(game, each(Rank.all), each(0..4)) else panic("no order"))
@@ -67,8 +70,7 @@ test "a ship that's alone turns so that no cargo detaches" {
 
 // Roc is alone at sea in the fourth round, and has lain ahead in the inner lane for three pulls.
 fn roc_alone() -> Game {
-  places = [:landed, :landed, at(9, :middle), :landed, :landed, :landed]
-  with_hull(arranged(places, waiting: [2], round: 4), 2, worn(:baghlah, [:ahead, :ahead, :ahead]))
+  with_hull(alone(2, at(9, :middle), round: 4), 2, worn(:baghlah, [:ahead, :ahead, :ahead]))
 }
 
 fn cost_of_exposure(game: Game, order: Order, rank: Rank) -> Int {
@@ -126,13 +128,10 @@ test "a deckhand still sails a ship that no order keeps in time" {
 }
 
 test "a deckhand turns to spare a plank, and misses the tide, only if the ship is empty" {
-  places = [at(11, :inner), :landed, :landed, :landed, :landed, :landed]
-  laden = arranged(places, waiting: [0], round: 6)
-  var emptied = copy laden.ships[0].hull
-  for edit plank in emptied.planks { plank.crates = 0 }
+  laden = alone(0, at(11, :inner), round: 6)
   order = Order { ship: 0, goal: spot(15, :inner), heading: :ahead }
   expect choose_order(laden, :deckhand, 0) == order
-  expect choose_order(with_hull(laden, 0, emptied), :deckhand, 0)
+  expect choose_order(with_empty_ship(laden, 0), :deckhand, 0)
     == Order { ..order, heading: :half_out }
 }
 
@@ -185,8 +184,7 @@ test "the ship that has a heap in reach sails first, before a rival can take it"
 }
 
 test "exposure costs the hauled crates that would fall, now and later" {
-  places = [:landed, at(10, :inner), :landed, :landed, :landed, :landed]
-  plain = with_hull(arranged(places, waiting: [1], round: 4), 1, worn(:dhow, [:half_out]))
+  plain = with_hull(alone(1, at(10, :inner), round: 4), 1, worn(:dhow, [:half_out]))
   game = with_heap(plain, 12, :middle, 2)
   order = Order { ship: 1, goal: spot(12, :middle), heading: :half_out }
   var after = copy game
@@ -200,11 +198,9 @@ test "exposure costs the hauled crates that would fall, now and later" {
 }
 
 test "a deckhand may make an empty ship too slow, but not one that would haul" {
-  laden =
-    arranged([at(13, :middle), :landed, :landed, :landed, :landed, :landed], waiting: [0], round: 6)
-  var emptied = copy laden.ships[0].hull, lookout = Lookout()
-  for edit plank in emptied.planks { plank.crates = 0 }
-  game = with_heap(with_hull(laden, 0, emptied), 15, :outer, 1)
+  laden = alone(0, at(13, :middle), round: 6)
+  var lookout = Lookout()
+  game = with_heap(with_empty_ship(laden, 0), 15, :outer, 1)
   kept = minding_the_tide(game, choices_for(game, 0, :deckhand, edit lookout))
   expect [14, 15].map(ray => kept.any(it => it.order.goal == spot(ray, :outer))) == [true, false]
 }

@@ -1,10 +1,5 @@
-import ./damage { worn }
+import ./helpers/positions { filled, worn }
 import ./shipyard { Design, build }
-
-// The planks that have a crate which they weren't built with.
-pub fn filled(boat: Hull, design: Design) -> List<Int> {
-  boat.planks.filter(it => not build(design).planks.has(it)).map(it => Int(it.id))
-}
 
 test "spare planks fill from starboard inner to port outer, and from stern to bow" {
   design = each(Design.all)

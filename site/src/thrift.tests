@@ -1,5 +1,5 @@
 import test_tabs
-import ./game { arranged, at, spot, with_hull, with_ship }
+import ./helpers/positions { arranged, at, spot, with_hull, with_ship }
 import ./helpers/races { friends_after, whale_at_the_harbor_mouth }
 import ./helpers/steps { card, resume, saved_order, text_of }
 import ./logbook { Logbook }

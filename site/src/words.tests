@@ -1,15 +1,13 @@
-import ./damage { worn }
-import ./game { Order, arranged, at, spot, with_heap, with_hull }
+import ./game { Order }
+import ./helpers/positions { alone, arranged, at, spot, with_heap, with_hull, worn }
 import ./sea { Heading, Lane, Spot }
 import ./ship { Place, Ship, launch }
 
 const wreck = Place.sunk(Spot { ray: 9, lane: :inner })
 
-fn ended_with_wreck(id: ShipId?) -> Game {
-  arranged(List.filled_by(6, i => if id == ShipId(i) { wreck } else { Place.landed }))
-}
+fn ended_with_wreck(id: ShipId) -> Game { alone(id, wreck, has_sailed: true) }
 
-expect verdict(Logbook {}, ended_with_wreck(none)) == "A draw"
+expect verdict(Logbook {}, arranged(List.filled(6, Place.landed))) == "A draw"
 expect verdict(Logbook {}, ended_with_wreck(3)) == "You win"
 expect verdict(Logbook { rival: :admiral }, ended_with_wreck(0)) == "The admiral wins"
 expect verdict(Logbook { rival: none }, ended_with_wreck(0)) == "Pearl wins"
@@ -49,7 +47,7 @@ test "the helm foretells, and the log reports, every plank, crate and ship that 
   lane: Lane,
 ) {
   for id in 0..3 {
-    start = arranged(List.filled_by(6, i => if i == id { at(5, lane) } else { Place.landed }))
+    start = alone(id, at(5, lane), has_sailed: true)
     whole = worn(start.ships[id].design, pulls)
     if whole.nails.is_empty() { continue }
     var race = with_hull(start, id, whole)
@@ -71,7 +69,7 @@ test "the helm foretells, and the log reports, every plank, crate and ship that 
 }
 
 test "a ship that runs out of spare planks hauls part of a heap, and may still sail to another" {
-  start = arranged([at(9, :inner), :landed, :landed, :landed, :landed, :landed], waiting: [0])
+  start = alone(0, at(9, :inner))
   battered = with_hull(start, 0, worn(:sambuk, [:half_in, :half_out, :half_in]))
   var race = with_heap(battered, 10, :middle, 3)
   order = Order { ship: 0, goal: spot(10, :middle), heading: :ahead }

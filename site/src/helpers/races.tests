@@ -1,8 +1,9 @@
 // Races that tests share, as logbooks in which each move has gone through the rules.
-import ../game { Game, Order, ShipId, spot }
+import ../game { Game, Order, ShipId }
 import ../logbook { Logbook, Move, read_logbook }
 import ../opponent { Rank }
 import ../sea { Goal, Heading, Lane, Ray }
+import ./positions { spot }
 
 // Gives orders such as "Roc 3 inner, Minnow 3 middle half_in", with a pull whenever one is due. One
 // that ends in "spare" drives the spare nail.
