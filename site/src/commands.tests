@@ -1,5 +1,7 @@
-import test_tabs { css }
-import ./helpers/steps { race_a_friend, sail, text_of }
+import test_tabs { css, open_tab }
+import ./game { Order }
+import ./helpers/positions { spot }
+import ./helpers/steps { race_a_friend, sail, saved_order, text_of }
 
 with test_tabs
 
@@ -24,4 +26,15 @@ test "an arrow that's held down goes on steering" {
   tab.key_repeat("left")
   tab.key_up("left")
   expect text_of(tab, ".headings [aria-pressed=true] b") == "Hard in"
+}
+
+test "the keys go round the ships, and round from her last ring to her first" {
+  tab = open_tab("/")
+  for name in ["Falcon", "Roc", "Hoopoe"] {
+    tab.press("n")
+    expect text_of(tab, ".helm h2").starts_with(name)
+  }
+
+  for key in ["down", "up", "g"] { tab.press(key) }
+  expect saved_order(tab, 0) == Order { ship: 0, goal: spot(1, :inner), heading: :ahead }
 }

@@ -1,6 +1,8 @@
 import test_tabs { css, open_tab, role, wait }
 import ./helpers/positions { spot }
-import ./helpers/races { after_orders, inner_lane, roc_after, three_heaps }
+import ./helpers/races {
+  after_orders, inner_lane, roc_after, three_heaps, three_nails_drawn, whale_at_the_harbor_mouth,
+}
 import ./helpers/steps {
   card, race_a_friend, resume, sail, sail_first_round, text_of, turn, yet_to_sail,
 }
@@ -48,6 +50,44 @@ test "picking another ship drops a half-made order" {
   tab.click("Take the helm of Roc")
   expect text_of(tab, ".helm h2") == "Roc baghlah, 7 crates"
   expect tab.is_disabled("Give the order") and tab.count(css(".beam")) == 0
+}
+
+test "another ring keeps her heading, and another ship starts ahead" {
+  tab = open_tab("/")
+  pressed = ".headings [aria-pressed=true] :is(b, small)"
+  tab.click("Ray 3, middle lane")
+  turn(tab, :hard_out)
+  tab.click("Ray 4, inner lane")
+  expect text_of(tab, pressed) == "Hard out | Lose a nail | Speed 2"
+  tab.click("Take the helm of Roc")
+  tab.click("Ray 4, inner lane")
+  expect text_of(tab, pressed).starts_with("Ahead | ")
+}
+
+test "the helm says how to hold her spot, unless she's in port" {
+  advice = "Choose a ring on the chart to sail her to, and then turn her."
+  expect text_of(open_tab("/"), ".helm h2, .outlook") == "Hoopoe sambuk, 3 crates | {advice}"
+  expect text_of(resume(three_nails_drawn()), ".helm h2, .outlook")
+    == "Minnow sambuk, 3 crates | {advice} To hold her spot, choose the ship herself."
+}
+
+test "while the computer thinks, the helm shows the last ship that you ordered" {
+  tab = resume(three_nails_drawn(rival: :navigator))
+  expect text_of(tab, ".prompt") == "The navigator is thinking…"
+  expect text_of(tab, ".to-move h2") == "Pearl The navigator"
+  expect text_of(tab, ".helm h2, .outlook") == "Falcon dhow, 5 crates | She waits for your turn."
+}
+
+test "a ship that's bound for the harbor has no heading to pick, and lands her crates" {
+  tab = resume(whale_at_the_harbor_mouth())
+  tab.click(card("Whale"))
+  tab.click("Land at the harbor")
+  expect tab.count(css(".headings button:disabled")) == 5
+  expect text_of(tab, ".headings button") == "Hard in | Half in | Ahead | Half out | Hard out"
+  tab.press("left")
+  tab.press("g")
+  expect text_of(tab, "li[data-ship=Whale] small") == "Landed 7"
+  expect text_of(tab, ".pearl .score") == "7 landed · 6 to come"
 }
 
 test "an order is given once, and the computer answers it" {

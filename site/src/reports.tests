@@ -1,7 +1,7 @@
-import test_tabs { BrowserTab, css, wait }
+import test_tabs { BrowserTab, css, open_tab, wait }
 import ./helpers/races {
   after_orders, holding_for, inner_lane, roc_after, three_heaps, three_ships_nearly_home,
-  two_heaps_hauled,
+  three_nails_drawn, two_heaps_hauled,
 }
 import ./helpers/steps { card, race_a_friend, resume, sail, sail_first_round, text_of }
 
@@ -49,6 +49,24 @@ test "one battered ship that lands beats a whole fleet that misses the tide" {
 
   // Hoopoe and Dolphin were each first on a ray for all seven rounds.
   expect tab.is_visible("The mountain has drawn 18 nails")
+}
+
+test "a race in which every ship misses the tide is a draw, which can still be undone" {
+  tab = resume(holding_for(three_nails_drawn(), 6))
+  expect text_of(tab, ".prompt, .outcome h2") == "The race is over | A draw"
+  expect tab.count(css(".fleet li small", text: "Missed the tide")) == 6
+  expect tab.is_visible("The mountain has drawn 21 nails")
+  expect tab.texts(css(".account")) == [
+    "Sailed with 15, lost 8 overboard, 7 missed the tide.",
+    "Sailed with 15, lost 3 overboard, 12 missed the tide.",
+  ]
+  expect tab.is_disabled("Hint") and tab.is_enabled("Undo")
+}
+
+test "before the first pull, the log says when that will come" {
+  tab = open_tab("/")
+  tab.click("The mountain has drawn 0 nails")
+  expect tab.is_visible("It pulls once every ship has sailed.")
 }
 
 test "the nails that sink with their planks aren't counted as drawn" {
