@@ -1,4 +1,7 @@
-// The race: whose turn it is, which orders are allowed, and what the mountain does after a round.
+// A position in the race, and the two moves that change it: a ship's order, and the mountain's
+// pull. Each rule has a part of its own, in game/.
+part game/turns, game/sailing, game/shelter, game/salvage, game/spare_nail, game/score, game/tide
+
 import json { Json }
 import ./chain
 import ./drift { carried_on, drifted, left_adrift }
@@ -8,9 +11,6 @@ import ./ship { Ship, Side, launch }
 import ./shipyard { build }
 import ./stowage { spare_planks, stowed }
 import ./wear { is_remnant }
-
-// The harbor closes after this round.
-pub const last_round = 7
 
 pub const ship_count = 6
 
@@ -89,121 +89,6 @@ pub fn Game.new(has_salvage: Bool = false, has_friend: Bool = false) -> Game {
     has_salvage,
     spare_nails: if has_friend { [:saffron, :pearl] } else { [:saffron] },
   }
-}
-
-pub fn Game.has_spare_nail(self, side: Side) -> Bool { @spare_nails.has(side) }
-
-// How many crates are adrift at a spot.
-pub fn Game.heap(self, spot: Spot) -> Int { @adrift.count(it => it == spot) }
-
-pub fn Game.is_over(self) -> Bool {
-  claim result == (@round == 8 or every ship in @ships { ship.place is :landed | :sunk(_) })
-
-  @round > last_round or not @ships.any(ship => ship.is_racing())
-}
-
-pub spec fn has_ship_to_sail(ships: [Ship], side: Side) -> Bool {
-  any ship in ships { ship.side == side and ship.awaits_order() }
-}
-
-// The side that has to give an order. It's none when the mountain is due, or the race is over.
-pub fn Game.turn(self) -> Side? {
-  claim (result is none) == (@is_over() or @is_pull_due())
-  claim if result is some(side) { has_ship_to_sail(@ships, side) }
-
-  if @is_over() { return none }
-  [@next, @next.other()].first_where(
-    side => @ships.any(it => it.side == side and it.awaits_order())
-  )
-}
-
-pub fn Game.is_pull_due(self) -> Bool { not @is_over() and not @ships.any(it => it.awaits_order()) }
-
-pub fn Game.may_sail(self, id: ShipId) -> Bool {
-  @ships[id].awaits_order() and @turn() == @ships[id].side
-}
-
-pub fn Game.ready_ships(self) -> List<ShipId> {
-  claim every id: ShipId { result.has(id) == @may_sail(id) }
-  claim result.is_empty() == (@turn() is none)
-
-  List.filled_by(ship_count, id => ShipId(id)).filter(id => @may_sail(id))
-}
-
-pub fn Game.allows(self, id: ShipId, goal: Goal) -> Bool {
-  spec is_taken = goal is :spot(spot)
-    and any other, ship in @ships { other != id and ship.place == :at_sea(spot) }
-  claim result
-    == (@turn() == @ships[id].side
-      and not @ships[id].has_sailed
-      and @ships[id].can_reach(goal)
-      and not is_taken)
-
-  @ships[id].can_reach(goal) and @may_sail(id) and match goal {
-    :spot(spot) => @ships[id].spot() == spot or not @ships.any(ship => ship.spot() == spot)
-    :harbor => true
-  }
-}
-
-pub fn Game.goals(self, id: ShipId) -> List<Goal> {
-  claim every goal: Goal { result.has(goal) == @allows(id, goal) }
-
-  // The race can't get stuck on a ship that has nowhere to go.
-  claim result.is_empty() == not @may_sail(id)
-
-  proof has_somewhere_to_go(self, id)
-  all_goals.filter(goal => @allows(id, goal))
-}
-
-// These are all within reach of the port, and there's one more of them than there are ships.
-const first_spots: List<Spot?> = [
-  Spot { ray: 1, lane: :inner }, Spot { ray: 2, lane: :inner }, Spot { ray: 3, lane: :inner },
-  Spot { ray: 4, lane: :inner }, Spot { ray: 1, lane: :middle }, Spot { ray: 2, lane: :middle },
-  Spot { ray: 3, lane: :middle },
-]
-
-pub proof fn has_somewhere_to_go(game: Game, id: ShipId) {
-  claim if game.may_sail(id) {
-    any goal in all_goals { game.allows(id, goal) }
-  }
-
-  if game.may_sail(id) {
-    if game.ships[id].spot() is some(here) {
-      prove game.allows(id, :spot(here)) and all_goals.has(:spot(here))
-    } else {
-      taken = game.ships.map(ship => ship.spot())
-      if first_spots.first_where(it => not taken.has(it)) is some(some(free)) {
-        prove game.allows(id, :spot(free)) and all_goals.has(:spot(free))
-      } else {
-        pigeonhole(first_spots, it => it, taken)
-      }
-    }
-  }
-}
-
-// How many crates a ship would haul aboard, if she were ordered to this goal.
-pub fn Game.haul(self, id: ShipId, goal: Goal) -> Int {
-  claim if goal is :spot(spot) and not @ships[id].has_sailed {
-    result == min(@heap(spot), @ships[id].hull.planks.count(plank => plank.crates == 0))
-  } else {
-    result == 0
-  }
-
-  :spot(spot) = goal else return 0
-  if @ships[id].has_sailed { 0 } else { min(@heap(spot), spare_planks(@ships[id].hull)) }
-}
-
-// Whether a ship could drive her side's spare nail, if she were ordered to this goal.
-pub fn Game.may_drive_spare(self, id: ShipId, goal: Goal) -> Bool {
-  spec timbers = [chain.keel] + @ships[id].hull.planks.map(plank => plank.id)
-  claim result
-    == (goal != :harbor
-      and @has_spare_nail(@ships[id].side)
-      and @ships[id].last_drawn is some(nail)
-      and timbers.has(nail.from)
-      and timbers.has(nail.to))
-
-  goal is :spot(_) and @has_spare_nail(@ships[id].side) and @ships[id].can_be_mended()
 }
 
 // Returns false, and changes nothing, if the order isn't allowed.
@@ -295,72 +180,6 @@ pub fn Game.give(edit self, order: Order) -> Bool {
   @ships[order.ship] = ship.laden_from(crates).sailed_to(order.goal, order.heading)
   @next = side.other()
   true
-}
-
-// This is the brief's "first ship on a ray": no other on that ray is nearer to the mountain.
-pub spec fn is_first(ships: [Ship], spot: Spot) -> Bool {
-  every other in ships {
-    if other.place is :at_sea(near) { near.ray != spot.ray or near.lane.radius >= spot.lane.radius }
-  }
-}
-
-pub spec fn is_behind_one_that_sailed(ships: [Ship], spot: Spot) -> Bool {
-  any other in ships {
-    other.has_sailed
-      and other.place is :at_sea(near)
-      and near.ray == spot.ray
-      and near.lane.radius < spot.lane.radius
-  }
-}
-
-// The ship that will take the pull in place of one at this spot. One that has yet to sail this
-// round doesn't count, since it may leave.
-pub fn Game.shield(self, spot: Spot) -> ShipId? {
-  claim if every ship in @ships { not ship.awaits_order() } {
-    (result is none) == is_first(@ships, spot)
-  }
-
-  // Even in the middle of a round, it's the first on the ray of those that have sailed.
-  claim (result is none) == not is_behind_one_that_sailed(@ships, spot)
-  claim if result is some(id) {
-    @ships[id].has_sailed
-      and @ships[id].place is :at_sea(near)
-      and near.ray == spot.ray
-      and near.lane.radius < spot.lane.radius
-      and is_first(@ships.filter(ship => ship.has_sailed), near)
-  }
-
-  if spot.lane == :inner { return none }
-  innermost = @settled_at(Spot { ..spot, lane: :inner })
-  if innermost is not none or spot.lane == :middle { return innermost }
-  @settled_at(Spot { ..spot, lane: :middle })
-}
-
-fn Game.settled_at(self, spot: Spot) -> ShipId? {
-  claim (result is none) == every ship in @ships { not ship.has_sailed or ship.spot() != spot }
-
-  for id, ship in @ships {
-    if ship.has_sailed and ship.spot() == spot { return id }
-  }
-
-  none
-}
-
-// What a ship that has sailed will lose this round, unless another comes to shelter it.
-pub fn Game.forecast(self, id: ShipId) -> Loss? {
-  // She's never shown as safe when she isn't, or at risk when she's safe, at any time in the round.
-  spec ship = @ships[id]
-  claim if ship.has_sailed
-      and ship.place is :at_sea(at)
-      and not is_behind_one_that_sailed(@ships, at) {
-    result == ship.loss_in(at.lane)
-  } else {
-    result is none
-  }
-
-  spot = try @ships[id].spot()
-  if not @ships[id].has_sailed or @shield(spot) is not none { return none }
-  @ships[id].loss_in(spot.lane)
 }
 
 // The mountain pulls, and the next round begins. Returns false if it isn't time for that.
@@ -469,97 +288,4 @@ pub fn Game.pull(edit self) -> Bool {
   @round += 1
   @next = if @round % 2 == 1 { :saffron } else { :pearl }
   true
-}
-
-// How many crates a pull would take from one of these ships.
-spec fn spilled(ships: [Ship], ship: Ship) -> Int {
-  if ship.has_sailed
-      and ship.place is :at_sea(at)
-      and not ship.hull.nails.is_empty()
-      and not is_behind_one_that_sailed(ships, at) {
-    ship.loss_in(at.lane).crates()
-  } else {
-    0
-  }
-}
-
-proof fn spills_add_up(ships: [Ship], pulled: [Ship], spill: fn(Ship) -> Int) {
-  require pulled.size == ships.size
-  require every id, ship in ships { pulled[id].hull.crates() + spill(ship) == ship.hull.crates() }
-  claim pulled.sum(it => it.hull.crates()) + ships.sum(spill) == ships.sum(it => it.hull.crates())
-
-  if not ships.is_empty() { spills_add_up(ships[1..], pulled[1..], spill) }
-}
-
-// The crates that are in the water once the planks have fallen, and before any of them drifts.
-fn Game.in_water(self) -> List<Spot> {
-  claim result.size == @adrift.size + @ships.sum(ship => spilled(@ships, ship))
-
-  // Each falls at its own ship's spot, even if she sinks.
-  claim every spot: Spot {
-    result.count(it => it == spot)
-      == @heap(spot)
-        + @ships.sum(ship => if ship.spot() == spot { spilled(@ships, ship) } else { 0 })
-  }
-
-  var crates = copy @adrift
-  for id, ship in @ships {
-    invariant every at: Spot {
-      crates.count(it => it == at)
-        == @heap(at) + @ships[..id].sum(it => if it.spot() == at { spilled(@ships, it) } else { 0 })
-    }
-
-    if ship.spot() is some(spot) and @forecast(id) is some(loss) {
-      crates.grow_by(loss.crates(), spot)
-    }
-  }
-
-  crates
-}
-
-// A ship that has no nail left is a bare keel, and sinks.
-fn Game.after_pull(self, id: ShipId) -> Ship {
-  var ship = Ship { ..@ships[id], has_sailed: false }
-  if @forecast(id) is some(loss) {
-    ship.lost += loss.crates()
-    ship.last_drawn = loss.nail
-    ship.hull = loss.left
-  }
-
-  if ship.hull.nails.is_empty() and ship.spot() is some(spot) { ship.place = :sunk(spot) }
-  ship
-}
-
-pub fn Game.landed(self, side: Side) -> Int {
-  @ships.sum(ship => if ship.side == side and ship.place == :landed {
-    ship.hull.crates()
-  } else {
-    0
-  })
-}
-
-// It's none until the race is over, and for a draw.
-pub fn Game.winner(self) -> Side? {
-  claim every side: Side {
-    (result == side) == (@is_over() and @landed(side) > @landed(side.other()))
-  }
-
-  lead = @landed(:saffron) - @landed(:pearl)
-  if not @is_over() or lead == 0 { return none }
-  if lead > 0 { :saffron } else { :pearl }
-}
-
-// Whether a ship that ends this round like this can no longer get home before the harbor closes.
-pub fn misses_tide(round: Int, spot: Spot, heading: Heading) -> Bool {
-  round + orders_to_harbor(spot, heading) > last_round
-}
-
-pub fn Game.is_too_late(self, spot: Spot, heading: Heading) -> Bool {
-  misses_tide(@round, spot, heading)
-}
-
-// The crates on a side's ships that are still in the race.
-pub fn Game.at_stake(self, side: Side) -> Int {
-  if @is_over() { return 0 }
-  @ships.sum(ship => if ship.side == side and ship.is_racing() { ship.hull.crates() } else { 0 })
 }

@@ -1,0 +1,63 @@
+// Salvage: the crates that fall into the water, and the ships that haul them out.
+part of game
+
+// How many crates are adrift at a spot.
+pub fn Game.heap(self, spot: Spot) -> Int { @adrift.count(it => it == spot) }
+
+// How many crates a ship would haul aboard, if she were ordered to this goal.
+pub fn Game.haul(self, id: ShipId, goal: Goal) -> Int {
+  claim if goal is :spot(spot) and not @ships[id].has_sailed {
+    result == min(@heap(spot), @ships[id].hull.planks.count(plank => plank.crates == 0))
+  } else {
+    result == 0
+  }
+
+  :spot(spot) = goal else return 0
+  if @ships[id].has_sailed { 0 } else { min(@heap(spot), spare_planks(@ships[id].hull)) }
+}
+
+// The crates that are in the water once the planks have fallen, and before any of them drifts.
+fn Game.in_water(self) -> List<Spot> {
+  claim result.size == @adrift.size + @ships.sum(ship => spilled(@ships, ship))
+
+  // Each falls at its own ship's spot, even if she sinks.
+  claim every spot: Spot {
+    result.count(it => it == spot)
+      == @heap(spot)
+        + @ships.sum(ship => if ship.spot() == spot { spilled(@ships, ship) } else { 0 })
+  }
+
+  var crates = copy @adrift
+  for id, ship in @ships {
+    invariant every at: Spot {
+      crates.count(it => it == at)
+        == @heap(at) + @ships[..id].sum(it => if it.spot() == at { spilled(@ships, it) } else { 0 })
+    }
+
+    if ship.spot() is some(spot) and @forecast(id) is some(loss) {
+      crates.grow_by(loss.crates(), spot)
+    }
+  }
+
+  crates
+}
+
+// How many crates a pull would take from one of these ships.
+spec fn spilled(ships: [Ship], ship: Ship) -> Int {
+  if ship.has_sailed
+      and ship.place is :at_sea(at)
+      and not ship.hull.nails.is_empty()
+      and not is_behind_one_that_sailed(ships, at) {
+    ship.loss_in(at.lane).crates()
+  } else {
+    0
+  }
+}
+
+proof fn spills_add_up(ships: [Ship], pulled: [Ship], spill: fn(Ship) -> Int) {
+  require pulled.size == ships.size
+  require every id, ship in ships { pulled[id].hull.crates() + spill(ship) == ship.hull.crates() }
+  claim pulled.sum(it => it.hull.crates()) + ships.sum(spill) == ships.sum(it => it.hull.crates())
+
+  if not ships.is_empty() { spills_add_up(ships[1..], pulled[1..], spill) }
+}
