@@ -1,5 +1,5 @@
 // A position in the race, and the two moves that change it: a ship's order, and the mountain's
-// pull. Each rule has a part of its own, in game/.
+// pull. Each rule has a part of its own in game/, which ends with what's claimed of those moves.
 part game/turns, game/sailing, game/shelter, game/salvage, game/spare_nail, game/score, game/tide
 
 import json { Json }
@@ -40,32 +40,31 @@ pub type Game {
   // Each fleet has one ship of each design, so every ship has a twin in the other.
   claim every id, ship in @ships { Int(ship.design) == id % 3 }
   claim 1 <= @round <= last_round + 1
-  // No two ships share a spot, so each ray has at most one first ship.
+  // Sailing: no two ships share a spot, so each ray has at most one first ship.
   claim every i, a in @ships {
     every j, b in @ships { i == j or a.spot() is none or a.spot() != b.spot() }
-  }
-  // A ship that's afloat always has a nail to lose.
-  claim every ship in @ships {
-    if ship.is_racing() { not ship.hull.nails.is_empty() }
-  }
-  // Of the planks that a ship was built with, she has just those that are chained to her keel.
-  claim every ship in @ships { is_remnant(ship.hull, ship.design) }
-  // A spare nail can only go where she was built with one.
-  claim every ship in @ships {
-    if ship.last_drawn is some(nail) { build(ship.design).nails.has(nail) }
   }
   // A ship in port hasn't turned, so there are more spots within her reach than ships to take them.
   claim every ship in @ships {
     if ship.place == :in_port { ship.heading == :ahead }
   }
-  // A ship has sunk if she has no nails, and only then.
+  // Hulls: of the planks that a ship was built with, she has just those chained to her keel.
+  claim every ship in @ships { is_remnant(ship.hull, ship.design) }
+  // She has sunk if she has no nails, and only then, so one that's afloat has a nail to lose.
   claim every ship in @ships { (ship.place is :sunk(_)) == ship.hull.nails.is_empty() }
-  // Each of the 30 crates is in just one place: aboard or landed, adrift, or gone for good.
+  claim every ship in @ships {
+    if ship.is_racing() { not ship.hull.nails.is_empty() }
+  }
+  // Salvage: each of the 30 crates is aboard or landed, adrift, or gone for good.
   claim @ships.sum(ship => ship.hull.crates()) + @adrift.size + @gone == 30 and @gone >= 0
   claim @has_salvage or @adrift.is_empty()
   // Each ship's account adds up to what she has aboard.
   claim every ship in @ships {
     build(ship.design).crates() + ship.hauled - ship.lost == ship.hull.crates()
+  }
+  // The spare nail: it can only go where she was built with one.
+  claim every ship in @ships {
+    if ship.last_drawn is some(nail) { build(ship.design).nails.has(nail) }
   }
 
 // Saffron is always a person's fleet. Pearl is too if there's a friend, and else the computer's.
@@ -97,88 +96,18 @@ pub fn Game.give(edit self, order: Order) -> Bool {
     == ((old self).allows(order.ship, order.goal)
       and (not order.drives_spare or (old self).may_drive_spare(order.ship, order.goal)))
   claim if not result { identical(self, old self) }
-  claim @round == old @round
-
-  // No ship sails twice in a round, so shelter behind one that has sailed can't be taken away.
-  claim if result {
-    not (old @ships)[order.ship].has_sailed and @ships[order.ship].has_sailed
-  }
-
-  // She goes where she was sent, and lies as she was told to.
-  spec sent = (old @ships)[order.ship]
-  spec taken = (old self).haul(order.ship, order.goal)
-  spec readied = if result and order.drives_spare { sent.mended() } else { sent }
-  claim if result {
-    match order.goal {
-      :spot(spot) => @ships[order.ship] == Ship {
-        ..readied.laden_from(taken),
-        place: :at_sea(spot),
-        heading: order.heading,
-        has_sailed: true,
-      }
-      :harbor => @ships[order.ship].place == :landed
-    }
-  }
-
-  // The other side is next, if it has a ship to sail.
-  claim if result {
-    every side: Side {
-      if side != sent.side and has_ship_to_sail(@ships, side) { @turn() == side }
-    }
-  }
-
-  // Only a landing before the harbor closes scores, and it scores the crates that are aboard.
-  claim if result { @round <= last_round }
-  claim every side: Side {
-    has_scored = result and order.goal == :harbor and side == sent.side
-    @landed(side) == (old self).landed(side) + if has_scored { sent.hull.crates() } else { 0 }
-  }
-
-  // Sailing changes her hull only by the spare nail and what she hauls, and changes no other ship.
-  claim if result { @ships[order.ship].hull == stowed(readied.hull, taken) }
-  claim every id, ship in old @ships { id == order.ship or @ships[id] == ship }
-
-  // No ship gains a nail unless it's paid for with her own side's spare, which is then gone.
-  claim if @ships[order.ship].hull.nails != sent.hull.nails {
-    (old self).has_spare_nail(sent.side)
-      and not @has_spare_nail(sent.side)
-      and @ships[order.ship].hull.nails.size == sent.hull.nails.size + 1
-  }
-
-  claim every side: Side {
-    is_used = result and order.drives_spare and side == sent.side
-    @has_spare_nail(side) == ((old self).has_spare_nail(side) and not is_used)
-  }
-
-  // Only driving the spare nail changes which nail a ship could put back. A haul doesn't.
-  claim every id, ship in old @ships {
-    if result and order.drives_spare and id == order.ship {
-      @ships[id].last_drawn is none
-    } else {
-      @ships[id].last_drawn == ship.last_drawn
-        and @ships[id].can_be_mended() == ship.can_be_mended()
-    }
-  }
-
-  // What she hauls comes from the heap where she stops, and from no other.
-  claim @has_salvage == old @has_salvage and @gone == old @gone
-  claim if result {
-    @ships[order.ship].hull.crates() == sent.hull.crates() + taken
-  }
-
-  claim every spot: Spot {
-    @heap(spot)
-      == (old self).heap(spot) - if result and order.goal == :spot(spot) { taken } else { 0 }
-  }
+  claim if result { order_obeys_turns(old self, order, self) }
+  claim if result { order_obeys_sailing(old self, order, self) }
+  claim if result { order_obeys_salvage(old self, order, self) }
+  claim if result { order_obeys_spare_nail(old self, order, self) }
+  claim if result { order_obeys_score(old self, order, self) }
 
   if not @allows(order.ship, order.goal) { return false }
   if order.drives_spare and not @may_drive_spare(order.ship, order.goal) { return false }
-  (side, crates) = (@ships[order.ship].side, @haul(order.ship, order.goal))
-  ship = if order.drives_spare { @ships[order.ship].mended() } else { @ships[order.ship] }
-  if order.drives_spare { @spare_nails.retain(it => it != side) }
-  if order.goal is :spot(spot) { @adrift = left_adrift(@adrift, spot, crates) }
-  @ships[order.ship] = ship.laden_from(crates).sailed_to(order.goal, order.heading)
-  @next = side.other()
+  if order.drives_spare { @drive_spare_nail(order.ship) }
+  @haul_aboard(order.ship, order.goal)
+  @ships[order.ship] = @ships[order.ship].sailed_to(order.goal, order.heading)
+  @next = @ships[order.ship].side.other()
   true
 }
 
@@ -186,94 +115,17 @@ pub fn Game.give(edit self, order: Order) -> Bool {
 pub fn Game.pull(edit self) -> Bool {
   claim result
     == (not (old self).is_over() and every ship in old @ships { not ship.awaits_order() })
-  claim if result {
-    @round == old @round + 1 and not @is_pull_due()
-  } else {
-    identical(self, old self)
-  }
-
-  // The first ship on each ray loses its nearest nail, once, and every other hull is untouched.
-  claim every id, ship in old @ships {
-    if result and ship.place is :at_sea(spot) and is_first(old @ships, spot) {
-      @ships[id].hull == ship.loss_in(spot.lane).left
-    } else {
-      @ships[id].hull == ship.hull and @ships[id].place == ship.place
-    }
-  }
-
-  // However the ships lie, no ray harms two of them.
-  claim every i, a in old @ships {
-    every j, b in old @ships {
-      if i != j and a.spot()?.ray == b.spot()?.ray {
-        @ships[i].hull == a.hull or @ships[j].hull == b.hull
-      }
-    }
-  }
-
-  // A pull moves no ship, except to sink one where she lies when her last nail has gone.
-  claim every id, ship in old @ships {
-    if ship.place is :at_sea(spot) and @ships[id].hull.nails.is_empty() {
-      @ships[id].place == :sunk(spot)
-    } else {
-      @ships[id].place == ship.place
-    }
-  }
-
-  // Each ship keeps her heading, so a turn still slows her when she gets her next order.
-  claim every id, ship in old @ships {
-    @ships[id].heading == ship.heading
-      and @ships[id].side == ship.side
-      and @ships[id].design == ship.design
-  }
-
-  // Every ship gets a new order, and the sides take turns to open a round.
-  claim if result {
-    every ship in @ships { not ship.has_sailed }
-  }
-
-  spec opener = if (old @round) % 2 == 1 { Side.pearl } else { Side.saffron }
-  claim if result and not @is_over() and has_ship_to_sail(@ships, opener) { @turn() == opener }
-
-  // Crates that have landed are safe.
-  claim every side: Side { @landed(side) == (old self).landed(side) }
-
-  // What was forecast is what happens.
-  claim every id, ship in old @ships {
-    if result {
-      @ships[id].hull == ((old self).forecast(id)?.left else ship.hull)
-    }
-  }
-
-  // A ship remembers the last nail that she lost, and no side gains or loses a spare.
-  claim every id, ship in old @ships {
-    @ships[id].last_drawn
-      == if result and (old self).forecast(id) is some(loss) {
-        some(loss.nail)
-      } else {
-        ship.last_drawn
-      }
-  }
-
-  claim @spare_nails == old @spare_nails
-
-  // With salvage, every crate in the water drifts, whether it has just fallen or not.
-  claim @has_salvage == old @has_salvage
-  claim if result and @has_salvage {
-    every spot: Spot {
-      @heap(spot) == (old self).in_water().count(it => drifted(it) == spot)
-    }
-  }
-
-  // A crate that's gone never comes back.
-  claim @gone >= old @gone
-
-  // Nothing is hauled in a pull, not even a heap that drifts onto a ship.
-  claim every id, ship in old @ships { @ships[id].hauled == ship.hauled }
+  claim if not result { identical(self, old self) }
+  claim if result { pull_obeys_turns(old self, self) }
+  claim if result { pull_obeys_sailing(old self, self) }
+  claim if result { pull_obeys_shelter(old self, self) }
+  claim if result { pull_obeys_salvage(old self, self) }
+  claim if result { pull_obeys_spare_nail(old self, self) }
+  claim if result { pull_obeys_score(old self, self) }
 
   if not @is_pull_due() { return false }
   crates = @in_water()
-  var pulled = List<Ship>()
-  for id in 0..ship_count { pulled.push(@after_pull(id)) }
+  pulled = List.filled_by(ship_count, id => @after_pull(id))
   prove every id, ship in @ships { pulled[id].hull == (@forecast(id)?.left else ship.hull) }
   prove every id, ship in @ships {
     if ship.place is :at_sea(spot) and is_first(@ships, spot) {

@@ -106,6 +106,7 @@ pub fn Ship.sailed_to(self, goal: Goal, heading: Heading) -> Ship {
 pub fn Ship.laden_from(self, heap: Int) -> Ship {
   require heap >= 0
   claim if is_remnant(@hull, @design) { is_remnant(result.hull, @design) }
+  claim result.can_be_mended() == @can_be_mended()
 
   laden = stowed(@hull, heap)
   Ship { ..self, hauled: @hauled + laden.crates() - @hull.crates(), hull: laden }

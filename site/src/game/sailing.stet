@@ -1,4 +1,4 @@
-// Where a ship may be sent.
+// Where a ship may be sent, and how she lies once she has sailed.
 part of game
 
 pub fn Game.allows(self, id: ShipId, goal: Goal) -> Bool {
@@ -50,4 +50,49 @@ pub proof fn has_somewhere_to_go(game: Game, id: ShipId) {
       }
     }
   }
+}
+
+spec fn order_obeys_sailing(before: Game, order: Order, after: Game) -> Bool {
+  require not order.drives_spare or before.ships[order.ship].can_be_mended()
+
+  (sent, sailed) = (before.ships[order.ship], after.ships[order.ship])
+  readied = if order.drives_spare { sent.mended() } else { sent }
+  taken = before.haul(order.ship, order.goal)
+
+  // She goes where she was sent, and lies as she was told to.
+  arrives = match order.goal {
+    :spot(spot) => sailed == Ship {
+      ..readied.laden_from(taken),
+      place: :at_sea(spot),
+      heading: order.heading,
+      has_sailed: true,
+    }
+    :harbor => sailed.place == :landed
+  }
+
+  // Sailing changes her hull only by the spare nail and what she hauls, and changes no other ship.
+  changes_no_more = sailed.hull == stowed(readied.hull, taken)
+    and every id, ship in before.ships { id == order.ship or after.ships[id] == ship }
+
+  arrives and changes_no_more
+}
+
+spec fn pull_obeys_sailing(before: Game, after: Game) -> Bool {
+  // A pull moves no ship, except to sink one where she lies when her last nail has gone.
+  moves_none = every id, ship in before.ships {
+    if ship.place is :at_sea(spot) and after.ships[id].hull.nails.is_empty() {
+      after.ships[id].place == :sunk(spot)
+    } else {
+      after.ships[id].place == ship.place
+    }
+  }
+
+  // Each ship keeps her heading, so a turn still slows her when she gets her next order.
+  turns_none = every id, ship in before.ships {
+    after.ships[id].heading == ship.heading
+      and after.ships[id].side == ship.side
+      and after.ships[id].design == ship.design
+  }
+
+  moves_none and turns_none
 }

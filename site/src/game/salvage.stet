@@ -16,6 +16,15 @@ pub fn Game.haul(self, id: ShipId, goal: Goal) -> Int {
   if @ships[id].has_sailed { 0 } else { min(@heap(spot), spare_planks(@ships[id].hull)) }
 }
 
+fn Game.haul_aboard(edit self, id: ShipId, goal: Goal) {
+  claim every other, ship in old @ships { @ships[other].can_be_mended() == ship.can_be_mended() }
+
+  :spot(spot) = goal else return
+  crates = @haul(id, goal)
+  @adrift = left_adrift(@adrift, spot, crates)
+  @ships[id] = @ships[id].laden_from(crates)
+}
+
 // The crates that are in the water once the planks have fallen, and before any of them drifts.
 fn Game.in_water(self) -> List<Spot> {
   claim result.size == @adrift.size + @ships.sum(ship => spilled(@ships, ship))
@@ -60,4 +69,35 @@ proof fn spills_add_up(ships: [Ship], pulled: [Ship], spill: fn(Ship) -> Int) {
   claim pulled.sum(it => it.hull.crates()) + ships.sum(spill) == ships.sum(it => it.hull.crates())
 
   if not ships.is_empty() { spills_add_up(ships[1..], pulled[1..], spill) }
+}
+
+spec fn order_obeys_salvage(before: Game, order: Order, after: Game) -> Bool {
+  taken = before.haul(order.ship, order.goal)
+  comes_aboard =
+    after.ships[order.ship].hull.crates() == before.ships[order.ship].hull.crates() + taken
+
+  // What she hauls comes from the heap where she stops, and from no other.
+  comes_from_her_heap = every spot: Spot {
+    after.heap(spot) == before.heap(spot) - if order.goal == :spot(spot) { taken } else { 0 }
+  }
+
+  // Only a pull sweeps crates away.
+  loses_none = after.gone == before.gone
+
+  after.has_salvage == before.has_salvage and comes_aboard and comes_from_her_heap and loses_none
+}
+
+spec fn pull_obeys_salvage(before: Game, after: Game) -> Bool {
+  // With salvage, every crate in the water drifts, whether it has just fallen or not.
+  drifts_all = not after.has_salvage or every spot: Spot {
+    after.heap(spot) == before.in_water().count(it => drifted(it) == spot)
+  }
+
+  // A crate that's gone never comes back.
+  returns_none = after.gone >= before.gone
+
+  // Nothing is hauled in a pull, not even a heap that drifts onto a ship.
+  hauls_none = every id, ship in before.ships { after.ships[id].hauled == ship.hauled }
+
+  after.has_salvage == before.has_salvage and drifts_all and returns_none and hauls_none
 }

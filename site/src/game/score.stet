@@ -25,3 +25,17 @@ pub fn Game.at_stake(self, side: Side) -> Int {
   if @is_over() { return 0 }
   @ships.sum(ship => if ship.side == side and ship.is_racing() { ship.hull.crates() } else { 0 })
 }
+
+// Only a landing before the harbor closes scores, and it scores the crates that are aboard.
+spec fn order_obeys_score(before: Game, order: Order, after: Game) -> Bool {
+  sent = before.ships[order.ship]
+  after.round <= last_round and every side: Side {
+    has_scored = order.goal == :harbor and side == sent.side
+    after.landed(side) == before.landed(side) + if has_scored { sent.hull.crates() } else { 0 }
+  }
+}
+
+// Crates that have landed are safe.
+spec fn pull_obeys_score(before: Game, after: Game) -> Bool {
+  every side: Side { after.landed(side) == before.landed(side) }
+}

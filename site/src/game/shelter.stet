@@ -79,3 +79,30 @@ fn Game.after_pull(self, id: ShipId) -> Ship {
   if ship.hull.nails.is_empty() and ship.spot() is some(spot) { ship.place = :sunk(spot) }
   ship
 }
+
+spec fn pull_obeys_shelter(before: Game, after: Game) -> Bool {
+  // The first ship on each ray loses its nearest nail, once, and every other hull is untouched.
+  strikes_first_ships = every id, ship in before.ships {
+    if ship.place is :at_sea(spot) and is_first(before.ships, spot) {
+      after.ships[id].hull == ship.loss_in(spot.lane).left
+    } else {
+      after.ships[id].hull == ship.hull and after.ships[id].place == ship.place
+    }
+  }
+
+  // However the ships lie, no ray harms two of them.
+  strikes_one_a_ray = every i, a in before.ships {
+    every j, b in before.ships {
+      if i != j and a.spot()?.ray == b.spot()?.ray {
+        after.ships[i].hull == a.hull or after.ships[j].hull == b.hull
+      }
+    }
+  }
+
+  // What was forecast is what happens.
+  is_as_forecast = every id, ship in before.ships {
+    after.ships[id].hull == (before.forecast(id)?.left else ship.hull)
+  }
+
+  strikes_first_ships and strikes_one_a_ray and is_as_forecast
+}

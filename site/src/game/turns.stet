@@ -34,3 +34,29 @@ pub fn Game.ready_ships(self) -> List<ShipId> {
 
   List.filled_by(ship_count, id => ShipId(id)).filter(id => @may_sail(id))
 }
+
+spec fn order_obeys_turns(before: Game, order: Order, after: Game) -> Bool {
+  sent = before.ships[order.ship]
+
+  // No ship sails twice in a round, so shelter behind one that has sailed can't be taken away.
+  sails_once = not sent.has_sailed and after.ships[order.ship].has_sailed
+
+  // The other side is next, if it has a ship to sail.
+  passes_turn = every side: Side {
+    if side != sent.side and has_ship_to_sail(after.ships, side) { after.turn() == side }
+  }
+
+  after.round == before.round and sails_once and passes_turn
+}
+
+spec fn pull_obeys_turns(before: Game, after: Game) -> Bool {
+  // Every ship gets a new order before the next pull.
+  begins_round = after.round == before.round + 1
+    and not after.is_pull_due()
+    and every ship in after.ships { not ship.has_sailed }
+
+  // The sides take turns to open a round.
+  opener = if before.round % 2 == 1 { Side.pearl } else { Side.saffron }
+  may_open = not after.is_over() and has_ship_to_sail(after.ships, opener)
+  begins_round and (not may_open or after.turn() == opener)
+}
