@@ -44,7 +44,7 @@ test "in every round, spot and heading, the spots at risk agree with a search of
         serving = spots.filter(it => timely_next.has(it) and boat.can_reach(:spot(it)))
         is_in_time = (round < 7 and boat.can_reach(:harbor)) or not serving.is_empty()
         if is_in_time { timely.push(spot) }
-        expect misses_tide(round, spot, heading) == not is_in_time
+        expect is_too_slow(round, spot, heading) == not is_in_time
         expect at_risk(round, spot, heading)
           == if boat.can_reach(:harbor) or serving.size > 3 { List<Spot>() } else { serving }
       }

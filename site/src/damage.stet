@@ -1,6 +1,6 @@
 // How the opponent judges damage: by what would detach, now and on the rest of the way home.
 import ./chain
-import ./game { last_round }
+import ./game { last_round, seems_too_slow }
 import ./hull { Hull, Loss, Plank, crates_on }
 import ./sea { Heading, Lane, finish, mountain_from, reach }
 
@@ -83,7 +83,7 @@ pub fn Lookout.new() -> Lookout { Lookout {} }
 pub fn Lookout.damage_ahead(edit self, hull: Hull, progress: Int, round: Int) -> Int {
   claim result == expected_damage(hull, progress, round)
 
-  if is_written_off(progress, round) { return worth(hull.planks) }
+  if seems_too_slow(round, progress) { return worth(hull.planks) }
   if progress >= finish or hull.nails.is_empty() { return 0 }
   voyage = Voyage { hull: copy hull, progress, round }
   if @known.get(voyage) is some(known) { return known }
@@ -102,11 +102,6 @@ pub fn Lookout.damage_ahead(edit self, hull: Hull, progress: Int, round: Int) ->
   expected = blend(@damage_ahead(hull, progress - 1, round), crowded_percent, least)
   @known[voyage] = expected
   expected
-}
-
-// Whether a ship that gets this far in this round would miss the tide even in the inner lane.
-pub fn is_written_off(progress: Int, round: Int) -> Bool {
-  round > last_round or progress + Lane.inner.speed * (last_round - round) < finish
 }
 
 fn blend(risk: Int, percent: Int, otherwise: Int) -> Int {

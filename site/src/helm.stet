@@ -2,7 +2,7 @@
 import ./blockade { spots_at_risk }
 import ./diagram { Diagram }
 import ./draft
-import ./game { ShipId }
+import ./game { ShipId, is_too_slow }
 import ./hull { Loss }
 import ./plotting { plot_ship }
 import ./race
@@ -38,7 +38,7 @@ pub view Helm(id: ShipId) {
       </p>
       if ship.has_sailed
           and ship.spot() is some(spot)
-          and draft.preview.is_too_late(spot, ship.heading) {
+          and is_too_slow(draft.preview.round, spot, ship.heading) {
         <p class="late">"She can't get home before the harbor closes."</p>
       }
       if blockade_warning(spots_at_risk(draft.preview, id)) is some(warning) {
@@ -134,7 +134,7 @@ view HeadingButton(ship: Ship) {
       <small class="toll">
         if threat is some(loss) { "Lose {toll(loss)}" } else { "Safe" }
       </small>
-      if draft.preview.is_too_late(at, ship.heading) {
+      if is_too_slow(draft.preview.round, at, ship.heading) {
         <small class="speed late">"Too slow"</small>
       } else {
         <small class="speed">"Speed {best_reach(at.lane, ship.heading)}"</small>

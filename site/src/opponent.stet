@@ -1,12 +1,12 @@
 // The computer's captain, who weighs each order by the damage that it leaves each fleet facing.
 import json { Json }
 import random
-import ./damage { Lookout, crate_worth, damage, expected_damage, is_written_off }
-import ./game { Game, Order, ShipId, has_somewhere_to_go, ship_count }
+import ./damage { Lookout, crate_worth, damage, expected_damage }
+import ./game { Game, Order, ShipId, has_somewhere_to_go, is_too_slow, seems_too_slow, ship_count }
 import ./sea { Goal, Heading, all_goals, best_reach, finish, mountain_from }
 import ./ship { Side }
 import ./stowage { stowed }
-import ./thrift { is_thrifty, is_too_slow, thrifty_orders }
+import ./thrift { is_thrifty, thrifty_orders }
 
 // A deckhand sees only the next pull on one ship, and whether she'd miss the tide. A navigator
 // looks all the way home, and minds whom it shelters. An admiral also plays out the rest of the
@@ -46,7 +46,7 @@ pub fn choose_order(game: Game, rank: Rank, seed: Int) -> Order? {
       and result is some(order)
       and game.ships[order.ship].hull.crates() + game.haul(order.ship, order.goal) > 0
       and order.goal is :spot(to)
-      and game.is_too_late(to, order.heading) {
+      and is_too_slow(game.round, to, order.heading) {
     is_past_saving(game, order.ship)
   }
 
@@ -110,7 +110,7 @@ pub fn choose_order(game: Game, rank: Rank, seed: Int) -> Order? {
 pub spec fn is_past_saving(game: Game, id: ShipId) -> Bool {
   every goal: Goal {
     every heading: Heading {
-      if game.allows(id, goal) { goal is :spot(at) and game.is_too_late(at, heading) }
+      if game.allows(id, goal) { goal is :spot(at) and is_too_slow(game.round, at, heading) }
     }
   }
 }
@@ -126,19 +126,19 @@ fn minding_the_tide(game: Game, allowed: [Choice]) -> List<Choice> {
   claim result.is_empty() == allowed.is_empty()
   claim every kept in result { allowed.has(kept) }
   claim every kept in result {
-    if is_laden(game, kept.order) and is_too_slow(game, kept.order) {
+    if is_laden(game, kept.order) and kept.order.is_too_slow(game.round) {
       is_past_saving(game, kept.order.ship)
     }
   }
 
-  timely = allowed.filter(it => not is_too_slow(game, it.order))
+  timely = allowed.filter(it => not it.order.is_too_slow(game.round))
 
   // Every allowed order is among the choices, so a ship with no timely choice is past saving.
   prove every id: ShipId {
     every goal: Goal {
       every heading: Heading {
         if game.allows(id, goal) and not timely.any(it => it.order.ship == id) {
-          goal is :spot(at) and game.is_too_late(at, heading)
+          goal is :spot(at) and is_too_slow(game.round, at, heading)
         }
       }
     }
@@ -149,14 +149,14 @@ fn minding_the_tide(game: Game, allowed: [Choice]) -> List<Choice> {
       it => it.order.ship == id and it.order.goal == goal and it.order.heading == heading
     ) is some(sent) {
       prove not timely.has(sent)
-      prove is_too_slow(game, sent.order)
+      prove sent.order.is_too_slow(game.round)
       prove identical(sent.order.goal, goal)
     }
   }
 
   allowed.filter(
     choice => not is_laden(game, choice.order)
-      or not is_too_slow(game, choice.order)
+      or not choice.order.is_too_slow(game.round)
       or not timely.any(it => it.order.ship == choice.order.ship)
   )
 }
@@ -236,7 +236,7 @@ fn weigh(game: Game, order: Order, rank: Rank, edit lookout: Lookout) -> Choice 
   claim result.order == order and result.side == ship.side
 
   // At every rank, a haul is a prize just when the order keeps her in time.
-  claim if order.goal is :spot(at) and not game.is_too_late(at, order.heading) {
+  claim if order.goal is :spot(at) and not is_too_slow(game.round, at, order.heading) {
     result.prize == crate_worth * crates
   } else {
     result.prize == 0
@@ -266,12 +266,12 @@ fn weigh(game: Game, order: Order, rank: Rank, edit lookout: Lookout) -> Choice 
   var exposed = delay + damage(loss), sheltered = delay
   if rank != :deckhand {
     // A haul that the tide will take is no prize, but it leaves her no worse off either.
-    never_hers = if is_written_off(next, game.round + 1) { crate_worth * hauled } else { 0 }
+    never_hers = if seems_too_slow(game.round + 1, next) { crate_worth * hauled } else { 0 }
     exposed += lookout.damage_ahead(loss.left, next, game.round + 1) - never_hers
     sheltered += lookout.damage_ahead(hull, next, game.round + 1) - never_hers
   }
 
-  prize = if is_too_slow(game, order) { 0 } else { crate_worth * hauled }
+  prize = if order.is_too_slow(game.round) { 0 } else { crate_worth * hauled }
   Choice { order, side, exposed, sheltered, prize }
 }
 

@@ -327,7 +327,7 @@ fn plain_gains(game: Game, rank: Rank, edit lookout: Lookout) -> List<(Order, In
 fn makes_tide(take game: Game, order: Order) -> Bool {
   _ = game.give(order)
   ship = game.ships[order.ship]
-  not game.is_too_late(ship.spot() else return true, ship.heading)
+  not is_too_slow(game.round, ship.spot() else return true, ship.heading)
 }
 
 fn crates_after(take game: Game, order: Order) -> Int {

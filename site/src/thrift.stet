@@ -1,19 +1,15 @@
 // The ways of losing crates that do a side no good, which the admiral and Hint never take.
-import ./game { Game, Order, ShipId, last_round }
+import ./game { Game, Order, ShipId, is_too_slow, last_round }
 import ./sea { Goal, Heading, Lane, Spot }
 import ./ship { Ship }
 
 // After this round's pull, all that's left for a ship to do is to land.
 pub const last_round_at_sea = last_round - 1
 
-pub fn is_too_slow(game: Game, order: Order) -> Bool {
-  order.goal is :spot(spot) and game.is_too_late(spot, order.heading)
-}
-
 // The crates that the helm shows her left with after any haul and the pull, or none if it calls her
 // too slow. Like the helm, this asks the race as the order would leave it.
 pub fn crates_kept(game: Game, order: Order) -> Int {
-  if is_too_slow(game, order) { return 0 }
+  if order.is_too_slow(game.round) { return 0 }
   var after = copy game
   if not after.give(order) { panic("that order isn't allowed") }
   (after.forecast(order.ship)?.left else after.ships[order.ship].hull).crates()
@@ -26,7 +22,7 @@ pub spec fn is_thrifty(game: Game, order: Order) -> Bool {
 // In round 6, her heading keeps as many crates as any other at that spot. In any round, it's only
 // too slow if no other keeps a crate.
 spec fn turns_well(game: Game, order: Order) -> Bool {
-  is_late = order.goal is :spot(at) and game.is_too_late(at, order.heading)
+  is_late = order.goal is :spot(at) and is_too_slow(game.round, at, order.heading)
   every heading: Heading {
     otherwise = crates_kept(game, Order { ..order, heading })
     (game.round != 6 or crates_kept(game, order) >= otherwise) and not (is_late and otherwise > 0)
@@ -109,7 +105,8 @@ fn well_turned(game: Game, ship: ShipId, goal: Goal) -> List<Order> {
   // Until her last pull, a heading that keeps fewer crates now may save more later.
   may_pay_later = game.round < last_round_at_sea
   orders.filter(
-    order => kept[Int(order.heading)] == most or (may_pay_later and not is_too_slow(game, order))
+    order => kept[Int(order.heading)] == most
+      or (may_pay_later and not order.is_too_slow(game.round))
   )
 }
 

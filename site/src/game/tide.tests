@@ -1,4 +1,4 @@
-import ../sea { Lane }
+import ../sea { all_spots, best_reach }
 
 test "the count of orders to the harbor agrees with a search of every course" {
   (start, heading) = (Spot { ray: each(1..=18), lane: each(Lane.all) }, each(Heading.all))
@@ -18,4 +18,20 @@ test "the count of orders to the harbor agrees with a search of every course" {
   }
 
   expect orders_to_harbor(start, heading) == orders
+}
+
+test "the opponent's guess only errs by hoping, for a ship that's turned out in the outer lane" {
+  var errors = 0
+  for round in 1..=last_round {
+    for spot in all_spots {
+      for heading in Heading.all {
+        guess = seems_too_slow(round + 1, spot.ray + best_reach(spot.lane, heading))
+        if guess == is_too_slow(round, spot, heading) { continue }
+        expect not guess and spot.lane == :outer and heading is :half_out | :hard_out
+        errors += 1
+      }
+    }
+  }
+
+  expect errors > 0
 }
