@@ -2,11 +2,13 @@
 import json { Json }
 import random
 import ./damage { Lookout, crate_worth, damage, expected_damage }
-import ./game { Game, Order, ShipId, has_somewhere_to_go, is_too_slow, seems_too_slow, ship_count }
+import ./game { Game, Order, ShipId, is_too_slow, seems_too_slow }
 import ./sea { Goal, Heading, all_goals, best_reach, finish, mountain_from }
 import ./ship { Side }
 import ./stowage { stowed }
-import ./thrift { is_thrifty, thrifty_orders }
+import ./thrift {
+  is_needlessly_slow, is_past_saving, is_thrifty, some_heading_is_thrifty, wastes_crates,
+}
 
 // A deckhand sees only the next pull on one ship, and whether she'd miss the tide. A navigator
 // looks all the way home, and minds whom it shelters. An admiral also plays out the rest of the
@@ -53,14 +55,92 @@ pub fn choose_order(game: Game, rank: Rank, seed: Int) -> Order? {
   // An admiral wastes no crates, however the seed breaks a tie.
   claim if rank == :admiral and result is some(order) { is_thrifty(game, order) }
 
+  round = survey(game, rank, seed)
+  allowed = round.open.filter(choice => game.allows(choice.order.ship, choice.order.goal))
+  orders = best_first(rank, round, allowed)
+  best = orders.first_where(order => not rules_out(rank, game, order))
+  proof if best is none and game.ready_ships().first() is some(id) {
+    some_order_is_left(rank, game, id, allowed)
+  }
+
+  best
+}
+
+// The orders that a rank won't give, however well they score.
+fn rules_out(rank: Rank, game: Game, order: Order) -> Bool {
+  require game.allows(order.ship, order.goal)
+
+  match rank {
+    :deckhand => is_needlessly_slow(game, order)
+    :navigator => false
+    :admiral => wastes_crates(game, order)
+  }
+}
+
+// What a rank thinks that a choice is worth.
+fn score(rank: Rank, round: Survey, choice: Choice) -> Int {
+  match rank {
+    :deckhand => own_gain(round.made, choice)
+    :navigator => gain(round.made, choice)
+    :admiral => gain_by_end_of_round(round.made, round.open, choice)
+  }
+}
+
+// The choices' orders, from the highest score down. Those that tie stay as they were listed.
+fn best_first(rank: Rank, round: Survey, choices: [Choice]) -> List<Order> {
+  claim every choice in choices { result.has(choice.order) }
+  claim every order in result {
+    any choice in choices { choice.order == order }
+  }
+
+  var scored = List<(Order, Int)>()
+  for done, choice in choices {
+    invariant scored.size == done and every i in 0..done { scored[i].0 == choices[i].order }
+
+    scored.push((choice.order, score(rank, round, choice)))
+  }
+
+  scored.sort_by(it => -it.1)
+  scored.map(it => it.0)
+}
+
+// No rank rules out every order for a ship that may sail.
+proof fn some_order_is_left(rank: Rank, game: Game, ship: ShipId, choices: [Choice]) {
+  require covers(choices, game, ship)
+  require every it in choices {
+    game.allows(it.order.ship, it.order.goal) and rules_out(rank, game, it.order)
+  }
+
+  claim not game.may_sail(ship)
+
+  prove every goal: Goal {
+    every heading: Heading {
+      if game.allows(ship, goal) { rules_out(rank, game, Order { ship, goal, heading }) }
+    }
+  } by {
+    prove all_goals.has(goal)
+    prove any it in choices { it.order == Order { ship, goal, heading } }
+  }
+
+  if game.may_sail(ship) {
+    goal = if game.allows(ship, :harbor) { Goal.harbor } else { game.goals(ship)[0] }
+    prove game.allows(ship, goal)
+    prove rules_out(rank, game, Order { ship, goal, heading: :ahead })
+    if rank == :admiral { some_heading_is_thrifty(game, ship, goal) }
+  }
+}
+
+// The round so far: the choices that ships have made, and those that are still open to the rest of
+// both fleets.
+data Survey { made: List<Choice>, open: List<Choice> }
+
+// The seed shuffles the open choices, since the first of those that tie is the one that's taken.
+fn survey(game: Game, rank: Rank, seed: Int) -> Survey {
+  claim every id: ShipId { covers(result.open, game, id) }
+
   var lookout = Lookout(), made = List<Choice>(), open = List<Choice>()
   for id, ship in game.ships {
-    invariant every earlier in 0..id {
-      every goal in all_goals {
-        if game.allows(earlier, goal) { sends(open, earlier, goal) }
-      }
-    }
-
+    invariant every earlier in 0..id { covers(open, game, earlier) }
     invariant every it in made {
       game.ships[it.order.ship].has_sailed
         and it.order.goal is :spot(at)
@@ -75,126 +155,25 @@ pub fn choose_order(game: Game, rank: Rank, seed: Int) -> Order? {
     }
   }
 
-  open.retain(choice => not made.any(it => it.rules_out(choice)))
+  open.retain(choice => not made.any(it => it.excludes(choice)))
   var rng = random.new(seed)
   rng.shuffle(edit open)
-  allowed = open.filter(choice => game.allows(choice.order.ship, choice.order.goal))
-  prove every id: ShipId {
-    every goal in all_goals {
-      if game.allows(id, goal) { sends(allowed, id, goal) }
-    }
-  }
-
-  prove every id: ShipId {
-    if game.may_sail(id) { not allowed.is_empty() }
-  } by {
-    has_somewhere_to_go(game, id)
-  }
-
-  considered = match rank {
-    :deckhand => minding_the_tide(game, allowed)
-    :navigator => allowed
-    :admiral => minding_the_cargo(game, allowed)
-  }
-
-  best = considered.max_by(choice => match rank {
-    :deckhand => own_gain(made, choice)
-    :navigator => gain(made, choice)
-    :admiral => gain_by_end_of_round(made, open, choice)
-  })
-
-  best?.order
+  Survey { made, open }
 }
 
-// No order that a ship is allowed would land her or keep her in time.
-pub spec fn is_past_saving(game: Game, id: ShipId) -> Bool {
-  every goal: Goal {
-    every heading: Heading {
-      if game.allows(id, goal) { goal is :spot(at) and is_too_slow(game.round, at, heading) }
-    }
+// Whether the choices have every order that the race allows for a ship.
+spec fn covers(choices: [Choice], game: Game, id: ShipId) -> Bool {
+  every goal in all_goals {
+    if game.allows(id, goal) { sends(choices, id, goal) }
   }
-}
-
-// Leaves out each choice that makes a laden ship too slow, if she has another that doesn't.
-fn minding_the_tide(game: Game, allowed: [Choice]) -> List<Choice> {
-  proved require every id: ShipId {
-    every goal in all_goals {
-      if game.allows(id, goal) { sends(allowed, id, goal) }
-    }
-  }
-
-  claim result.is_empty() == allowed.is_empty()
-  claim every kept in result { allowed.has(kept) }
-  claim every kept in result {
-    if is_laden(game, kept.order) and kept.order.is_too_slow(game.round) {
-      is_past_saving(game, kept.order.ship)
-    }
-  }
-
-  timely = allowed.filter(it => not it.order.is_too_slow(game.round))
-
-  // Every allowed order is among the choices, so a ship with no timely choice is past saving.
-  prove every id: ShipId {
-    every goal: Goal {
-      every heading: Heading {
-        if game.allows(id, goal) and not timely.any(it => it.order.ship == id) {
-          goal is :spot(at) and is_too_slow(game.round, at, heading)
-        }
-      }
-    }
-  } by {
-    prove all_goals.has(goal)
-    prove sends_at(allowed, id, goal, heading)
-    if allowed.first_where(
-      it => it.order.ship == id and it.order.goal == goal and it.order.heading == heading
-    ) is some(sent) {
-      prove not timely.has(sent)
-      prove sent.order.is_too_slow(game.round)
-      prove identical(sent.order.goal, goal)
-    }
-  }
-
-  allowed.filter(
-    choice => not is_laden(game, choice.order)
-      or not choice.order.is_too_slow(game.round)
-      or not timely.any(it => it.order.ship == choice.order.ship)
-  )
-}
-
-// Leaves out each choice that wastes crates. The round that an admiral plays out is only a guess,
-// in which such a choice can come out as well as any, or better.
-fn minding_the_cargo(game: Game, allowed: [Choice]) -> List<Choice> {
-  proved require every id: ShipId {
-    every goal in all_goals {
-      if game.allows(id, goal) { sends(allowed, id, goal) }
-    }
-  }
-
-  claim if game.turn() is not none { not result.is_empty() }
-  claim every kept in result { allowed.has(kept) and is_thrifty(game, kept.order) }
-
-  thrifty = thrifty_orders(game)
-  proof if thrifty.first() is some(order) {
-    prove all_goals.has(order.goal)
-    prove sends_at(allowed, order.ship, order.goal, order.heading)
-    prove any it in allowed { it.order == order }
-  }
-
-  allowed.filter(choice => thrifty.has(choice.order))
-}
-
-fn is_laden(game: Game, order: Order) -> Bool {
-  game.ships[order.ship].hull.crates() > 0 or game.haul(order.ship, order.goal) > 0
 }
 
 // Whether the choices send a ship to this goal at each heading.
-spec fn sends(choices: [Choice], id: Int, goal: Goal) -> Bool {
-  every heading: Heading { sends_at(choices, id, goal, heading) }
-}
-
-spec fn sends_at(choices: [Choice], id: Int, goal: Goal, heading: Heading) -> Bool {
-  any it in choices {
-    it.order.ship == id and it.order.goal == goal and it.order.heading == heading
+spec fn sends(choices: [Choice], id: ShipId, goal: Goal) -> Bool {
+  every heading: Heading {
+    any it in choices {
+      it.order.ship == id and it.order.goal == goal and it.order.heading == heading
+    }
   }
 }
 
@@ -282,7 +261,7 @@ fn Choice.shelters(self, other: Choice) -> Bool {
     and near.lane.radius < far.lane.radius
 }
 
-fn Choice.rules_out(self, other: Choice) -> Bool {
+fn Choice.excludes(self, other: Choice) -> Bool {
   @order.ship == other.order.ship or (@order.goal is :spot(_) and @order.goal == other.order.goal)
 }
 
@@ -308,12 +287,12 @@ fn gain(made: [Choice], choice: Choice) -> Int {
 // What a choice is worth, if each side then takes its greatest gain until all have sailed.
 fn gain_by_end_of_round(earlier: [Choice], choices: [Choice], first: Choice) -> Int {
   var made = earlier + [first], total = gain(earlier, first), side = first.side.other()
-  var open = choices.filter(choice => not first.rules_out(choice))
+  var open = choices.filter(choice => not first.excludes(choice))
   while not open.is_empty() {
     allowed = open.filter(it => it.side == side and not is_blocked(made, it))
     if allowed.max_by(it => gain(made, it)) is some(best) {
       total += if side == first.side { gain(made, best) } else { -gain(made, best) }
-      open.retain(choice => not best.rules_out(choice))
+      open.retain(choice => not best.excludes(choice))
       made.push(best)
     }
 

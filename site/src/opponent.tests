@@ -1,5 +1,5 @@
 import ./damage { aboard, plain_damage_ahead }
-import ./game { last_round }
+import ./game { last_round, ship_count }
 import ./helpers/positions {
   alone, arranged, at, spot, with_empty_ship, with_heap, with_hull, with_ship, worn,
 }
@@ -199,10 +199,11 @@ test "exposure costs the hauled crates that would fall, now and later" {
 
 test "a deckhand may make an empty ship too slow, but not one that would haul" {
   laden = alone(0, at(13, :middle), round: 6)
-  var lookout = Lookout()
   game = with_heap(with_empty_ship(laden, 0), 15, :outer, 1)
-  kept = minding_the_tide(game, choices_for(game, 0, :deckhand, edit lookout))
-  expect [14, 15].map(ray => kept.any(it => it.order.goal == spot(ray, :outer))) == [true, false]
+  for heading in Heading.all {
+    orders = [14, 15].map(ray => Order { ship: 0, goal: spot(ray, :outer), heading })
+    expect orders.map(order => rules_out(:deckhand, game, order)) == [false, true]
+  }
 }
 
 test "sheltering a friend is a gain, and sheltering a rival is a loss" {

@@ -1,10 +1,37 @@
-// The ways of losing crates that do a side no good, which the admiral and Hint never take.
+// The ways of losing crates that do a side no good. The deckhand rules out one of them, and the
+// admiral and Hint rule out others.
 import ./game { Game, Order, ShipId, is_too_slow, last_round }
 import ./sea { Goal, Heading, Lane, Spot }
 import ./ship { Ship }
 
 // After this round's pull, all that's left for a ship to do is to land.
 pub const last_round_at_sea = last_round - 1
+
+// No order that a ship is allowed would land her or keep her in time.
+pub spec fn is_past_saving(game: Game, id: ShipId) -> Bool {
+  every goal: Goal {
+    every heading: Heading {
+      if game.allows(id, goal) { goal is :spot(at) and is_too_slow(game.round, at, heading) }
+    }
+  }
+}
+
+// What the deckhand rules out: making a laden ship too slow, if she has an order that wouldn't.
+pub fn is_needlessly_slow(game: Game, order: Order) -> Bool {
+  is_laden(game, order) and order.is_too_slow(game.round) and can_make_tide(game, order.ship)
+}
+
+fn is_laden(game: Game, order: Order) -> Bool {
+  game.ships[order.ship].hull.crates() > 0 or game.haul(order.ship, order.goal) > 0
+}
+
+fn can_make_tide(game: Game, ship: ShipId) -> Bool {
+  claim result == not is_past_saving(game, ship)
+
+  game.goals(ship).any(
+    goal => Heading.all.any(heading => not Order { ship, goal, heading }.is_too_slow(game.round))
+  )
+}
 
 // The crates that the helm shows her left with after any haul and the pull, or none if it calls her
 // too slow. Like the helm, this asks the race as the order would leave it.
@@ -61,53 +88,23 @@ spec fn is_before_friend(game: Game, id: ShipId, at: Spot) -> Bool {
   }
 }
 
-// The orders that the race allows, less those that waste crates.
-pub fn thrifty_orders(game: Game) -> List<Order> {
-  claim result.is_empty() == (game.turn() is none)
-  claim every order in result {
-    game.allows(order.ship, order.goal) and not order.drives_spare
-  }
+// What the admiral rules out. The round that it plays out is only a guess, in which such an order
+// can come out as well as any, or better.
+pub fn wastes_crates(game: Game, order: Order) -> Bool {
+  require game.allows(order.ship, order.goal)
+  claim result == not is_thrifty(game, order)
 
-  claim every order in result { is_thrifty(game, order) }
-
-  var orders = List<Order>()
-  for ship in game.ready_ships() {
-    for goal in game.goals(ship) { orders.append(thrifty_orders_to(game, ship, goal)) }
-
-    // If she can land, that's one order for her. If she can't, there's one to each of her goals.
-    prove not orders.is_empty() by { cases game.allows(ship, :harbor) }
-  }
-
-  orders
-}
-
-fn thrifty_orders_to(game: Game, ship: ShipId, goal: Goal) -> List<Order> {
-  require game.allows(ship, goal)
-  claim if goal == :harbor or not game.ships[ship].can_reach(:harbor) { not result.is_empty() }
-  claim every order in result {
-    order == Order { ship, goal, heading: order.heading } and is_thrifty(game, order)
-  }
-
-  well_turned(game, ship, goal).filter(order => not does_better_to_land(game, order))
+  does_better_to_turn(game, order) or does_better_to_land(game, order)
 }
 
 // She takes the same spot at any heading, so none blocks or shelters more than another.
-fn well_turned(game: Game, ship: ShipId, goal: Goal) -> List<Order> {
-  claim not result.is_empty()
-  claim every order in result {
-    order == Order { ship, goal, heading: order.heading } and turns_well(game, order)
-  }
-
-  orders = Heading.all.map(heading => Order { ship, goal, heading })
-  kept = orders.map(order => crates_kept(game, order))
-  most = kept.max() else panic("there are five headings")
+fn does_better_to_turn(game: Game, order: Order) -> Bool {
+  claim result == not turns_well(game, order)
 
   // Until her last pull, a heading that keeps fewer crates now may save more later.
-  may_pay_later = game.round < last_round_at_sea
-  orders.filter(
-    order => kept[Int(order.heading)] == most
-      or (may_pay_later and not order.is_too_slow(game.round))
-  )
+  if game.round != last_round_at_sea and not order.is_too_slow(game.round) { return false }
+  kept = crates_kept(game, order)
+  Heading.all.any(heading => crates_kept(game, Order { ..order, heading }) > kept)
 }
 
 fn does_better_to_land(game: Game, order: Order) -> Bool {
@@ -145,4 +142,11 @@ fn may_end_round_behind(ship: Ship, spot: Spot) -> Bool {
   Lane.all.any(
     lane => lane.radius > spot.lane.radius and may_end_round_at(ship, Spot { ..spot, lane })
   )
+}
+
+// The admiral can only rule out every heading at a goal if the ship could land instead.
+pub proof fn some_heading_is_thrifty(game: Game, ship: ShipId, goal: Goal) {
+  require game.allows(ship, goal)
+  require every heading in Heading.all { wastes_crates(game, Order { ship, goal, heading }) }
+  claim goal != :harbor and game.allows(ship, :harbor)
 }

@@ -6,6 +6,18 @@ import ./logbook { Logbook }
 import ./opponent { choose_order }
 import ./ship { Place }
 
+// The orders that the race allows, less those that the admiral rules out.
+fn thrifty_orders(game: Game) -> List<Order> {
+  var orders = List<Order>()
+  for ship in game.ready_ships() {
+    for goal in game.goals(ship) {
+      orders.append(Heading.all.map(heading => Order { ship, goal, heading }))
+    }
+  }
+
+  orders.filter(order => not wastes_crates(game, order))
+}
+
 // The order that Hint sets on the page, the admiral's as its ties fall in twenty ways, and all
 // those that it picks from.
 fn advice(book: Logbook) -> List<Order> {
