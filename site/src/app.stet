@@ -7,7 +7,7 @@ import ./helm { Helm }
 import ./help { Help }
 import ./new_race { NewRace }
 import ./race
-import ./reports { Outcome, Tide, Toll }
+import ./reports { Outcome, RaceLog, Tide }
 import ./ship { Side }
 import ./targets { Targets }
 import ./words
@@ -89,6 +89,6 @@ view Quarterdeck() {
     for side in Side.all {
       <Fleet game={race.game} side={side} captain={words.captain(race.book, side)}/>
     }
-    <Toll entries={race.entries}/>
+    <RaceLog entries={race.entries}/>
   </div>
 }

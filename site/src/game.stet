@@ -16,6 +16,11 @@ pub const ship_count = 6
 
 pub type ShipId = Int where 0 <= it < ship_count
 
+// A ship's number gives her side in every race, which the logbook and the page rely on.
+pub fn side_of(id: ShipId) -> Side {
+  if id < 3 { :saffron } else { :pearl }
+}
+
 // An order that was saved before there were spare nails doesn't mention them, so `drives_spare` has
 // to default to false.
 pub data Order { ship: ShipId, goal: Goal, heading: Heading, drives_spare: Bool = false }
@@ -35,8 +40,7 @@ pub type Game {
   spare_nails: List<Side> = [:saffron],
 }
   claim @ships.size == ship_count
-  // The logbook and the page take it that a ship's number gives her side.
-  claim every id, ship in @ships { (ship.side == :saffron) == (id < 3) }
+  claim every id, ship in @ships { ship.side == side_of(id) }
   // Each fleet has one ship of each design, so every ship has a twin in the other.
   claim every id, ship in @ships { Int(ship.design) == id % 3 }
   claim 1 <= @round <= last_round + 1

@@ -1,6 +1,6 @@
 // A race as the list of its moves, from which everything else is worked out.
 import json { Json }
-import ./game { Game, Order }
+import ./game { Game, Order, side_of }
 import ./hull { Loss }
 import ./opponent { Rank }
 import ./ship { Ship, Side }
@@ -19,8 +19,8 @@ pub data Strike { round: Int, ship: Ship, loss: Loss }
 // A line of the log.
 pub type Entry =
   | strike(Strike)
-  | spare(round: Int, ship: Ship)
-  | haul(round: Int, ship: Text, crates: Int)
+  | spare_nail(round: Int, ship: Ship)
+  | haul(round: Int, ship: Ship, crates: Int)
   | sweep(round: Int, crates: Int)
 
 pub data Replay { game: Game, entries: List<Entry> }
@@ -32,7 +32,7 @@ pub fn Replay.strikes(self) -> List<Strike> {
 pub fn Logbook.is_person(self, side: Side) -> Bool { side == :saffron or @rival is none }
 
 fn Logbook.is_by_person(self, move: Move) -> Bool {
-  move is :order(order) and @is_person(Game().ships[order.ship].side)
+  move is :order(order) and @is_person(side_of(order.ship))
 }
 
 pub fn Logbook.last_persons_order(self) -> Order? {
@@ -44,20 +44,20 @@ pub fn Logbook.undo(edit self) {
   @moves.truncate(@moves.find_last_where(move => @is_by_person(move)) else return)
 }
 
-spec fn spares_driven(entries: [Entry], side: Side) -> Int {
-  entries.count(entry => entry is :spare(_, ship) and ship.side == side)
+spec fn spare_nails_driven(entries: [Entry], side: Side) -> Int {
+  entries.count(entry => entry is :spare_nail(_, ship) and ship.side == side)
 }
 
 // A side's spare nails, whether they're in hand or have been driven.
-spec fn spares_of(replay: Replay, side: Side) -> Int {
-  spares_driven(replay.entries, side) + if replay.game.has_spare_nail(side) { 1 } else { 0 }
+spec fn spare_nails_of(replay: Replay, side: Side) -> Int {
+  spare_nails_driven(replay.entries, side) + if replay.game.has_spare_nail(side) { 1 } else { 0 }
 }
 
 pub fn Logbook.replay(self) -> Replay {
   // Whatever the moves are, a person's fleet has one spare nail in all, and the computer's has
   // none.
-  claim spares_of(result, :saffron) == 1
-  claim spares_of(result, :pearl) == if @rival is none { 1 } else { 0 }
+  claim spare_nails_of(result, :saffron) == 1
+  claim spare_nails_of(result, :pearl) == if @rival is none { 1 } else { 0 }
 
   start = Game(has_salvage: @has_salvage, has_friend: @is_person(:pearl))
   var replay = Replay { game: start, entries: [] }
@@ -83,7 +83,7 @@ pub fn read_logbook(text: Str) -> Logbook? {
 }
 
 fn Replay.play(edit self, move: Move) -> Bool {
-  claim every side: Side { spares_of(self, side) == spares_of(old self, side) }
+  claim every side: Side { spare_nails_of(self, side) == spare_nails_of(old self, side) }
 
   if move is :order(order) { @give(order) } else { @pull() }
 }
@@ -91,11 +91,9 @@ fn Replay.play(edit self, move: Move) -> Bool {
 fn Replay.give(edit self, order: Order) -> Bool {
   crates = @game.haul(order.ship, order.goal)
   if not @game.give(order) { return false }
-  if order.drives_spare { @entries.push(:spare(@game.round, @game.ships[order.ship])) }
-  if crates > 0 {
-    @entries.push(:haul(@game.round, @game.ships[order.ship].name(), crates))
-  }
-
+  ship = @game.ships[order.ship]
+  if order.drives_spare { @entries.push(:spare_nail(@game.round, ship)) }
+  if crates > 0 { @entries.push(:haul(@game.round, ship, crates)) }
   true
 }
 

@@ -82,7 +82,7 @@ test "the log accounts for all that each ship has lost, at one nail a ray a roun
         left = copy strike.loss.left
         expect not left.nails.has(strike.loss.nail)
         drawn.push(strike.loss.nail)
-      } else if entry is :spare(_, mended) and mended.name() == launched.name() {
+      } else if entry is :spare_nail(_, mended) and mended.name() == launched.name() {
         left.nails.push(drawn.pop() else panic("she had lost no nail"))
       }
     }
@@ -163,10 +163,9 @@ test "each side's account agrees with the log, and every crate that fell is acco
 
   var unaccounted = 0
   for side in Side.all {
-    names = replay.game.ships.filter(it => it.side == side).map(it => it.name())
     tally = account_of(replay.game, side)
     expect tally.hauled
-      == replay.entries.sum(it => if it is :haul(_, name, crates) and names.has(name) {
+      == replay.entries.sum(it => if it is :haul(_, ship, crates) and ship.side == side {
         crates
       } else {
         0
@@ -183,7 +182,7 @@ test "each side's account agrees with the log, and every crate that fell is acco
 
 fn nails(book: Logbook) -> List<Int> { book.replay().game.ships.map(it => Int(it.hull.nails.size)) }
 
-fn spares(book: Logbook) -> List<Side> {
+fn sides_with_spare_nail(book: Logbook) -> List<Side> {
   Side.all.filter(side => book.replay().game.has_spare_nail(side))
 }
 
@@ -195,7 +194,7 @@ test "the spare nail saves Roc's crates, and the mountain draws it again" {
   replay = book.replay()
   expect nails(book)[2] == 13 and replay.game.ships[2].hull.crates() == 7
   expect heaps(replay.game) == "2 at 7 middle, 2 at 8 middle" and replay.strikes().size == 6
-  expect spares(book) == [:pearl] and read_logbook(json.encode(book)) == book
+  expect sides_with_spare_nail(book) == [:pearl] and read_logbook(json.encode(book)) == book
 }
 
 test "a sheltered ship keeps the nail that she has put back, with salvage or without" {
@@ -203,7 +202,9 @@ test "a sheltered ship keeps the nail that she has put back, with salvage or wit
     Logbook { ..three_nails_drawn(), has_salvage: each(true, false) },
     "Minnow 6 inner, Roc 5 inner, Dolphin 5 middle spare, Hoopoe 4 middle, Whale 3 inner, Falcon 4 inner",
   )
-  expect book.replay().game.round == 3 and nails(book)[4] == 11 and spares(book) == [:saffron]
+  expect book.replay().game.round == 3
+    and nails(book)[4] == 11
+    and sides_with_spare_nail(book) == [:saffron]
 }
 
 test "the spare nail is logged before the same order's haul" {
@@ -227,7 +228,7 @@ test "a save that has Pearl drive a spare nail puts it back only if she's a frie
   book = three_nails_drawn(rival: each(none, some(Rank.deckhand), :navigator, :admiral))
   read = read_logbook(edited(book, 4, spot(5, :inner))) else panic("it can't be read")
   expect if book.rival is none { nails(read)[4] == 11 } else { read == book }
-  expect spares(read) == [:saffron]
+  expect sides_with_spare_nail(read) == [:saffron]
 }
 
 test "a save that has a side drive a second spare nail puts none back" {
@@ -237,6 +238,6 @@ test "a save that has a side drive a second spare nail puts none back" {
 }
 
 test "a race that was saved before there were spare nails has them in hand" {
-  expect spares(saved_race()) == [:saffron]
-  expect spares(Logbook { ..saved_race(), rival: none }) == [:saffron, :pearl]
+  expect sides_with_spare_nail(saved_race()) == [:saffron]
+  expect sides_with_spare_nail(Logbook { ..saved_race(), rival: none }) == [:saffron, :pearl]
 }

@@ -28,7 +28,7 @@ test "the mountain takes just what the page forecast, and only once" {
   expect tab.count(css(".caught")) == 3 and tab.count(css(".flotsam")) == 2
   expect text_of(tab, ".prompt, .round") == "Pearl's order | Round 2 of 7"
   tab.click("The mountain has drawn 3 nails")
-  expect tab.texts(css(".strikes li")) == [
+  expect tab.texts(css(".log li")) == [
     "Round 1: Dolphin lost a nail, and with it 1 spare plank.",
     "Round 1: Falcon lost a nail.",
     "Round 1: Hoopoe lost a nail, and with it 1 spare plank.",

@@ -13,7 +13,7 @@ h2 { margin: 0; font: bold 2rem var(--font-heading); text-align: center }
 
 details { margin: 0; padding: 0; border: 0; font-size: 0.82rem; color: var(--faint) }
 summary { padding: 0; min-height: 0; font-weight: normal }
-.strikes { margin: 0.3rem 0; padding: 0; list-style: none }
+.log { margin: 0.3rem 0; padding: 0; list-style: none }
 
 @keyframes unload {
   from { opacity: 0; translate: 0 -1rem }

@@ -33,13 +33,13 @@ pub view Outcome(book: Logbook, game: Game, on.again) {
   </section>
 }
 
-pub view Toll(entries: List<Entry>) {
+pub view RaceLog(entries: List<Entry>) {
   nails = entries.count(entry => entry is :strike(_))
 
   <details>
     <summary>"The mountain has drawn {nails.with_noun("nail", "nails")}"</summary>
     if entries.is_empty() { <p>"It pulls once every ship has sailed."</p> }
-    <ol class="strikes">
+    <ol class="log">
       for i, entry in entries.reversed() key i { <li>{words.log_line(entry)}</li> }
     </ol>
   </details>

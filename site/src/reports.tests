@@ -77,7 +77,7 @@ test "the nails that sink with their planks aren't counted as drawn" {
 
   // Of the five ships that wait by the port, two are first on their rays.
   tab.click("The mountain has drawn {3 * pulls} nails")
-  hers = tab.texts(css(".strikes li")).filter(line => line.contains("Roc"))
+  hers = tab.texts(css(".log li")).filter(line => line.contains("Roc"))
   expect hers.size == pulls
   expect hers.has("Round 3: Roc lost a nail, and with it 5 planks and 5 crates.") == (pulls == 3)
 }
@@ -85,7 +85,7 @@ test "the nails that sink with their planks aren't counted as drawn" {
 test "the log lists each haul in its place, and still counts only nails" {
   tab = resume(two_heaps_hauled())
   tab.click("The mountain has drawn 10 nails")
-  lines = tab.texts(css(".strikes li"))
+  lines = tab.texts(css(".log li"))
   expect lines.size == 12 and tab.count(css(".caught")) == 10
   expect lines[4..6]
     == ["Round 3: Dolphin hauled 2 crates aboard.", "Round 3: Minnow hauled 3 crates aboard."]
@@ -94,7 +94,7 @@ test "the log lists each haul in its place, and still counts only nails" {
 test "the log has one line for all the heaps that a pull sweeps away" {
   tab = resume(holding_for(three_heaps(), 4))
   tab.click(css("summary"))
-  lines = tab.texts(css(".strikes li"))
+  lines = tab.texts(css(".log li"))
   expect lines[0] == "Round 6: 7 crates were swept away."
   expect lines.count(line => line.contains("swept")) == 1
 }

@@ -102,13 +102,13 @@ pub fn Ship.sailed_to(self, goal: Goal, heading: Heading) -> Ship {
   }
 }
 
-// The ship once she has hauled what she can from a heap of this many crates.
-pub fn Ship.laden_from(self, heap: Int) -> Ship {
-  require heap >= 0
+// The ship with this many more crates on her spare planks. `Game.haul` says how many she gets.
+pub fn Ship.laden_with(self, haul: Int) -> Ship {
+  require haul >= 0
   claim if is_remnant(@hull, @design) { is_remnant(result.hull, @design) }
   claim result.can_be_mended() == @can_be_mended()
 
-  laden = stowed(@hull, heap)
+  laden = stowed(@hull, haul)
   Ship { ..self, hauled: @hauled + laden.crates() - @hull.crates(), hull: laden }
 }
 

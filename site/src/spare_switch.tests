@@ -101,7 +101,7 @@ test "an order uses the spare nail, which a reload keeps and Undo gives back" {
   tab.click("Give the order")
   for _ in 0..2 {
     tab.click("The mountain has drawn 3 nails")
-    expect tab.texts(css(".strikes li"))[0] == "Round 2: Roc drove the spare nail."
+    expect tab.texts(css(".log li"))[0] == "Round 2: Roc drove the spare nail."
     expect fleets_with_spare(tab) == "Pearl Second player" and nails_of(tab, "Roc") == 14
     expect not tab.is_checked(spare)
     tab.reload()

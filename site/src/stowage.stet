@@ -24,8 +24,8 @@ pub fn stowed(boat: Hull, crates: Int) -> Hull {
 
   // No spare plank is passed over.
   claim every i, filled in result.planks {
-    every spare in result.planks {
-      if filled != boat.planks[i] and spare.crates == 0 { not fills_before(spare, filled) }
+    every other in result.planks {
+      if filled != boat.planks[i] and other.crates == 0 { not fills_before(other, filled) }
     }
   }
 
@@ -39,6 +39,6 @@ pub fn stowed(boat: Hull, crates: Int) -> Hull {
 }
 
 fn next_to_fill(planks: [Plank]) -> Int? {
-  spares = planks.filter(plank => plank.crates == 0)
-  planks.find(try spares.min_by(plank => (plank.strake.turn_to_fill, plank.aft)))
+  unfilled = planks.filter(plank => plank.crates == 0)
+  planks.find(try unfilled.min_by(plank => (plank.strake.turn_to_fill, plank.aft)))
 }

@@ -113,8 +113,8 @@ pub fn prompt(book: Logbook, game: Game) -> Text {
 pub fn log_line(entry: Entry) -> Text {
   match entry {
     :strike(strike) => report(strike)
-    :spare(round, ship) => "Round {round}: {ship.name()} drove the spare nail."
-    :haul(round, ship, count) => "Round {round}: {ship} hauled {crates(count)} aboard."
+    :spare_nail(round, ship) => "Round {round}: {ship.name()} drove the spare nail."
+    :haul(round, ship, count) => "Round {round}: {ship.name()} hauled {crates(count)} aboard."
     :sweep(round, count) =>
       "Round {round}: {count.with_noun("crate was", "crates were")} swept away."
   }

@@ -12,7 +12,7 @@ expect verdict(Logbook {}, ended_with_wreck(3)) == "You win"
 expect verdict(Logbook { rival: :admiral }, ended_with_wreck(0)) == "The admiral wins"
 expect verdict(Logbook { rival: none }, ended_with_wreck(0)) == "Pearl wins"
 expect ship_status(ended_with_wreck(0), 0) == "Sunk"
-expect log_line(:haul(4, "Roc", 1)) == "Round 4: Roc hauled 1 crate aboard."
+expect log_line(:haul(4, launch(:saffron, :baghlah), 1)) == "Round 4: Roc hauled 1 crate aboard."
 expect log_line(:sweep(5, 1)) == "Round 5: 1 crate was swept away."
 
 test reckoning {

@@ -62,7 +62,7 @@ spec fn order_obeys_sailing(before: Game, order: Order, after: Game) -> Bool {
   // She goes where she was sent, and lies as she was told to.
   arrives = match order.goal {
     :spot(spot) => sailed == Ship {
-      ..readied.laden_from(taken),
+      ..readied.laden_with(taken),
       place: :at_sea(spot),
       heading: order.heading,
       has_sailed: true,

@@ -22,7 +22,7 @@ fn Game.haul_aboard(edit self, id: ShipId, goal: Goal) {
   :spot(spot) = goal else return
   crates = @haul(id, goal)
   @adrift = left_adrift(@adrift, spot, crates)
-  @ships[id] = @ships[id].laden_from(crates)
+  @ships[id] = @ships[id].laden_with(crates)
 }
 
 // The crates that are in the water once the planks have fallen, and before any of them drifts.

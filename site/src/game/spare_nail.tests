@@ -60,7 +60,7 @@ test "all through a race, a spare nail undoes a ship's last pull, if that took n
   has_friend: Bool,
 ) {
   var game = Game(has_salvage: true, has_friend: has_friend), rng = random.new(seed)
-  var spares = [true, has_friend], earlier = List<Hull?>.filled(ship_count, none)
+  var in_hand = [true, has_friend], earlier = List<Hull?>.filled(ship_count, none)
   while not game.is_over() {
     before = copy game.ships
     if game.pull() {
@@ -82,18 +82,18 @@ test "all through a race, a spare nail undoes a ship's last pull, if that took n
 
     if rng.below(2) == 0 {
       is_due =
-        spares[id / 3] and order.goal != :harbor and earlier[id]?.planks.size == hull.planks.size
+        in_hand[id / 3] and order.goal != :harbor and earlier[id]?.planks.size == hull.planks.size
       expect game.give(Order { ..order, drives_spare: true }) == is_due
       if is_due {
         nails = earlier[id]?.nails else []
         expect game.ships[id].hull.nails.size == nails.size
         expect nails.all(it => game.ships[id].hull.nails.has(it))
-        spares[id / 3] = false
+        in_hand[id / 3] = false
         continue
       }
     }
 
     expect game.give(order) and game.ships[id].hull.nails == hull.nails
-    expect Side.all.map(side => game.has_spare_nail(side)) == spares
+    expect Side.all.map(side => game.has_spare_nail(side)) == in_hand
   }
 }

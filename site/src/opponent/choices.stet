@@ -104,7 +104,7 @@ fn weigh(game: Game, order: Order, rank: Rank, edit lookout: Lookout) -> Choice 
 
   // She's judged as the race would load her, with each hauled crate on its plank.
   spec crates = game.haul(order.ship, order.goal)
-  spec ship = game.ships[order.ship].laden_from(crates)
+  spec ship = game.ships[order.ship].laden_with(crates)
   claim result.order == order and result.side == ship.side
 
   // At every rank, a haul is a prize just when the order keeps her in time.
