@@ -9,7 +9,7 @@ import ./new_race { NewRace }
 import ./race
 import ./reports { Outcome, RaceLog, Tide }
 import ./ship { Side }
-import ./targets { Targets }
+import ./targets { HeapTargets, Targets }
 import ./words
 import ./wreckage { Wreckage }
 
@@ -26,14 +26,13 @@ view Page() {
     <Chart
       game={draft.preview}
       selected={draft.ship_id}
-      rings={draft.goals}
       is_pulling={race.game.is_pull_due()}
       is_over={race.game.is_over()}
       nails_drawn={race.strikes.size}
-      on.pick={draft.pick_goal(value)}
     >
       <g><Targets/></g>
       for strike in race.fresh_strikes key strike.ship.name() { <Wreckage strike={strike}/> }
+      <HeapTargets/>
     </Chart>
     <Quarterdeck/>
     if @overlay == Overlay.help { <Help on.close={@overlay = none}/> }

@@ -1,29 +1,24 @@
 // The chart of the race, with the ships on it and the rays that reach them.
 import ./diagram { Diagram }
 import ./game { Game, ShipId }
-import ./heaps { DriftArrow, HeapCount, Wake }
+import ./heaps { DriftArrow, Wake }
 import ./hull { Loss }
 import ./mountain { Mountain }
 import ./plotting { plot_ship, plot_spot, rim_radius, wedge }
 import ./scenery { Sea, Town }
-import ./sea { Goal, Spot, all_spots }
+import ./sea { Spot }
 import ./ship { Ship }
 
 // `game` may include an order that's only a draft, so it can't say whether the mountain is pulling,
 // or whether the race is over. `children` are drawn over the sea, in the chart's own units.
-// `on.pick` hears a press on the number of a heap that's at one of the `rings`.
 pub view Chart(
   game: Game,
   selected: ShipId?,
-  rings: [Goal],
   is_pulling: Bool,
   is_over: Bool,
   nails_drawn: Int,
   children: view(),
-  on.pick: Goal,
 ) {
-  heaped = all_spots.filter(spot => game.heap(spot) > 0)
-
   <svg class="chart" viewBox="-1270 -1270 2540 2540" role="group" aria-label="Chart of the race">
     <Sea/>
     for id, ship in game.ships key id {
@@ -34,22 +29,13 @@ pub view Chart(
     <Mountain nails={nails_drawn}/>
     <Town/>
     <DriftArrow/>
-    for spot in heaped key (spot.ray, spot.lane) {
+    for spot in game.heap_spots() key (spot.ray, spot.lane) {
       <Wake spot={spot} crates={game.heap(spot)} will_drift={not is_over}/>
     }
     for id, ship in game.ships key id {
       <Vessel ship={ship} threat={game.forecast(id)} is_selected={selected == id}/>
     }
     children()
-    for spot in heaped key (spot.ray, spot.lane) {
-      <HeapCount
-        spot={spot}
-        crates={game.heap(spot)}
-        will_drift={not is_over}
-        has_ring={rings.has(:spot(spot))}
-        on.pick={on.pick(:spot(spot))}
-      />
-    }
   </svg>
 }
 

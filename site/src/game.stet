@@ -6,7 +6,7 @@ import json { Json }
 import ./chain
 import ./drift { carried_on, drifted, left_adrift }
 import ./hull { Loss }
-import ./sea { Goal, Heading, Lane, Spot, all_goals, finish, orders_to_harbor }
+import ./sea { Goal, Heading, Lane, Spot, all_goals, all_spots, finish, orders_to_harbor }
 import ./ship { Ship, Side, launch }
 import ./shipyard { build }
 import ./stowage { spare_planks, stowed }

@@ -1,6 +1,8 @@
-// What can be clicked on the chart: the ships that may sail, and the spots that one can reach.
+// What can be clicked on the chart: the ships that may sail, the spots that one can reach, and the
+// numbers of the heaps at those spots.
 import ./draft
 import ./game { ShipId }
+import ./heaps { HeapCount }
 import ./plotting { Position, plot_ship }
 import ./race
 import ./sea { Goal }
@@ -22,6 +24,19 @@ pub view Targets() {
 
   for goal in draft.goals key goal_label(race.game, goal) {
     <GoalTarget id={selected} goal={goal}/>
+  }
+}
+
+// These are apart from the other targets, since nothing on the chart may be drawn over a number.
+pub view HeapTargets() {
+  for spot in draft.preview.heap_spots() key (spot.ray, spot.lane) {
+    <HeapCount
+      spot={spot}
+      crates={draft.preview.heap(spot)}
+      will_drift={not race.game.is_over()}
+      has_ring={draft.goals.has(:spot(spot))}
+      on.pick={draft.pick_goal(:spot(spot))}
+    />
   }
 }
 

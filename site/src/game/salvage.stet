@@ -4,6 +4,8 @@ part of game
 // How many crates are adrift at a spot.
 pub fn Game.heap(self, spot: Spot) -> Int { @adrift.count(it => it == spot) }
 
+pub fn Game.heap_spots(self) -> List<Spot> { all_spots.filter(spot => @adrift.has(spot)) }
+
 // How many crates a ship would haul aboard, if she were ordered to this goal.
 pub fn Game.haul(self, id: ShipId, goal: Goal) -> Int {
   claim if goal is :spot(spot) and not @ships[id].has_sailed {

@@ -2,7 +2,6 @@ import random
 import ../helpers/positions {
   alone, at, filled, heaps, spot, with_heap, with_hull, with_salvage, with_ship, worn,
 }
-import ../sea { all_spots }
 import ../ship { Place }
 
 // Hoopoe is alone at sea, and the next pull takes two of her crates.

@@ -1,4 +1,4 @@
-import ../sea { all_spots, best_reach }
+import ../sea { best_reach }
 
 test "the count of orders to the harbor agrees with a search of every course" {
   (start, heading) = (Spot { ray: each(1..=18), lane: each(Lane.all) }, each(Heading.all))
