@@ -26,6 +26,12 @@ pub live drives_spare = @current?.drives_spare else false
 pub live may_drive_spare =
   @ship_id is some(id) and @goal is some(picked) and race.game.may_drive_spare(id, picked)
 
+pub live spare_nail_refusal = if @ship_id is some(id) {
+  race.game.spare_nail_refusal(id)
+} else {
+  none
+}
+
 pub live goals: List<Goal> = if @ship_id is some(id) { race.game.goals(id) } else { [] }
 
 // The race as it would stand if the order were given.

@@ -45,7 +45,7 @@ pub view Helm(id: ShipId) {
         <p class="blockade">{warning}</p>
       }
     </div>
-    <SpareSwitch id={id}/>
+    <SpareSwitch/>
     <div class="headings" role="group" aria-label="Heading">
       for heading in Heading.all { <HeadingButton ship={Ship { ..ship, heading }}/> }
     </div>
@@ -55,13 +55,7 @@ pub view Helm(id: ShipId) {
   </section>
 }
 
-view SpareSwitch(id: ShipId) {
-  ship = race.game.ships[id]
-  has_lost_timber = draft.ship_id == id
-    and race.game.has_spare_nail(ship.side)
-    and ship.last_drawn is not none
-    and not ship.can_be_mended()
-
+view SpareSwitch() {
   <div class="spare-switch">
     <label>
       <input
@@ -75,7 +69,7 @@ view SpareSwitch(id: ShipId) {
       "Drive the spare nail"
     </label>
     <small id="spare-hint">
-      if has_lost_timber {
+      if draft.spare_nail_refusal is some(:plank_fell) {
         "The last nail drawn took a plank with it, so it can't go back."
       }
     </small>

@@ -1,7 +1,16 @@
 // The spare nail, with which a person's fleet can once put back a nail that the mountain drew.
 part of game
 
+// Why a ship can't drive the spare nail, wherever she's sent.
+pub type SpareNailRefusal = none_in_hand | nothing_drawn | plank_fell
+
 pub fn Game.has_spare_nail(self, side: Side) -> Bool { @spare_nails.has(side) }
+
+pub fn Game.spare_nail_refusal(self, id: ShipId) -> SpareNailRefusal? {
+  if not @has_spare_nail(@ships[id].side) { return :none_in_hand }
+  if @ships[id].last_drawn is none { return :nothing_drawn }
+  if @ships[id].can_be_mended() { none } else { :plank_fell }
+}
 
 // Whether a ship could drive her side's spare nail, if she were ordered to this goal.
 pub fn Game.may_drive_spare(self, id: ShipId, goal: Goal) -> Bool {
@@ -13,7 +22,7 @@ pub fn Game.may_drive_spare(self, id: ShipId, goal: Goal) -> Bool {
       and timbers.has(nail.from)
       and timbers.has(nail.to))
 
-  goal is :spot(_) and @has_spare_nail(@ships[id].side) and @ships[id].can_be_mended()
+  goal is :spot(_) and @spare_nail_refusal(id) is none
 }
 
 fn Game.drive_spare_nail(edit self, id: ShipId) {

@@ -54,6 +54,14 @@ test "a nail that took a plank with it can't go back, but a later one can" {
   expect (game.ships[2].hull.planks.size, game.ships[2].hull.nails.size) == (9, 12)
 }
 
+test "the race says why a ship can't drive the spare nail, and a spent one comes first" {
+  expect pulled_at(2, []).spare_nail_refusal(2) == :nothing_drawn
+  expect pulled_at(2, [:ahead]).spare_nail_refusal(2) is none
+  expect pulled_at(2, [:ahead, :ahead]).spare_nail_refusal(2) == :plank_fell
+  spent = Game { ..pulled_at(2, [:ahead, :ahead]), spare_nails: [:pearl] }
+  expect spent.spare_nail_refusal(2) == :none_in_hand
+}
+
 // A slow model of the spare nail, which gives a ship the nails that she had before her last pull.
 test "all through a race, a spare nail undoes a ship's last pull, if that took no plank" (
   seed: u16,
