@@ -10,6 +10,10 @@ import ./sea { Lane, ray_count }
 import ./ship { Ship, launch }
 import ./thrift { last_round_at_sea }
 
+// A first pull costs Falcon only a nail, and a second would take two crates.
+const falcon = launch(:saffron, :dhow)
+const falcon_after_a_pull = Ship { ..falcon, hull: falcon.loss_in(:inner).left }
+
 pub view Help(on.close) {
   <dialog.Dialog class="help" aria-label="How to play" on.close={on.close()}>
     <header>
@@ -29,8 +33,6 @@ pub view Help(on.close) {
 }
 
 view Lessons() {
-  falcon = launch(:saffron, :dhow)
-
   <div class="lessons">
     <Lesson
       title="Shelter"
@@ -49,60 +51,64 @@ view Lessons() {
       title="Hold together"
       moral="A nail joins the two timbers that it sits between. A plank falls, crates and all, once no chain of them reaches the keel."
     >
-      <Exposed ship={Ship { ..falcon, hull: falcon.loss_in(:inner).left }}/>
+      <Exposed ship={falcon_after_a_pull}/>
     </Lesson>
-    <SalvageLesson spilling={Ship { ..falcon, hull: falcon.loss_in(:inner).left }}/>
-    <SpareNailLesson whole={falcon}/>
+    <SalvageLesson/>
+    <SpareNailLesson/>
   </div>
 }
 
-view SalvageLesson(spilling: Ship) {
-  crates = spilling.loss_in(:inner).crates()
+view SalvageLesson() {
+  crates = falcon_after_a_pull.loss_in(:inner).crates()
 
-  <figure class="wide salvage">
-    <svg viewBox="-140 -115 1040 500" aria-hidden="true">
+  <WideLesson class="salvage" width={1040} height={500}>
+    view picture() {
       for ray in 1..=rays_adrift { <path class="ray" d="M{ray * 250} -115V385"/> }
-      <Exposed ship={spilling}/>
+      <Exposed ship={falcon_after_a_pull}/>
       <path class="current" d="M125 10Q450 30 660 175"/>
       <path class="arrow" d="M690 197L636 190L666 148Z"/>
       <g transform="translate(750 250)"><Pile crates={crates}/></g>
       <g transform="translate(662 325)"><Tally crates={crates}/></g>
       <g transform="translate(250 250)"><Diagram ship={launch(:pearl, :sambuk)}/></g>
       <path class="course" d="M385 250H630M605 230L630 250L605 270"/>
-    </svg>
-    <figcaption>
-      <p>
-        <b>"Salvage. "</b>
-        "Fallen crates float. At each pull they drift {rays_adrift} rays on and one lane out, as far as the outer lane. "
-        "An arrow shows where, or a red cross if they'll be swept away past ray {ray_count}."
-      </p>
-      <p>
-        "End an order at a heap, or hold your spot there, to haul one crate onto each spare plank. "
-        "It's then cargo like any other, and falls if its plank does."
-      </p>
-    </figcaption>
-  </figure>
+    }
+    <p>
+      <b>"Salvage. "</b>
+      "Fallen crates float. At each pull they drift {rays_adrift} rays on and one lane out, as far as the outer lane. "
+      "An arrow shows where, or a red cross if they'll be swept away past ray {ray_count}."
+    </p>
+    <p>
+      "End an order at a heap, or hold your spot there, to haul one crate onto each spare plank. "
+      "It's then cargo like any other, and falls if its plank does."
+    </p>
+  </WideLesson>
 }
 
 // Once her one lost nail is back, she's whole again.
-view SpareNailLesson(whole: Ship) {
-  <figure class="wide spare-nail">
-    <svg viewBox="-140 -115 640 230" aria-hidden="true">
-      <g class="before"><Exposed ship={Ship { ..whole, hull: whole.loss_in(:inner).left }}/></g>
+view SpareNailLesson() {
+  <WideLesson class="spare-nail" width={640} height={230}>
+    view picture() {
+      <g class="before"><Exposed ship={falcon_after_a_pull}/></g>
       <path class="course" d="M140 0H225M205 -16L225 0L205 16"/>
-      <g class="after" transform="translate(360 0)"><Exposed ship={whole}/></g>
-    </svg>
-    <figcaption>
-      <p>
-        <b>"The spare nail. "</b>
-        "Each person's fleet has one a race, and the computer has none. "
-        "Pick a ring at sea and switch on Drive the spare nail, to put back the last nail that the mountain drew from her."
-      </p>
-      <p>
-        "It costs no speed, and can be drawn again like any other. "
-        "It can't go back if a plank fell with it."
-      </p>
-    </figcaption>
+      <g class="after" transform="translate(360 0)"><Exposed ship={falcon}/></g>
+    }
+    <p>
+      <b>"The spare nail. "</b>
+      "Each person's fleet has one a race, and the computer has none. "
+      "Pick a ring at sea and switch on Drive the spare nail, to put back the last nail that the mountain drew from her."
+    </p>
+    <p>
+      "It costs no speed, and can be drawn again like any other. "
+      "It can't go back if a plank fell with it."
+    </p>
+  </WideLesson>
+}
+
+// A lesson that takes a whole row. Its picture has room for a ship at the origin, in the top left.
+view WideLesson(width: Int, height: Int, picture: view(), children: view(), ...figure) {
+  <figure class="wide" ...>
+    <svg viewBox="-140 -115 {width} {height}" aria-hidden="true">picture()</svg>
+    <figcaption>children()</figcaption>
   </figure>
 }
 
