@@ -104,7 +104,9 @@ fn does_better_to_turn(game: Game, order: Order) -> Bool {
   // Until her last pull, a heading that keeps fewer crates now may save more later.
   if game.round != last_round_at_sea and not order.is_too_slow(game.round) { return false }
   kept = crates_kept(game, order)
-  Heading.all.any(heading => crates_kept(game, Order { ..order, heading }) > kept)
+  Heading.all.any(
+    heading => heading != order.heading and crates_kept(game, Order { ..order, heading }) > kept
+  )
 }
 
 fn does_better_to_land(game: Game, order: Order) -> Bool {

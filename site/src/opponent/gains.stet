@@ -32,9 +32,8 @@ fn gain_by_end_of_round(earlier: [Choice], choices: [Choice], first: Choice) -> 
   var made = earlier + [first], total = gain(earlier, first), side = first.side.other()
   var open = choices.filter(choice => not first.excludes(choice))
   while not open.is_empty() {
-    allowed = open.filter(it => it.side == side and not is_blocked(made, it))
-    if allowed.max_by(it => gain(made, it)) is some(best) {
-      total += if side == first.side { gain(made, best) } else { -gain(made, best) }
+    if best_reply(made, open, side) is some((best, gained)) {
+      total += if side == first.side { gained } else { -gained }
       open.retain(choice => not best.excludes(choice))
       made.push(best)
     }
@@ -43,4 +42,19 @@ fn gain_by_end_of_round(earlier: [Choice], choices: [Choice], first: Choice) -> 
   }
 
   total
+}
+
+// The first of a side's open choices that gains it the most, with that gain.
+fn best_reply(made: [Choice], open: [Choice], side: Side) -> (Choice, Int)? {
+  var best: Int? = none, most = Int.min_value()
+  for i, choice in open {
+    if choice.side != side or is_blocked(made, choice) { continue }
+    gained = gain(made, choice)
+    if gained > most {
+      best = i
+      most = gained
+    }
+  }
+
+  (open[try best], most)
 }
