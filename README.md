@@ -2,163 +2,150 @@
 
 Two fleets of three ships race once round a magnetic mountain. After each round, the mountain pulls a nail from the first ship on each of its 18 rays. Planks come loose, their cargo goes adrift for either fleet to haul aboard, and the side that lands more crates wins.
 
-    stet run --watch    # serves it at http://127.0.0.1:8080, and needs Node 22.15 or later
-    stet test           # runs the tests, a few of which need Chromium
-    stet prove          # proves the claims
+The game is a web page, written in Stet.
 
-It's written in Stet, whose pages are experimental. It has only been tried in Chromium.
+    stet run --watch    # serves it at http://127.0.0.1:8080, and needs Node 22.15 or later
+    stet test           # runs the tests, some of which need Chromium
+    stet prove          # proves the claims
 
 ## How to play
 
-Pick a ship, pick a ring on the chart, choose a heading, and give the order. A ring with a shield is behind another ship, and is safe for the round. Anywhere else, the helm marks in red the nail that would go and the planks that would fall with it. The inner lane is the fastest and has no shelter. Turning offers a different nail, and slows the next move. A purple number is a heap of crates, which a ship hauls aboard by stopping there. Once a race, **Drive the spare nail** puts back the last nail that a ship lost.
+You sail the Saffron fleet. On your turn you pick a ship, a ring on the chart and a heading. Try this as your first order:
 
-**Rules** has the details and the keys. **New race** offers three computer rivals, or a friend at the same screen. **Hint** sets the helm as the strongest rival would, and **Undo** takes back your last order. The race is saved in the browser.
+1. Hoopoe is already at the helm, the panel where orders are given. Click the middle ring on ray 3.
+2. The helm marks a nail in red, and says "Unless a ship ends the round between her and the mountain, she loses the red nail, and with it 1 spare plank." The **Ahead** button says "Lose 1 plank" and "Speed 4".
+3. Press **Hard in**, which says "Lose a nail" and "Speed 2". She now offers a nail that her planks can do without, but her next move will be slower.
+4. Press **Give the order**. Her card says "Risks a nail", and the page says "The navigator is thinking…"
 
-## Salvage
+A ring with a shield is behind another ship, and is safe for the round. The inner lane is the fastest, and has no shelter. A purple number is a heap of crates, which a ship hauls aboard by stopping there. Once a race, **Drive the spare nail** puts back the last nail that a ship lost.
 
-- **Adrift.** At each pull, the crates on fallen planks go into the water at their ship's spot, even if she sinks. Then every crate in the water drifts three rays on and one lane out, or stays in the outer lane. Those carried past ray 18 are swept away for good.
-- **Heaps.** Crates at one spot make one heap, which belongs to nobody, blocks no spot, shelters nobody and never scores. The chart shows its count and, until the race is over, where it will drift next. A click or tap on the count picks the ring at that spot, and does nothing if the ship at the helm has none there. It's no stop for the Tab key.
-- **Hauling.** A ship whose order ends at a heap hauls at once, even if she only holds her spot. Passing over a heap hauls nothing, nor does one drifting onto her. She puts one crate on each spare plank, and the rest stay adrift. Planks fill starboard inner, starboard outer, port inner and then port outer, each from stern to bow.
-- **A hauled crate is cargo like any other.** It falls with its plank, even in that round, can be hauled again, and scores for the side that lands it.
-- **Rivals.** Every rank, and so Hint, counts a haul as a gain if the order keeps her in time, and otherwise doesn't.
-- **The account.** The log lists each haul, and what each pull swept away. The outcome says what each side sailed with, hauled, lost overboard and left at sea.
-- **Choosing it.** New race has a Salvage switch, which starts on. A first visit has salvage, as does the race that replaces an unreadable save. Undo, a reload and Race again keep the race's setting. Without salvage, fallen crates sink at once, and the page says "No salvage". A race that was saved before there was salvage has none.
+**Rules** has pictures and the keys. **New race** offers three computer rivals, or a friend at the same screen. **Hint** sets the helm as the strongest rival would, and **Undo** takes back your last order. The race is saved in the browser.
 
-## The spare nail
+## Rules that must always hold
 
-- **One a race.** Each person's fleet has one spare nail, with salvage or without, and shows "Spare nail in hand" until it's used. The computer has none, and Hint never drives one.
-- **Driving it** puts back the last nail that the mountain drew from that ship, where it was, joining the same two timbers. It's part of her order, and costs no speed. The mountain can draw it again like any other nail, even in that round.
-- **The switch.** "Drive the spare nail" is at the helm, and starts off for each order. It's disabled until a ring at sea is picked, for a ship from which the mountain has drawn no nail, and once her side's spare is used. Picking another ring at sea leaves it as it is. Picking the harbor or another ship turns it off, and so does Hint. While it's on, the pictures of her and every heading's loss show her with the nail back. That includes her card, though her fleet keeps its spare until the order is given.
-- **It brings back no plank.** If a plank fell when her last nail was drawn, that nail has only one of its timbers left. The switch is then disabled too, and the helm says why.
-- **The log** says who drove it, before any haul of that order, which is below it, as the newest line is first. Its count of nails drawn doesn't go down.
-- **Saves.** A race that was saved before there were spare nails replays as it did, with the spares in hand. A saved order that drives a nail which the rules don't allow is dropped whole, like any other that's refused.
+- The mountain pulls once a round, after every ship has sailed. It draws exactly one nail, the nearest, from the first ship on each ray, and leaves every other hull alone.
+- A plank falls when no nailed chain joins it to the keel, and only then. A crate only leaves a hull on a plank that falls.
+- A ship sinks when she has no nails, and only then, so the first ship on a ray always has one to lose.
+- No two ships share a spot, and a ship whose turn it is always has somewhere to go.
+- The crates that are aboard, landed, adrift or gone for good add up to 30, and none that's gone comes back.
+- A person's fleet drives at most one spare nail in a race, and the computer's drives none, whatever a save says.
 
-## The admiral and Hint
+## The other rules
 
-The crates that an order *keeps* are those that the helm shows her left with, after any haul and the pull, or none if it calls her too slow. Shelter counts only behind a ship that has already sailed.
+A few words have exact meanings here. A *spare plank* has no crates on it. A spot is *within reach* of a ship if she could get there in one order on an empty sea, or is there already. A ship is *in time* if she could still land by round 7 on an empty sea, and otherwise she's *too slow*.
 
-- **In any round,** they never give a heading that's too slow where another at that spot keeps a crate.
-- **In round 6,** they give a heading that keeps as many crates as any other at that spot. They keep at sea a ship that could land only if one of these is so:
-  - The order keeps at least as many crates as she has now.
-  - That spot is within reach of a rival that has yet to sail.
-  - A friend has sailed to a spot behind her on that ray, or has yet to sail and has one within reach.
-- **In round 7,** they land any ship with crates that can land.
-- **They may still give up a cargo by their choice of spot:** to block, to make room, or so as not to shelter a rival.
+### The race
 
-## What was decided where the brief is silent
+- The fleets start alike, whole and in port. The sides give orders in turn, a ship at a time, and take turns to open a round.
+- A ship holds her spot, or gains up to 4 rays if she ends in the inner lane, 3 in the middle and 2 in the outer. She may shift one lane, but not against her bow.
+- She keeps her heading through the pull. A half turn slows her next move by one ray and a hard turn by two, though she can always gain one.
+- A ship that has sailed this round shelters every ship behind her on that ray, friend or rival.
+- A nail's nearness is measured to the mountain's middle on the chart. A nail between two planks that fall sinks with them, and isn't counted as drawn.
+- The race ends after round 7, or once every ship has landed or sunk. Only landed crates score, and equal scores are a draw.
+- A rival can make a ship miss the tide by taking the spots that she needs.
 
-- The harbor closes after round 7, and cargo that's still at sea counts for nothing. Equal cargo is a draw.
-- The sides give orders in turn, a ship at a time, and take turns to open a round. A ship shelters friends as well as rivals.
-- A spot holds one ship, so a rival can make a ship miss the tide by taking the spots that she needs. The admiral, and so Hint, may stay at sea to do that.
-- If an order leaves a ship in time, but unable to land on her next move, the helm counts the spots where she could end the next round and, at her best heading, still be in time. It counts as on an empty sea, with her own spot if holding it would serve. If there are three or fewer, it names them. That never stops an order.
-- The deckhand never gives a ship with crates an order that the helm would call too slow, if she has an allowed order that lands her or keeps her in time. Crates that the order would haul count as hers. The navigator may give up a cargo, and isn't held to the admiral's rules above.
-- While an order is a draft, the chart shows the heap as she'd leave it. "She has no spare plank for the crates here." is said at any heap, even a heap of one.
-- Race again opens the New race dialog, with the Salvage switch at the finished race's setting. The owner has decided that this is right.
-- The owner has also decided that the spare nail is rightly refused when a plank fell with the last nail, that it has no key, and that the rivals don't plan for it.
-- A spot is within a ship's reach if she could get there on an empty sea, even if another ship has it. Her own spot counts, since she can hold it.
-- A crate counts in the account each time that it's hauled or lost. Crates that are still adrift when the race ends stay on the chart.
-- The mountain draws exactly one nail from a ship. A nail between two planks that fall sinks with them, and isn't counted as drawn.
-- Nearness is measured to the mountain's middle on the chart. That's far outside the helm's picture, which only points to it with arrows.
+### Salvage
+
+- At each pull, the crates on fallen planks go into the water at their ship's spot, even if she sinks. Every crate in the water then drifts three rays on and one lane out, as far as the outer lane. Those carried past ray 18 are gone.
+- The crates at one spot make a heap, which belongs to nobody, blocks no spot, shelters nobody and never scores.
+- A ship whose order ends at a heap hauls at once, even if she only holds her spot. Passing over a heap hauls nothing, nor does one that drifts onto her.
+- She puts one crate on each spare plank, and the rest stay adrift. Planks fill starboard inner, starboard outer, port inner and then port outer, each from stern to bow.
+- A hauled crate is cargo like any other. It can fall in that same round, be hauled again, and score for whoever lands it.
+- Without salvage, fallen crates sink at once, and the page says "No salvage".
+- A race keeps its setting through Undo and a reload. A first visit has salvage, and the Salvage switch starts on in New race. Race again opens that dialog with the finished race's setting.
+
+### The spare nail
+
+- Each person's fleet has one, with salvage or without, and shows "Spare nail in hand" until it's driven.
+- Driving it is part of an order, and costs no speed. It puts back the last nail that the mountain drew from that ship, between the same two timbers, and brings back no plank. The mountain can draw it again, even in that round.
+- A ship may drive it just when her side has it in hand, she's bound for a spot at sea, the mountain has drawn a nail from her, and both timbers of that last nail are still aboard. The switch is disabled otherwise, and if a plank fell with that nail, the helm says so.
+- The switch has no key, and starts off for each order. It stays as it is for another ring at sea, and the harbor, another ship or Hint turns it off.
+- While it's on, each heading's loss and every picture of her, including her card, has the nail back. Her fleet keeps its spare until the order is given.
+
+### The rivals and Hint
+
+The rivals are the deckhand, the navigator and the admiral, from weakest to strongest, and Hint gives the admiral's order. None of them drives a spare nail or plans for one. Each counts a haul as a gain just when the order keeps the ship in time.
+
+The deckhand never makes a ship with crates too slow if she has an order that lands her or keeps her in time. Crates that she'd haul count as hers. The navigator rules nothing out, and may give up a cargo.
+
+The admiral may give up a cargo by its choice of spot: to block, to make room, or so as not to shelter a rival. But it has three rules, in which an order *keeps* the crates that the helm shows her left with after any haul and the pull, or none if she's too slow.
+
+- It never gives a heading that's too slow if another at that spot keeps a crate.
+- In round 6, it gives a heading that keeps as many crates as any other at that spot.
+- It lands a ship that can land in round 6 or 7, with these exceptions. In round 7 she may stay out if she's empty. In round 6 she may if the order keeps as many crates as she has, if the spot is within reach of a rival that has yet to sail, or if a friend has sailed to a spot behind her, or has yet to sail and has one within reach.
+
+### The page
+
+- The helm warns of an order that's too slow, or that would sink her. Its arrows point to the mountain's middle, which is far outside its picture.
+- If an order leaves a ship in time but unable to land next, the helm counts the spots within her reach where, at her best heading, she'd still be in time next round. If there are three or fewer, it names them. No warning stops an order.
+- The chart shows each heap's count and, until the race is over, where it will drift. While an order is a draft, it shows the heap as she'd leave it. At a heap of any size, the helm says so if she has no spare plank.
+- A click or tap on a heap's count picks the ring at that spot, and does nothing if there's none. The count is no stop for the Tab key.
 - The beams flare only once the round's last order has been given.
-- A ship with no nails left sinks, so the first ship on a ray always has one to lose. The helm warns of that.
+- The log has the newest line first. It lists each nail that's drawn, each spare nail and then any haul of that order, and what each pull swept away. Its count of nails drawn never goes down.
+- The outcome says what each side sailed with, hauled, lost overboard and left at sea. A crate counts each time that it's hauled or lost. Those still adrift stay on the chart.
 - A key that's held down goes on steering, but gives or undoes only one order. There's no redo.
+
+### Saves
+
+- A save is a list of moves, and each goes through the rules again as it's read. One that's refused is dropped whole.
+- Older saves still open, and replay as they did. One from before salvage has none, and one from before the spare nail has its spares in hand.
+- If a save can't be read, the page starts a new race with salvage, and says so until an order is given or another race is started.
 - In a tab that has missed another's save, an order, Undo or New race only brings up the newer race.
-- If a saved race can't be read, the page starts a new one, and says so until an order is given or another race is started.
+
+## Known limits
+
+- The row of headings shifts as warnings come and go.
+- The letter keys need a Latin layout.
+- Ships on neighboring rays of the inner lane touch on the chart.
+- If more than three spots would keep a ship in time, other ships can still take them all without a warning.
+- Stet's pages are experimental, and this one has only been tried in Chromium.
 
 ## What's proved
 
-These rules are proved for every position. They share some gaps:
+These hold in every position. The names say where the claims are.
 
-- The proofs are about the race, and not the screen. That the page passes on your order, reads a save rightly and shows what the race says is only tested.
-- Two sums that the rules rely on are only tested: how many crates a hull has aboard, and whether a ship is *in time*, which means that on an empty sea she could still land by round 7. Otherwise she's *too slow*.
-- Nothing is proved about panics, or about how long anything takes.
+- **All the rules that must always hold** are proved. (`Game`, `Game.pull`, `Game.goals`, `Hull.pulled_toward`, `held_timbers`, `Logbook.replay`)
+- **The mountain** lies off the side that a ship's heading turns to it, at her lane's distance. A spot is sheltered just when a ship that has sailed is nearer on that ray, and a pull takes just what each ship was forecast to lose. It moves no ship, except to sink her. (`mountain_from`, game/shelter, game/sailing)
+- **The race** starts, takes turns, moves ships, ends and scores as its rules say. An order is accepted just when it's that side's turn, the ship has yet to sail, the goal is free and within her reach, and she may drive any spare nail that it asks for. It changes no other ship, and changes her hull only by that nail and her haul. (`Game.new`, `Game.give`, `Ship.can_reach`, `reach`, game/turns, game/sailing, game/score)
+- **Salvage** spills, drifts, hauls and stows crates as its rules say, and without it none is ever adrift. Hauling changes no nail or plank, and moves no other crate. Each side's account adds up to its score. (game/salvage, `drifted`, `stowed`, `account_of`)
+- **The spare nail** is allowed just when its rule says, and puts back her last drawn nail and nothing else. No order changes a ship's nails without using it up. Only a pull or the spare nail itself changes which nail she could put back. (game/spare_nail, `Ship.mended`)
+- **A warning of a blockade** comes just when its rule says, and names just those spots. (`spots_at_risk`)
+- **Every rival finds an order** on its turn, which the race accepts and which drives no spare nail. The deckhand keeps its rule and the admiral its three, however a tie falls. (`choose_order`)
+- **A rival's measure of damage** is the planks that would detach and the crates on them, and in one pull a crate outweighs all of a ship's planks. It prices a spot without shelter by what the mountain would really take there, counting any haul, and credits that haul just when she's in time. The navigator and the admiral add what the weaker hull can expect to lose later, by odds that are guesses. Reusing those sums never changes a price. (`damage`, `cargo_outweighs_planks`, `weigh`, `Lookout`)
+- **On the page,** Hint asks only the admiral, and every save goes through the one check for an out-of-date tab. Both rely on Stet's experimental model of a page. (`suggest`, app.stet)
 
-**The mountain**
-
-- **The mountain draws a nail only from the first ship on a ray, and exactly one a round.** It draws the one that's nearest to it. Any other nail that she loses was between two planks that fell. A pull leaves every other hull alone. It happens only once all ships have sailed, and can't happen twice in a row. Sailing changes a hull only by the crates that she hauls, and by the spare nail. The mountain lies off the side that her heading turns to it, at her lane's distance. Measuring from there to a nail is only tested. (`Game.pull`, `Game.give`, `Hull.nearest_nail`, `mountain_from`)
-- **A plank falls when no nailed chain joins it to the keel, and only then.** From her launch on, a ship has just those of her planks that the nails still aboard hold. A crate is only lost from a hull on a plank that fell. (`Game`, `Hull.pulled_toward`, `held_timbers`)
-- **A ship sinks when she has no nails, and only then.** A pull moves no ship otherwise. (`Game`, `Game.pull`)
-- A spot is sheltered just when a ship that has already sailed is nearer the mountain on the same ray. A ship that has sailed to any other spot is at risk. Once all ships have sailed, the pull takes just what each one risks. (`Game.shield`, `Game.forecast`, `Game.pull`)
-
-**The race**
-
-- The two fleets start alike, whole and in port. (`Game`, `Game.new`)
-- **Turning slows the next move,** by as much as Rules says. A ship at sea keeps the heading that she was given through the pull. (`reach`, `Game.give`, `Game.pull`)
-- An order is accepted just when it's that side's turn, the ship has yet to sail this round, the goal is free and within her reach, and she may drive the spare nail if she's told to. She shifts at most one lane, never against her bow, and holds her spot or gains a ray. No two ships share a spot. (`Game`, `Game.allows`, `Ship.can_reach`, `can_shift`)
-- The sides take turns while both have a ship to sail, and take turns to open a round. A ship whose turn it is always has somewhere to go. (`Game.give`, `Game.pull`, `Game.goals`)
-- The race ends after round 7, or once every ship has landed or sunk. A score starts at 0, and changes only when a ship lands in time, by the crates that are aboard. A side wins just when the race is over and its score is the greater. (`Game.is_over`, `Game.give`, `Game.pull`, `Game.winner`)
-- **A warning of a blockade names just the spots that would keep a ship in time next round.** There's one just when she has sailed, is in time, can't land next, and has three or fewer such spots. The order that they're named in is only tested. (`spots_at_risk`, `spots_in_time`)
-
-**Salvage**
-
-- **The crates that are aboard, landed, adrift or gone for good always add up to 30.** None that's gone comes back, and without salvage none is ever adrift. (`Game`, `Game.give`, `Game.pull`)
-- **Each side's account adds up to its score,** from the 15 that it sailed with. That what it hauled and lost agrees with the log is only tested. (`account_of`)
-- With salvage, a pull puts the crates that fall at their ship's spot. It then carries those, and all that were adrift, three rays on and one lane out, as far as the outer lane. Just those that pass ray 18 are gone. (`Game.pull`, `Game.in_water`, `drifted`)
-- An order hauls from the heap where it ends, and from no other, as many crates as that heap and her spare planks allow. A pull hauls nothing. (`Game.give`, `Game.haul`, `Game.pull`)
-- **Hauling adds and removes no nail or plank.** It puts one crate on a spare plank, passes over none that fills earlier, and moves no other crate. (`stowed`, `Game.give`)
-
-**The spare nail**
-
-- **A person's fleet drives at most one spare nail in a race, and the computer's drives none,** whatever moves a saved race lists. A person's spare is either in hand or in the log. No order changes a ship's nails without using up her side's spare. (`Logbook.replay`, `Game.new`, `Game.give`, `Game.pull`)
-- **It puts back the last nail that was drawn from her,** and changes no other nail, plank or crate, nor where she can sail. She still has just the planks that her nails hold. (`Ship.mended`, `Game.give`, `Game`)
-- A ship may drive it just when she's bound for a spot at sea, her side has it in hand, and both timbers of her last drawn nail are aboard. That they're aboard just when no plank fell with the nail is only tested. (`Game.may_drive_spare`, `Game.give`)
-- **Only a pull, or driving the spare nail, changes which nail a ship could put back.** A pull that draws a nail from her makes it that one. Any other order, with a haul or without, leaves her last drawn nail as it was, and whether both its timbers are aboard. (`Game.pull`, `Game.give`)
-
-**The opponent**
-
-What's proved is how it prices an order, and which orders it never gives. How it chooses among the rest is only tested, so nothing proves that the navigator, the admiral or Hint picks a good spot.
-
-- **Its measure of damage is the planks that would detach, and the crates on them.** In one pull, a crate outweighs all of a ship's planks. (`damage`, `cargo_outweighs_planks`, `few_planks_fall`)
-- **It prices a spot without shelter by what the mountain would really take there,** at that heading, counting any crates that she'd haul. The navigator and the admiral add what the weaker hull can expect to lose later, by odds that are guesses. Reusing its earlier sums never changes a price. (`weigh`, `Lookout`, `Lookout.damage_ahead`)
-- Every rank credits an order with the crates that it hauls, just when it keeps her in time. That the credit outweighs the risk to those crates, and that a late haul never makes an order look better, are only tested. (`weigh`)
-- **The deckhand only makes a ship with crates too slow if every order that she's allowed would.** That counts the crates that she'd haul. (`choose_order`)
-- **The admiral keeps to the rules for headings and landing that are given above, however a tie between orders falls.** The crates that an order keeps are counted by giving it in a copy of the race. That this count is what the helm shows, and what she then lands, is only tested. So is that the admiral is still free to stay out and block or shelter. (`choose_order`, `is_thrifty`)
-- It finds an order whenever it's someone's turn, and the race accepts that order. It never drives a spare nail. (`choose_order`)
-- Hint never asks any rank but the admiral. This relies on Stet's experimental model of a page, and setting the helm from the answer is only tested. (`suggest`)
-
-**The saved race**
-
-- Every save goes through one check, which is there to stop an out-of-date tab from saving over a newer race. That the check works is only tested. (app.stet, `change_as_seen`)
+Nothing is proved about time or panics. An index, sum or `require` that Stet didn't prove safe is checked as it runs, and panics if it fails.
 
 ## What's only tested
 
-- That the nail that goes is the one that the chart draws nearest to the mountain's middle, that the helm's arrows aim there, and that each nail is drawn on the seam that it holds.
-- How each rank chooses. The deckhand's and the navigator's orders, and the round that the admiral plays out, are compared with plain versions that make their moves in a real race. Each rank wins most of six races against the one below, with salvage and without. Those races are the main check on what it charges for delay, and on the admiral's being the strongest.
-- That without salvage each rank plays as it did before, by a recorded race for each.
-- That the rival plays at the chosen rank, and that Hint sets the admiral's order, in positions where no two ranks would agree.
-- That in races which the admiral finishes, each ship lands all that any heading at her spot in round 6 was sure to bring home.
-- The logbook, on generated races: a refused or forged move counts for nothing, on the page too, the log accounts for every loss, and Undo goes back one of a person's turns.
-- That the helm's and the log's sentences give the planks and crates that a pull takes, and say if the ship sinks.
-- That what the helm shows of a haul and its loss is what happens, and that the chart and the log give the heaps, the hauls and what's swept away. The heaps are also compared with a plain grid, on generated races.
-- **That what the helm shows of an order with the spare nail is what happens,** at each heading in one position. The helm draws the race as that same order would leave it. Also when the switch is enabled and when it turns off, and that an earlier save has its spares in hand. On generated races, a mended ship's nails are compared with those that she had before her last pull.
-- That a press on any part of a heap's count does just what one on its ring does, or nothing if there's no ring.
-- That a race keeps its salvage setting, and that an earlier save has none.
-- Whether a ship will miss the tide, and a blockade's spots in order, against a search of every course on an empty sea, for every round, spot and heading. If more than three spots serve, other ships can still take them all without a warning.
-- That a whole race which an earlier page saved replays to the same hulls and score.
-- All that the page draws and says, and its keys, saving, and use in two tabs, one of which may be out of date. The animations aren't tested, except for when the beams flare, and that the chart's words show without them.
-
-## What's checked as it runs
-
-- A saved race is read as a list of moves, and each goes through the rules again. Those that are refused are dropped. If it can't be read, a new race starts, with a notice.
-- Any index, sum or `require` that Stet didn't prove safe is checked, and panics if it fails.
+- **Three sums that the proofs rely on** are tested: the crates aboard a hull, the distance from the mountain to a nail, and whether a ship is in time. The last is compared with a search of every course, as are a blockade's spots and their order.
+- **All that the page draws, says and does** is tested, including its keys, saving, and use in two tabs. So is that the helm's red nail, losses, hauls and spare nail are what then happens. Of the animations, only the beams' flaring is tested, and that the chart's words show without motion.
+- **Reading a save** is tested on forged moves and on a whole race from an earlier page. Generated races test Undo, and that the log accounts for every loss. Each side's account is compared with the log.
+- **Salvage and the spare nail** are also compared with slow models. That a nail's timbers are both aboard just when no plank fell with it is only tested.
+- **How a rival chooses** among the orders that it doesn't rule out is tested, so nothing proves that it picks a good spot. The deckhand's and the navigator's orders, and the round that the admiral plays out, are compared with plain versions. Each rival wins most of six races against the one below, and repeats a recorded race without salvage.
+- **A haul's credit** is tested to outweigh the risk to its crates, and never to make a late order look better.
+- **The admiral's count of kept crates** is tested against what the helm shows and what she then lands. So is that it may still stay out to block or shelter, that the rival plays at the chosen rank, and that Hint sets the admiral's order.
 
 ## The code
 
-It's all in site/src.
+It's all in site/src, and each file's tests are beside it.
 
 | Part | Files |
 |-|-|
-| The rules | chain, hull, shipyard, stowage, sea, drift, ship, game, blockade, account, logbook |
-| Lemmas about a hull that has lost nails, or had one put back | wear |
-| The opponent | damage, thrift, opponent |
+| Hulls, and lemmas about them | chain, hull, shipyard, stowage, wear |
+| The sea and a ship | sea, drift, ship |
+| The race, with a part for each rule | game, game/ |
+| What's worked out from a race | blockade, account, logbook |
+| The rivals | opponent, opponent/, thrift, damage |
 | Shapes and sentences | lofting, plotting, words |
 | The page's state | race, draft, commands |
 | The chart | chart, scenery, mountain, diagram, heaps, targets, wreckage |
 | The rest of the page | app, helm, fleet, reports, help, new_race |
+| The positions, races and page steps that tests share | helpers/ |
 
-It uses Stet's look, icons, dialog, shortcuts and storage. These parts might have fitted, and were left:
+The page uses Stet's look, icons, dialog, shortcuts and storage. These parts might have fitted, and aren't used:
 
-- **extra/zoomable.** The chart always fits the page's width, and the helm already enlarges a hull. Its arrow keys would also compete with steering.
-- **extra/undo.** The saved list of moves is already the history, so Undo shortens that, and works after a reload.
-- **extra/data_table.** There's no table: the ships are pictures, and the log is a list of sentences.
-- **Toasts and tooltips.** A loss is shown on the chart beside its ship, and each heading's cost is on its button, where it can be read on a phone too.
+- **extra/zoomable** isn't needed, as the chart fits the page's width and the helm enlarges a hull. Its arrow keys would also compete with steering.
+- **extra/undo** isn't needed, as the saved moves are the history, and Undo works after a reload.
+- **extra/data_table** has no table to show, as the ships are pictures and the log is a list of sentences.
+- **Toasts and tooltips** would hide what's now in view. A loss is shown beside its ship, and each heading's cost is on its button, even on a phone.

@@ -1,7 +1,7 @@
 import json
 import test_tabs { css, open_tab }
 import ./helpers/races { whole_race }
-import ./helpers/steps { dash_to_the_end, resume, sail, text_of }
+import ./helpers/steps { dash_to_the_end, resume, sail, text_of, turn }
 import ./logbook { Logbook }
 
 with test_tabs
@@ -13,6 +13,20 @@ test "each ship's card shows its planks, nails and crates" {
   expect tab.count(css("li[data-ship=Roc] .nail")) == 14
   expect tab.count(css("li[data-ship=Roc] .crate")) == 7
   expect tab.count(css("li[data-ship=Minnow] .crate")) == 3
+}
+
+test "the first order in README.md reads just as it's given there" {
+  tab = open_tab("/")
+  expect text_of(tab, ".helm h2").starts_with("Hoopoe")
+  tab.click("Ray 3, middle lane")
+  expect text_of(tab, ".outlook")
+    == "Unless a ship ends the round between her and the mountain, she loses the red nail, and with it 1 spare plank."
+  expect text_of(tab, "[data-heading=ahead] :is(b, small)") == "Ahead | Lose 1 plank | Speed 4"
+  expect text_of(tab, "[data-heading=hard_in] :is(b, small)") == "Hard in | Lose a nail | Speed 2"
+  turn(tab, :hard_in)
+  tab.click("Give the order")
+  expect text_of(tab, "li[data-ship=Hoopoe] small") == "Risks a nail"
+  expect text_of(tab, ".prompt") == "The navigator is thinking…"
 }
 
 test "a headlong dash loses to the navigator, and the next race starts afresh" {
