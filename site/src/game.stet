@@ -110,6 +110,13 @@ pub fn Game.give(edit self, order: Order) -> Bool {
   if order.drives_spare and not @may_drive_spare(order.ship, order.goal) { return false }
   if order.drives_spare { @drive_spare_nail(order.ship) }
   @haul_aboard(order.ship, order.goal)
+
+  // No ship has moved yet, so she's still afloat, and her goal is still free.
+  prove @ships[order.ship].is_racing() and not @ships[order.ship].hull.nails.is_empty()
+  prove every id, ship in @ships {
+    if id != order.ship and order.goal is :spot(to) { ship.spot() != to }
+  }
+
   @ships[order.ship] = @ships[order.ship].sailed_to(order.goal, order.heading)
   @next = @ships[order.ship].side.other()
   true
