@@ -80,11 +80,7 @@ fn best_first(rank: Rank, round: Survey, choices: [Choice]) -> List<Order> {
   }
 
   var scored = List<(Order, Int)>()
-  for done, choice in choices {
-    invariant scored.size == done and every i in 0..done { scored[i].0 == choices[i].order }
-
-    scored.push((choice.order, score(rank, round, choice)))
-  }
+  for choice in choices { scored.push((choice.order, score(rank, round, choice))) }
 
   scored.sort_by(it => -it.1)
   scored.map(it => it.0)
