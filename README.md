@@ -12,7 +12,7 @@ The game is a web page, written in Stet.
 
 You sail the Saffron fleet. On your turn you pick a ship, a ring on the chart and a heading. Try this as your first order:
 
-1. Hoopoe is already at the helm, the panel where orders are given. Click the middle ring on ray 3.
+1. Hoopoe is already at the helm, the panel where orders are given. The chart has two rings on ray 3. Click the one that's further from the mountain, which is in the middle lane.
 2. The helm marks a nail in red, and says "Unless a ship ends the round between her and the mountain, she loses the red nail, and with it 1 spare plank." The **Ahead** button says "Lose 1 plank" and "Speed 4".
 3. Press **Hard in**, which says "Lose a nail" and "Speed 2". She now offers a nail that her planks can do without, but her next move will be slower.
 4. Press **Give the order**. Her card says "Risks a nail", and the page says "The navigator is thinking…"
@@ -76,12 +76,12 @@ The admiral may give up a cargo by its choice of spot: to block, to make room, o
 
 ### The page
 
-- The helm warns of an order that's too slow, or that would sink her. Its arrows point to the mountain's middle, which is far outside its picture.
+- The helm warns of an order that would make a ship too slow, or sink her. Its arrows point to the mountain's middle, which is far outside its picture.
 - If an order leaves a ship in time but unable to land next, the helm counts the spots within her reach where, at her best heading, she'd still be in time next round. If there are three or fewer, it names them. No warning stops an order.
 - The chart shows each heap's count and, until the race is over, where it will drift. While an order is a draft, it shows the heap as she'd leave it. At a heap of any size, the helm says so if she has no spare plank.
 - A click or tap on a heap's count picks the ring at that spot, and does nothing if there's none. The count is no stop for the Tab key.
 - The beams flare only once the round's last order has been given.
-- The log has the newest line first. It lists each nail that's drawn, each spare nail and then any haul of that order, and what each pull swept away. Its count of nails drawn never goes down.
+- The log has the newest line first. It lists each nail that's drawn, each spare nail, each haul, and what each pull swept away. A spare nail is driven before the same order's haul, and so is listed below it. The log's count of nails drawn never goes down.
 - The outcome says what each side sailed with, hauled, lost overboard and left at sea. A crate counts each time that it's hauled or lost. Those still adrift stay on the chart.
 - A key that's held down goes on steering, but gives or undoes only one order. There's no redo.
 
@@ -128,7 +128,7 @@ Nothing is proved about time or panics. An index, sum or `require` that Stet did
 
 ## The code
 
-It's all in site/src, and each file's tests are beside it.
+It's all in site/src, with the tests in the .tests files beside it.
 
 | Part | Files |
 |-|-|

@@ -86,7 +86,8 @@ fn best_first(rank: Rank, round: Survey, choices: [Choice]) -> List<Order> {
   scored.map(it => it.0)
 }
 
-// No rank rules out every order for a ship that may sail.
+// No rank rules out every order for a ship that may sail. This is put the other way round, since a
+// proof can only rely on the answers of calls that are known to have returned.
 proof fn some_order_is_left(rank: Rank, game: Game, ship: ShipId, choices: [Choice]) {
   require covers(choices, game, ship)
   require every it in choices {
